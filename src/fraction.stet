@@ -1,0 +1,121 @@
+// Exact numbers of any size, so that a third of a salary loses nothing before it's rounded.
+import big { Integer }
+import ./money { Money }
+
+// A fraction needn't be in its lowest terms, so ask `compare` whether two are equal.
+pub type Fraction { top: Integer, bottom: Integer }
+  claim @bottom.value() > 0
+
+pub fn whole(n: Int) -> Fraction { ratio(n, 1) }
+
+pub fn ratio(top: Int, bottom: Int) -> Fraction {
+  require bottom > 0
+
+  Fraction { top: Integer.from_int(top), bottom: Integer.from_int(bottom) }
+}
+
+pub fn of_money(amount: Money) -> Fraction { ratio(amount.units, 100) }
+
+// Reads a number such as 1200, -0.5, 24_500 or 6.25%.
+pub fn parse(text: Str) -> Fraction? {
+  unsigned = text.trim_prefix("-")
+  digits = unsigned.trim_suffix("%")
+  (before_point, after_point) = digits.cut('.')
+  if not before_point.split('_').all(group => is_digits(group)) { return none }
+  if after_point is some(written) and not is_digits(written) { return none }
+
+  decimals = after_point else ""
+  size = try Integer.parse_decimal(before_point.replace("_", "") + decimals)
+  places = decimals.size + if digits.size < unsigned.size { 2 } else { 0 }
+  Fraction {
+    top: if unsigned.size < text.size { size.neg() } else { size },
+    bottom: Integer.from_int(10).pow(places),
+  }
+}
+
+fn is_digits(text: Str) -> Bool { not text.is_empty() and text.bytes.all(b => b.is_digit()) }
+
+// Whether this is exactly `top / bottom`.
+spec fn Fraction.equals(self, top: Int, bottom: Int) -> Bool {
+  @top.value() * bottom == top * @bottom.value()
+}
+
+// Canceling is slow, so it's put off until the denominator has outgrown a machine word.
+fn shortened(take top: Integer, take bottom: Integer) -> Fraction {
+  proved require bottom.value() > 0
+  claim result.equals(old top.value(), old bottom.value())
+
+  if bottom.magnitude.limbs.size <= 1 { return Fraction { top, bottom } }
+  common = top.magnitude.gcd(bottom.magnitude).to_integer()
+  Fraction { top: divide_evenly(top, common), bottom: divide_evenly(bottom, common) }
+}
+
+fn divide_evenly(n: Integer, divisor: Integer) -> Integer {
+  claim result.value() * divisor.value() == n.value()
+
+  division = n.div_rem_truncated(divisor) else panic("a common divisor isn't zero")
+  if not division.remainder.is_zero() { panic("a common divisor leaves no remainder") }
+  division.quotient
+}
+
+pub fn Fraction.plus(self, other: Fraction) -> Fraction {
+  claim result.equals(
+    @top.value() * other.bottom.value() + other.top.value() * @bottom.value(),
+    @bottom.value() * other.bottom.value(),
+  )
+
+  shortened(@top.mul(other.bottom).add(other.top.mul(@bottom)), @bottom.mul(other.bottom))
+}
+
+pub fn Fraction.negated(self) -> Fraction {
+  claim result.equals(-@top.value(), @bottom.value())
+
+  Fraction { top: @top.neg(), bottom: @bottom }
+}
+
+pub fn Fraction.times(self, other: Fraction) -> Fraction {
+  claim result.equals(@top.value() * other.top.value(), @bottom.value() * other.bottom.value())
+
+  shortened(@top.mul(other.top), @bottom.mul(other.bottom))
+}
+
+// Returns one divided by this number, or none if it's zero.
+pub fn Fraction.inverse(self) -> Fraction? {
+  claim (result is none) == (@top.value() == 0)
+  claim if result is some(inverse) { inverse.equals(@bottom.value(), @top.value()) }
+
+  if @top.is_zero() { return none }
+  Fraction { top: if @top.negative { @bottom.neg() } else { @bottom }, bottom: @top.abs() }
+}
+
+// Returns -1, 0 or 1, as this number is less than, equal to or greater than the other.
+pub fn Fraction.compare(self, other: Fraction) -> Int {
+  claim (result == 0) == @equals(other.top.value(), other.bottom.value())
+  claim (result < 0) == (@top.value() * other.bottom.value() < other.top.value() * @bottom.value())
+
+  @top.mul(other.bottom).compare(other.top.mul(@bottom))
+}
+
+// How far an amount is above this number, in cents times the denominator.
+spec fn Fraction.excess(self, amount: Money) -> Int {
+  amount.units * @bottom.value() - 100 * @top.value()
+}
+
+// Rounds to the nearest cent, and half a cent away from zero.
+pub fn Fraction.nearest_cent(self) -> Money {
+  claim if succeeds { -@bottom.value() <= 2 * @excess(result) <= @bottom.value() }
+
+  @to_money(:half_up)
+}
+
+// Rounds down, as a limit has to be.
+pub fn Fraction.cent_below(self) -> Money {
+  claim if succeeds { -@bottom.value() < @excess(result) <= 0 }
+
+  @to_money(:floor)
+}
+
+fn Fraction.to_money(self, rounding: Round) -> Money {
+  cents = @top.mul_int(100).div_rounded(@bottom, rounding) else panic("a denominator isn't zero")
+  Money.units(cents.to_int() else fail money.too_large())
+}
