@@ -33,6 +33,25 @@ pub type Sampling = prorate | prorate_weekdays | at_start | at_end
 // Which earlier periods a running total covers.
 pub type Scope = previous | earlier_this_year | earlier_ever
 
+// A name that a formula reads. A value's sampling is the innermost one around it.
+pub type Use = value(name: Text, sampling: Sampling?) | total(Scope, name: Text)
+
+// Lists the names in a formula, from left to right.
+pub fn Formula.names_used(self, sampling: Sampling? = none) -> List<Use> {
+  max_depth 1000
+
+  match self {
+    :number(_) | :period_days => []
+    :name(name) => [:value(name, sampling)]
+    :total(scope, name) => [:total(scope, name)]
+    :sample(inner_sampling, inner) => inner.names_used(inner_sampling)
+    :operation(_, left, right) => left.names_used(sampling) + right.names_used(sampling)
+    :choice(condition, if_true, if_false) => {
+      condition.names_used(sampling) + if_true.names_used(sampling) + if_false.names_used(sampling)
+    }
+  }
+}
+
 const word_characters = ascii_set_where(c => c is 'a'..='z' | 'A'..='Z' | '0'..='9' | '_')
 const number_characters = ascii_set("0123456789_.%")
 const date_characters = ascii_set("0123456789-")

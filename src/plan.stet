@@ -1,0 +1,183 @@
+// An employer's plan: its calendar, and what each of its names means.
+import scan { Scanner }
+import time { Date }
+import ./calendar { Calendar, Frequency, YearStart }
+import ./formula { Formula, eat_keyword, expect_keyword, read_date, read_name, read_word }
+import ./fraction
+import ./problem { Problem }
+import ./timeline { Entry, Figure, Timeline }
+
+pub type Meaning =
+  | fact(default: Figure)  // An employee's value, which holds from its date until the next.
+  | event                  // An employee's one-off values, which are added up over a period.
+  | rate(Timeline)         // A dated value that's the same for everyone.
+  | helper(Formula)        // A `let`, which is exact, and is dated if what it reads is.
+  | amount(Amount)
+
+// Money, which is worked out once for each period and rounded to the cent.
+pub data Amount { formula: Formula, is_contribution: Bool }
+
+// `source` is the definition on one line, without comments.
+pub data Definition { meaning: Meaning, line: Int, source: Text }
+
+// A Plan has been checked: each formula reads only what's defined above it, apart from running
+// totals, and no amount depends on the day.
+pub type Plan { pub readonly calendar: Calendar, pub readonly definitions: Map<Text, Definition> }
+
+const figure_characters = ascii_set("0123456789_.,%-")
+
+pub fn parse(text: Str) -> Plan {
+  var input = scan.new(text.trim_prefix("\u{feff}"), scan.Comments { line: "#" })
+  plan = read_plan(edit input) catch e {
+    match e {
+      scan.ParseError(error) => fail Problem(error.message).at("line {error.line}")
+      TooDeep(_) => fail too_deep().at("line {scan.position(input.text, input.offset()).line}")
+    }
+  }
+
+  plan.check()
+  plan
+}
+
+pub fn too_deep() -> Problem { Problem("the formula is too long, or is nested too deeply") }
+
+fn read_plan(edit input: Scanner) -> Plan {
+  calendar = read_calendar(edit input)
+  lines = scan.LineIndex.new(input.text)
+  var definitions = Map<Text, Definition>()
+  while input.skip_to_token() is not none {
+    start = input.offset()
+    (name, meaning) = read_definition(edit input)
+    if definitions.get(name) is some(earlier) {
+      fail input.error_at(start, "`{name}` is already defined, on line {earlier.line}")
+    }
+
+    source = on_one_line(input.text_since(start))
+    definitions[name] = Definition { meaning, line: lines.line_at(start), source }
+  }
+
+  Plan { calendar, definitions }
+}
+
+fn on_one_line(source: Str) -> Text {
+  code = source.lines().map(line => line.cut('#').0).join(" ")
+  code.words().list().join(" ")
+}
+
+fn read_calendar(edit input: Scanner) -> Calendar {
+  if not eat_keyword(edit input, "periods") {
+    fail input.error("a plan begins with its periods, as in `periods monthly from 2026-01-01`")
+  }
+
+  frequency = Frequency.from_name(read_word(edit input))
+    else fail input.error("expected weekly, biweekly, semimonthly or monthly")
+  expect_keyword(edit input, "from")
+  first_day = read_date(edit input)
+  if frequency.refusal(first_day) is some(reason) { fail input.error(reason) }
+  if not eat_keyword(edit input, "year") { return Calendar { frequency, first_day } }
+
+  // 2001 had no February 29, which can't begin every year.
+  expect_keyword(edit input, "from")
+  start = Date.parse("2001-{input.eat_word(figure_characters)}")
+    else fail input.error("expected a month and a day, as in `year from 04-06`")
+  Calendar { frequency, first_day, year_start: YearStart { month: start.month, day: start.day } }
+}
+
+fn read_definition(edit input: Scanner) -> (Text, Meaning) {
+  keyword = read_word(edit input)
+  match keyword {
+    "fact" => (read_name(edit input), :fact(read_default(edit input)))
+    "event" => (read_name(edit input), :event)
+    "rate" => (read_name(edit input), :rate(read_steps(edit input)))
+    "let" => (read_name(edit input), :helper(read_formula(edit input)))
+    "amount" | "contribution" => {
+      (read_name(edit input), :amount(read_amount(edit input, keyword == "contribution")))
+    }
+    else =>
+      fail input.error("expected an operator, or fact, event, rate, let, amount or contribution")
+  }
+}
+
+fn read_default(edit input: Scanner) -> Figure {
+  if eat_keyword(edit input, "default") { return read_figure(edit input) }
+  Figure { value: fraction.whole(0), written: "0" }
+}
+
+fn read_figure(edit input: Scanner) -> Figure {
+  Figure.parse(input.eat_word(figure_characters))
+    else fail input.error("expected a number, as in 1200, 0.5 or 6%")
+}
+
+// Reads one or more of `50% from 2026-01-01`.
+fn read_steps(edit input: Scanner) -> Timeline {
+  var steps = Timeline.new()
+  loop {
+    figure = read_figure(edit input)
+    expect_keyword(edit input, "from")
+    date = read_date(edit input)
+    if not steps.add(Entry { date, figure }) { fail input.error("this rate has {date} twice") }
+    if input.skip_to_token() is not some('0'..='9' | '-') { return steps }
+  }
+}
+
+fn read_formula(edit input: Scanner) -> Formula {
+  input.expect_token("=")
+  formula.read(edit input)
+}
+
+fn read_amount(edit input: Scanner, is_contribution: Bool) -> Amount {
+  Amount { formula: read_formula(edit input), is_contribution }
+}
+
+fn Plan.check(self) {
+  // Says of each name so far whether it can change from day to day.
+  var is_dated = Map<Text, Bool>()
+  for name, definition in @definitions {
+    is_dated[name] = @check_meaning(definition.meaning, is_dated) catch e {
+      match e {
+        Problem(problem) => fail problem.at("line {definition.line}")
+        TooDeep(_) => fail too_deep().at("line {definition.line}")
+      }
+    }
+  }
+
+  if not @definitions.any((_, it) => it.meaning is :amount(amount) and amount.is_contribution) {
+    fail Problem("the plan has no contribution")
+  }
+}
+
+// Returns whether what's defined can change from day to day.
+fn Plan.check_meaning(self, meaning: Meaning, is_dated: Map<Text, Bool>) -> Bool {
+  match meaning {
+    :fact(_) | :rate(_) => true
+    :event => false
+    :helper(body) => @check_formula(body, is_dated) is not none
+    :amount(amount) => {
+      if @check_formula(amount.formula, is_dated) is some(name) {
+        fail Problem(
+          "`{name}` can change during a period, so put it inside prorate(), at_start() or at_end()"
+        )
+      }
+
+      false
+    }
+  }
+}
+
+// Returns a name that makes the formula depend on the day, if there is one.
+fn Plan.check_formula(self, body: Formula, is_dated: Map<Text, Bool>) -> Text? {
+  var dated_name: Text? = none
+  for use in body.names_used() {
+    match use {
+      :value(name, sampling) => {
+        changes = is_dated.get(name) else fail Problem("`{name}` isn't defined above this formula")
+        if changes and sampling is none and dated_name is none { dated_name = name }
+      }
+      :total(scope, name) => if @definitions.get(name)?.meaning is not some(:amount(_)) {
+        fail Problem("{scope.name}() takes an amount or a contribution, and `{name}` isn't one")
+      }
+    }
+  }
+
+  dated_name
+}
