@@ -1,0 +1,105 @@
+// What's known about each employee, as read from the clerk's spreadsheet.
+import csv
+import time { Date }
+import unicode
+import ./plan { Plan }
+import ./problem { Problem }
+import ./timeline { Entry, Figure, Timeline }
+
+pub data Row { employee: Text, date: Date, fact: Text, value: Text, note: Text }
+
+pub data Employee {
+  name: Text,
+  first_day: Date,                         // The earliest date in their rows.
+  timelines: Map<Text, Timeline> = Map(),  // By the name of the fact or event.
+}
+
+pub type Facts {
+  pub readonly rows: List<Row> = [],
+  employees: Map<Text, Employee> = Map(),  // By `unicode.name_key`.
+}
+
+pub fn Facts.new() -> Facts { Facts {} }
+
+pub fn parse(text: Str, plan: Plan) -> Facts {
+  var facts = Facts.new()
+  {
+    var reader = csv.named_reader(text, ',')
+    reader.rename_columns(name => name.trim().lower_ascii())
+    if not ["employee", "date", "fact", "value"].all(name => reader.names.has(name)) {
+      fail Problem("the first row has to name the columns employee, date, fact and value")
+    }
+
+    while reader.next() {
+      if reader.row.all(cell => cell.is_blank()) { continue }
+      facts.add(read_row(reader), plan) catch e { fail e.at("line {reader.line}") }
+    }
+  } catch csv.ParseError(error) {
+    fail Problem("{error.kind.message()}").at("line {error.line}")
+  }
+
+  facts
+}
+
+fn read_row(reader: csv.Reader) -> Row {
+  date = cell(reader, "date")
+  Row {
+    employee: cell(reader, "employee"),
+    date: Date.parse(date) else fail Problem("`{date}` isn't a date such as 2026-01-31"),
+    fact: cell(reader, "fact"),
+    value: cell(reader, "value"),
+    note: cell(reader, "note"),
+  }
+}
+
+// Only the column of notes can be missing. Any run of spaces or line breaks becomes one space.
+fn cell(reader: csv.Reader, column: Str) -> Text {
+  unicode.trim(reader.get(column) else "").words().list().join(" ")
+}
+
+// A row that would be ignored or counted twice is refused, since either would misstate someone's
+// pay.
+pub fn Facts.add(edit self, row: Row, plan: Plan) {
+  if row.employee.is_empty() { fail Problem("the employee is missing") }
+  check_fact(row, plan)
+  figure = Figure.parse(row.value)
+    else fail Problem("`{row.value}` isn't a number such as 1200, 0.5 or 6%")
+
+  edit employee = @employees.get_or_insert(unicode.name_key(row.employee), Employee {
+    name: row.employee,
+    first_day: row.date,
+  })
+
+  if employee.name != row.employee {
+    fail Problem("`{row.employee}` is spelled `{employee.name}` in an earlier row")
+  }
+
+  edit timeline = employee.timelines.get_or_insert(row.fact, Timeline.new())
+  if not timeline.add(Entry { date: row.date, figure, note: row.note }) {
+    fail Problem(
+      "{row.employee} already has a row for {row.fact} on {row.date}, so change that one"
+    )
+  }
+
+  if row.date < employee.first_day { employee.first_day = row.date }
+  @rows.push(row)
+}
+
+fn check_fact(row: Row, plan: Plan) {
+  match plan.definitions.get(row.fact)?.meaning {
+    some(:fact(_)) => {}
+    some(:event) => if row.date < plan.calendar.first_day {
+      fail Problem(
+        "this {row.fact} is before the first period, which begins on {plan.calendar.first_day}"
+      )
+    }
+    else => fail Problem("the plan has no fact or event called `{row.fact}`")
+  }
+}
+
+pub fn Facts.names(self) -> List<Text> { @employees.map((_, employee) => employee.name).sorted() }
+
+pub fn Facts.employee(self, name: Str) -> read Employee? {
+  employee = try @employees.get(unicode.name_key(name))
+  if employee.name == name { employee } else { none }
+}

@@ -1,0 +1,49 @@
+import ./helpers { date }
+
+fn read(text: Str) -> Facts {
+  rules = "periods monthly from 2026-01-01 fact salary event bonus contribution saving = bonus"
+  parse(text, plan.parse(rules))
+}
+
+// These rows begin on line 2.
+fn complaint(rows: Str) -> Text {
+  _ = read("employee,date,fact,value\n{rows}") catch e { return e.message }
+  "it was accepted"
+}
+
+test "a spreadsheet's export is read" {
+  facts = read(
+    "\u{feff}Date, Employee,Fact,Value,Note,Team\r\n"
+      + "2026-03-01,\"Ng, Zoë\",salary, 66000 ,\"raise,\nat last\",Sales\r\n"
+      + ",,,,,\r\n"
+      + "2019-05-01,\"Ng,  Zoë\",salary,60000,,\r\n"
+      + "2026-03-01,Ann,bonus,-5.50,,\r\n"
+  )
+
+  expect facts.names() == ["Ann", "Ng, Zoë"]
+  expect facts.employee("Ng, Zoë")?.first_day == date("2019-05-01")
+  expect facts.employee("ann") is none
+  expect facts.rows[0].value == "66000"
+  expect facts.rows[0].note == "raise, at last"
+}
+
+test "a row that can't be used is refused, with its line" {
+  expect complaint(",2026-01-01,salary,1") == "line 2: the employee is missing"
+  expect complaint("Ann,1/2/26,salary,1") == "line 2: `1/2/26` isn't a date such as 2026-01-31"
+  expect complaint("Ann,2026-01-01,wage,1") == "line 2: the plan has no fact or event called `wage`"
+  expect complaint("Ann,2026-01-01,saving,1").ends_with("no fact or event called `saving`")
+  expect complaint("Ann,2026-01-01,salary,") == "line 2: `` isn't a number such as 1200, 0.5 or 6%"
+  expect complaint("Ann,2026-01-01,salary,60,000").starts_with("line 2: ")
+  expect complaint("Ann,2025-12-31,bonus,1")
+    == "line 2: this bonus is before the first period, which begins on 2026-01-01"
+}
+
+test "a row that's pasted twice, or under another spelling, is refused" {
+  expect complaint("Ann,2026-01-01,bonus,1\nAnn,2026-01-01,bonus,1")
+    == "line 3: Ann already has a row for bonus on 2026-01-01, so change that one"
+  expect complaint("Ann,2026-01-01,bonus,1\nANN,2026-01-02,bonus,1")
+    == "line 3: `ANN` is spelled `Ann` in an earlier row"
+}
+
+// Taking an empty file for "no employees" would reverse every contribution.
+expect read(each("", "Ann,2026-01-01,salary,1")) fails Problem { .. }
