@@ -2,6 +2,7 @@
 import csv
 import time { Date }
 import unicode
+import ./calendar { Period }
 import ./plan { Plan }
 import ./problem { Problem }
 import ./timeline { Entry, Figure, Timeline }
@@ -12,6 +13,15 @@ pub data Employee {
   name: Text,
   first_day: Date,                         // The earliest date in their rows.
   timelines: Map<Text, Timeline> = Map(),  // By the name of the fact or event.
+}
+
+// Returns the row for a fact that's in force on a day.
+pub fn Employee.entry_on(self, fact: Str, day: Date) -> read Entry? {
+  (try @timelines.get(fact)).on(day)
+}
+
+pub fn Employee.entries_during(self, fact: Str, period: Period) -> [Entry] {
+  if @timelines.get(fact) is some(timeline) { timeline.during(period) } else { [] }
 }
 
 pub type Facts {

@@ -58,6 +58,8 @@ fn divide_evenly(n: Integer, divisor: Integer) -> Integer {
   division.quotient
 }
 
+pub fn Fraction.is_zero(self) -> Bool { @top.is_zero() }
+
 pub fn Fraction.plus(self, other: Fraction) -> Fraction {
   claim result.equals(
     @top.value() * other.bottom.value() + other.top.value() * @bottom.value(),

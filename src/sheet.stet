@@ -1,0 +1,212 @@
+// Works out a plan's amounts for one employee, period by period. Nothing here knows what was paid,
+// so the answer is always what the facts would have given from the start.
+import time { Date }
+import ./calendar { Period }
+import ./facts { Employee }
+import ./formula { Formula, Operator, Sampling, Scope }
+import ./fraction { Fraction }
+import ./money { Money }
+import ./plan { Plan }
+import ./problem { Problem }
+import ./timeline { Figure }
+
+// One employee's workings for one period. Its maps go by the names of the plan's amounts.
+pub data Sheet {
+  period: Period,
+  year: Int,
+  is_on_payroll: Bool,
+  earlier: Map<Text, Totals>,
+  amounts: Map<Text, Money> = Map(),
+}
+
+// What an amount came to before a period.
+pub data Totals { previous: Money = 0, this_year: Money = 0, ever: Money = 0 }
+
+pub fn Totals.over(self, scope: Scope) -> Money {
+  match scope {
+    :previous => @previous
+    :earlier_this_year => @this_year
+    :earlier_ever => @ever
+  }
+}
+
+// Returns the totals for the next period, after one in which the amount was `latest`.
+fn Totals.advanced(self, latest: Money, is_new_year: Bool) -> Totals {
+  Totals {
+    previous: latest,
+    this_year: if is_new_year { 0 } else { money.add(@this_year, latest) },
+    ever: money.add(@ever, latest),
+  }
+}
+
+// Returns a sheet for each period. The periods have to be the plan's, from its first.
+pub fn calculate(plan: Plan, employee: Employee, periods: [Period]) -> List<Sheet> {
+  var sheets = List<Sheet>()
+  for period in periods {
+    year = plan.calendar.year_of(period)
+    earlier = totals_before(plan, sheets.last(), year) catch e {
+      fail e.at("{employee.name}, {period}")
+    }
+
+    is_on_payroll = employee.first_day <= period.last
+    var work = Work { plan, employee, sheet: Sheet { period, year, is_on_payroll, earlier } }
+    work.fill()
+    sheets.push(take work.sheet)
+  }
+
+  sheets
+}
+
+fn totals_before(plan: Plan, last_sheet: read Sheet?, year: Int) -> Map<Text, Totals> {
+  var totals = Map<Text, Totals>()
+  for name, definition in plan.definitions {
+    if definition.meaning is not :amount(_) { continue }
+    totals[name] = if last_sheet is some(last) {
+      last.earlier[name].advanced(last.amounts[name], last.year != year)
+    } else {
+      Totals {}
+    }
+  }
+
+  totals
+}
+
+// Returns a fact's or a rate's value on a day. That's none before a rate's first date.
+pub fn figure_on(plan: Plan, employee: Employee, name: Str, day: Date) -> read Figure? {
+  match plan.definitions[name].meaning {
+    :fact(default) => if employee.entry_on(name, day) is some(entry) {
+      entry.figure
+    } else {
+      default
+    }
+    :rate(steps) => (try steps.on(day)).figure
+    :event | :helper(_) | :amount(_) => panic("only facts and rates have figures")
+  }
+}
+
+// A sheet that's being filled in.
+type Work {
+  plan: read Plan,
+  employee: read Employee,
+  sheet: Sheet,
+  helpers: Map<(Text, Date), Fraction> = Map(),  // So that each is worked out once for a day.
+}
+
+fn Work.fill(edit self) {
+  for name, definition in @plan.definitions {
+    :amount(amount) = definition.meaning else continue
+    @sheet.amounts[name] = if not @sheet.is_on_payroll {
+      0
+    } else {
+      @for_period(amount.formula).nearest_cent() catch e {
+        fail e.at("{name} for {@employee.name}, {@sheet.period}")
+      }
+    }
+  }
+}
+
+// The plan's check has made sure that the day doesn't matter.
+fn Work.for_period(edit self, body: Formula) -> Fraction {
+  @value(body, @sheet.period.last) catch TooDeep(_) { fail plan.too_deep() }
+}
+
+fn Work.value(edit self, body: Formula, day: Date) -> Fraction {
+  max_depth 2000
+
+  match body {
+    :number(number) => number
+    :name(name) => @look_up(name, day)
+    :period_days => fraction.whole(@sheet.period.days())
+    :operation(operator, left, right) => apply(operator, @value(left, day), @value(right, day))
+    :choice(condition, if_true, if_false) => {
+      if @value(condition, day).is_zero() { @value(if_false, day) } else { @value(if_true, day) }
+    }
+    :sample(sampling, inner) => @sample(sampling, inner)
+    :total(scope, name) => fraction.of_money(@sheet.earlier[name].over(scope))
+  }
+}
+
+fn Work.look_up(edit self, name: Str, day: Date) -> Fraction {
+  match @plan.definitions[name].meaning {
+    :fact(_) | :rate(_) => {
+      figure = figure_on(@plan, @employee, name, day)
+        else fail Problem("the rate {name} has no value for {day}")
+      figure.value
+    }
+    :event => {
+      var sum = fraction.whole(0)
+      for event in @employee.entries_during(name, @sheet.period) {
+        sum = sum.plus(event.figure.value)
+      }
+
+      sum
+    }
+    :helper(body) => {
+      key = (Text(name), day)
+      if @helpers.get(key) is some(known) { return known }
+      value = @value(body, day)
+      @helpers[key] = value
+      value
+    }
+    :amount(_) => fraction.of_money(@sheet.amounts[name])
+  }
+}
+
+fn Work.sample(edit self, sampling: Sampling, body: Formula) -> Fraction {
+  match sampling {
+    :at_start => @value(body, @sheet.period.first)
+    :at_end => @value(body, @sheet.period.last)
+    :prorate => @average(body, only_weekdays: false)
+    :prorate_weekdays => @average(body, only_weekdays: true)
+  }
+}
+
+// Averages a formula over the period's days, taking each stretch in which nothing changes at once.
+fn Work.average(edit self, body: Formula, only_weekdays: Bool) -> Fraction {
+  var sum = fraction.whole(0), all_days = 0
+  for stretch in @sheet.period.cut_at(@days_of_change()) {
+    days = if only_weekdays { stretch.weekdays() } else { stretch.days() }
+    if days == 0 { continue }
+    sum = sum.plus(@value(body, stretch.first).times(fraction.whole(days)))
+    all_days += days
+  }
+
+  sum.times(fraction.ratio(1, all_days))
+}
+
+// Lists the days in the period on which any fact or rate takes a new value.
+fn Work.days_of_change(self) -> List<Date> {
+  var days = List<Date>()
+  for name, definition in @plan.definitions {
+    entries = match definition.meaning {
+      :fact(_) => @employee.entries_during(name, @sheet.period)
+      :rate(steps) => steps.during(@sheet.period)
+      :event | :helper(_) | :amount(_) => continue
+    }
+
+    for entry in entries { days.push(entry.date) }
+  }
+
+  days
+}
+
+fn apply(operator: Operator, left: Fraction, right: Fraction) -> Fraction {
+  match operator {
+    :add => left.plus(right)
+    :subtract => left.plus(right.negated())
+    :multiply => left.times(right)
+    :divide => left.times(right.inverse() else fail Problem("the formula divides by zero"))
+    :min => if left.compare(right) <= 0 { left } else { right }
+    :max => if left.compare(right) >= 0 { left } else { right }
+    :less => truth(left.compare(right) < 0)
+    :at_most => truth(left.compare(right) <= 0)
+    :equal => truth(left.compare(right) == 0)
+    :unequal => truth(left.compare(right) != 0)
+    :at_least => truth(left.compare(right) >= 0)
+    :greater => truth(left.compare(right) > 0)
+  }
+}
+
+fn truth(is_true: Bool) -> Fraction {
+  fraction.whole(if is_true { 1 } else { 0 })
+}

@@ -1,0 +1,102 @@
+const preamble = """
+  periods monthly from 2026-11-01
+  fact salary
+  fact share default 3%
+  event bonus
+  rate boost 1 from 2026-11-01  2 from 2026-12-22
+  """
+
+// Returns Ann's `x` for November to February, or else what went wrong.
+fn amounts(definitions: Str, rows: [Str] = ["2020-01-01,salary,36000"]) -> Text {
+  {
+    rules = plan.parse("{preamble}\n{definitions}")
+    lines = rows.map(row => "Ann,{row}").join("\n")
+    known = facts.parse("employee,date,fact,value\n{lines}", rules)
+    ann = known.employee("Ann") else panic("Ann has a row")
+    calculate(rules, ann, rules.calendar.periods(4)).map(sheet => "{sheet.amounts["x"]}").join(" ")
+  } catch e {
+    e.message
+  }
+}
+
+fn value_of(body: Str) -> Text { amounts("contribution x = {body}").cut(' ').0 }
+
+test "arithmetic is exact until an amount is rounded" {
+  expect value_of("1 / 3 * 3 + 2 * -4 - 1") == "-8.00"
+  expect value_of("1.005") == "1.01"
+  expect value_of("min(3, 1, 2) + max(10, 30, 20)") == "31.00"
+  expect amounts("let third = 1 / 3 contribution x = third * 3").starts_with("1.00")
+  expect amounts("amount third = 1 / 3 contribution x = third * 3").starts_with("0.99")
+}
+
+test "each comparison is right below, at and above its bound" {
+  (sign, expected) =
+    each(("<", "100"), ("<=", "110"), ("=", "010"), ("<>", "101"), (">=", "011"), (">", "001"))
+  expect [1, 2, 3].map(n => Text(value_of("if {n} {sign} 4 / 2 then 1 else 0")[..1])).join("")
+    == expected
+}
+
+test "`and` binds tighter than `or`, and what doesn't matter isn't worked out" {
+  expect value_of("if 1 = 1 or 1 = 2 and 1 = 2 then 1 else 2") == "1.00"
+  expect value_of("if 1 = 2 and 1 / 0 = 1 then 1 / 0 else if 1 = 1 or 1 / 0 = 1 then 2 else 3")
+    == "2.00"
+}
+
+test "a partial period is prorated by the day" {
+  hired_and_left = ["2026-11-21,salary,36000", "2027-02-08,salary,0"]
+  expect amounts("contribution x = prorate(salary / 12)", hired_and_left)
+    == "1000.00 3000.00 3000.00 750.00"
+
+  // That's 6 of November's 21 weekdays, and 5 of February's 20.
+  expect amounts("contribution x = prorate_weekdays(salary / 12)", hired_and_left)
+    == "857.14 3000.00 3000.00 750.00"
+  expect amounts("contribution x = prorate(salary / 360) * period_days")
+    == "3000.00 3100.00 3100.00 2800.00"
+}
+
+test "a rate and a fact that change on different days are multiplied day by day" {
+  rows = ["2026-11-01,salary,31", "2026-12-12,salary,310"]
+  expect amounts("let daily = salary * boost contribution x = prorate(daily)", rows)
+    == "31.00 311.00 620.00 620.00"
+}
+
+test "a fact has its default until its first row" {
+  rows = ["2026-11-01,salary,1", "2026-12-31,share,5%"]
+  expect amounts("contribution x = 100 * at_start(share)", rows) == "3.00 3.00 5.00 5.00"
+  expect amounts("contribution x = 100 * at_end(share)", rows) == "3.00 5.00 5.00 5.00"
+}
+
+test "events are added up over their own period" {
+  rows = ["2026-11-30,bonus,1", "2026-12-01,bonus,20", "2026-12-31,bonus,300", "9999-01-01,bonus,5"]
+  expect amounts("contribution x = bonus", rows) == "1.00 320.00 0.00 0.00"
+}
+
+test "nothing is due before the period of an employee's first row" {
+  expect amounts("contribution x = 25", ["2026-12-31,salary,1"]) == "0.00 25.00 25.00 25.00"
+}
+
+test "running totals cover earlier periods, and the year's starts again" {
+  expect amounts("contribution x = previous(x) + 1") == "1.00 2.00 3.00 4.00"
+  expect amounts("contribution x = earlier_this_year(y) amount y = 5") == "0.00 5.00 0.00 5.00"
+  expect amounts("contribution x = earlier_ever(y) amount y = 5") == "0.00 5.00 10.00 15.00"
+}
+
+test "what can't be worked out says for whom and when" {
+  expect amounts("contribution x = 1 / (period_days - 31)")
+    == "x for Ann, 2026-12-01 to 2026-12-31: the formula divides by zero"
+  expect amounts("rate late 1 from 2026-11-02 contribution x = prorate(late)")
+    == "x for Ann, 2026-11-01 to 2026-11-30: the rate late has no value for 2026-11-01"
+  expect amounts("contribution x = 1{"0".repeat(17)}").ends_with("too large to count in cents")
+  expect amounts("contribution x = 9{"0".repeat(16)}").ends_with("too large to count in cents")
+}
+
+test "a long chain of helpers neither hangs nor overflows the stack" {
+  expect amounts(helper_chain(100)).starts_with("1.00")
+  expect amounts(helper_chain(3000)).ends_with("nested too deeply")
+}
+
+fn helper_chain(count: Int) -> Text {
+  var text = "let h0 = 1\n"
+  for n in 0..count { text.add("let h{n + 1} = max(h{n}, h{n})\n") }
+  text + "contribution x = h{count}"
+}
