@@ -2,6 +2,7 @@
 import scan { Scanner }
 import time { Date }
 import ./calendar { Calendar, Frequency, YearStart }
+import ./cap { Span }
 import ./formula { Formula, eat_keyword, expect_keyword, read_date, read_name, read_word }
 import ./fraction
 import ./problem { Problem }
@@ -15,7 +16,9 @@ pub type Meaning =
   | amount(Amount)
 
 // Money, which is worked out once for each period and rounded to the cent.
-pub data Amount { formula: Formula, is_contribution: Bool }
+pub data Amount { formula: Formula, caps: List<Cap>, is_contribution: Bool }
+
+pub data Cap { limit: Formula, span: Span }
 
 // `source` is the definition on one line, without comments.
 pub data Definition { meaning: Meaning, line: Int, source: Text }
@@ -126,7 +129,16 @@ fn read_formula(edit input: Scanner) -> Formula {
 }
 
 fn read_amount(edit input: Scanner, is_contribution: Bool) -> Amount {
-  Amount { formula: read_formula(edit input), is_contribution }
+  var amount = Amount { formula: read_formula(edit input), caps: [], is_contribution }
+  while eat_keyword(edit input, "cap") {
+    limit = formula.read(edit input)
+    expect_keyword(edit input, "per")
+    span = Span.from_name(read_word(edit input))
+      else fail input.error("expected period, year or lifetime")
+    amount.caps.push(Cap { limit, span })
+  }
+
+  amount
 }
 
 fn Plan.check(self) {
@@ -153,15 +165,18 @@ fn Plan.check_meaning(self, meaning: Meaning, is_dated: Map<Text, Bool>) -> Bool
     :event => false
     :helper(body) => @check_formula(body, is_dated) is not none
     :amount(amount) => {
-      if @check_formula(amount.formula, is_dated) is some(name) {
-        fail Problem(
-          "`{name}` can change during a period, so put it inside prorate(), at_start() or at_end()"
-        )
-      }
-
+      @check_undated(amount.formula, is_dated)
+      for each_cap in amount.caps { @check_undated(each_cap.limit, is_dated) }
       false
     }
   }
+}
+
+fn Plan.check_undated(self, body: Formula, is_dated: Map<Text, Bool>) {
+  name = @check_formula(body, is_dated) else return
+  fail Problem(
+    "`{name}` can change during a period, so put it inside prorate(), at_start() or at_end()"
+  )
 }
 
 // Returns a name that makes the formula depend on the day, if there is one.

@@ -51,6 +51,8 @@ test "a mistake in a definition is refused, with its line" {
   expect complaint_about("fact a\nevent a") == "line 3: `a` is already defined, on line 2"
   expect complaint_about("let a = a + 1") == "line 2: `a` isn't defined above this formula"
   expect complaint_about("let a = b\nlet b = 1") == "line 2: `b` isn't defined above this formula"
+  expect complaint_about("amount a = 1 cap 2 per day")
+    == "line 2: expected period, year or lifetime"
   expect complaint_about("let a = 1 2").starts_with("line 2: expected an operator, or fact")
   expect complaint_about("rate a 1,000 from 2026-01-01").starts_with("line 2: expected a number")
   expect complaint_about("rate a 1 from 2026-01-01\n2 from 2026-01-01")
@@ -63,6 +65,7 @@ test "an amount has to say which days of a dated value count" {
   advice = "can change during a period, so put it inside prorate(), at_start() or at_end()"
   expect complaint_about("fact a\namount b = a") == "line 3: `a` {advice}"
   expect complaint_about("fact a\nlet b = a / 12\namount c = b") == "line 4: `b` {advice}"
+  expect complaint_about("fact a\namount b = 1 cap a per year") == "line 3: `a` {advice}"
   expect complaint_about("fact a\nlet b = at_end(a)\ncontribution c = b") == "it was accepted"
 }
 

@@ -2,11 +2,12 @@
 // so the answer is always what the facts would have given from the start.
 import time { Date }
 import ./calendar { Period }
+import ./cap { Limit, Span }
 import ./facts { Employee }
 import ./formula { Formula, Operator, Sampling, Scope }
 import ./fraction { Fraction }
 import ./money { Money }
-import ./plan { Plan }
+import ./plan { Amount, Plan }
 import ./problem { Problem }
 import ./timeline { Figure }
 
@@ -17,7 +18,11 @@ pub data Sheet {
   is_on_payroll: Bool,
   earlier: Map<Text, Totals>,
   amounts: Map<Text, Money> = Map(),
+  cuts: Map<Text, Cut> = Map(),
 }
+
+// What an amount would have been, and the cap that held it back.
+pub data Cut { wanted: Money, limit: Limit }
 
 // What an amount came to before a period.
 pub data Totals { previous: Money = 0, this_year: Money = 0, ever: Money = 0 }
@@ -27,6 +32,14 @@ pub fn Totals.over(self, scope: Scope) -> Money {
     :previous => @previous
     :earlier_this_year => @this_year
     :earlier_ever => @ever
+  }
+}
+
+fn Totals.within(self, span: Span) -> Money {
+  match span {
+    :period => 0
+    :year => @this_year
+    :lifetime => @ever
   }
 }
 
@@ -95,14 +108,27 @@ type Work {
 fn Work.fill(edit self) {
   for name, definition in @plan.definitions {
     :amount(amount) = definition.meaning else continue
-    @sheet.amounts[name] = if not @sheet.is_on_payroll {
-      0
-    } else {
-      @for_period(amount.formula).nearest_cent() catch e {
+    if @sheet.is_on_payroll {
+      @fill_amount(name, amount) catch e {
         fail e.at("{name} for {@employee.name}, {@sheet.period}")
       }
+    } else {
+      @sheet.amounts[name] = 0
     }
   }
+}
+
+fn Work.fill_amount(edit self, name: Str, amount: Amount) {
+  wanted = @for_period(amount.formula).nearest_cent()
+  var limits = List<Limit>()
+  for rule in amount.caps {
+    most = @for_period(rule.limit).cent_below()
+    limits.push(Limit { span: rule.span, most, used: @sheet.earlier[name].within(rule.span) })
+  }
+
+  capped = cap.apply(wanted, limits)
+  @sheet.amounts[name] = capped.amount
+  if capped.limit is some(limit) { @sheet.cuts[name] = Cut { wanted, limit } }
 }
 
 // The plan's check has made sure that the day doesn't matter.
@@ -111,7 +137,7 @@ fn Work.for_period(edit self, body: Formula) -> Fraction {
 }
 
 fn Work.value(edit self, body: Formula, day: Date) -> Fraction {
-  max_depth 2000
+  max_depth 1300
 
   match body {
     :number(number) => number

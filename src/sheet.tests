@@ -81,6 +81,26 @@ test "running totals cover earlier periods, and the year's starts again" {
   expect amounts("contribution x = earlier_ever(y) amount y = 5") == "0.00 5.00 10.00 15.00"
 }
 
+test "a cap covers a period, a year or a lifetime" {
+  expect amounts("contribution x = 100 cap 70 per period") == "70.00 70.00 70.00 70.00"
+  expect amounts("contribution x = 100 cap 130 per year") == "100.00 30.00 100.00 30.00"
+  expect amounts("contribution x = 100 cap 230 per lifetime") == "100.00 100.00 30.00 0.00"
+  expect amounts("contribution x = 100 cap 130 per year cap 90 per period cap 240 per lifetime")
+    == "90.00 40.00 90.00 20.00"
+}
+
+test "a cap can be dated, and rounding never exceeds it" {
+  expect amounts("contribution x = 100 cap 60 * at_end(boost) per year")
+    == "60.00 60.00 100.00 20.00"
+  expect amounts("contribution x = 100 cap 2 / 3 per year") == "0.66 0.00 0.66 0.00"
+}
+
+test "later formulas see the capped amount, and a refund makes room" {
+  rows = ["2026-11-01,bonus,500", "2026-12-01,bonus,-30", "2027-01-01,bonus,500"]
+  expect amounts("amount y = bonus cap 100 per lifetime contribution x = y / 2", rows)
+    == "50.00 -15.00 15.00 0.00"
+}
+
 test "what can't be worked out says for whom and when" {
   expect amounts("contribution x = 1 / (period_days - 31)")
     == "x for Ann, 2026-12-01 to 2026-12-31: the formula divides by zero"
