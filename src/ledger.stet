@@ -1,0 +1,93 @@
+// What the closed runs have paid, and what the next one has to post to make that right.
+import time { Date }
+import ./calendar { Period }
+import ./money { Money }
+
+// One employee's contribution for the period that ends on a day.
+pub data Account { employee: Text, period_end: Date, contribution: Text }
+
+// In the run for the account's own period this is the original amount, and in a later one it's an
+// adjustment.
+pub data Posting { account: Account, amount: Money }
+
+pub data Run { period: Period, postings: List<Posting> }
+
+// An account that's missing has a balance of zero.
+pub type Balances = Map<Account, Money>
+
+pub fn balance(balances: Balances, account: Account) -> Money { balances.get(account) else 0 }
+
+pub spec fn cents_in(balances: Balances, account: Account) -> Int {
+  if balances.get(account) is some(amount) { amount.units } else { 0 }
+}
+
+pub spec fn cents_posted(postings: [Posting], account: Account) -> Int {
+  postings.sum(posting => if posting.account == account { posting.amount.units } else { 0 })
+}
+
+// The original amount plus all of its adjustments.
+pub spec fn cents_paid(runs: [Run], account: Account) -> Int {
+  runs.sum(run => cents_posted(run.postings, account))
+}
+
+pub fn paid_by(runs: [Run]) -> Balances {
+  claim if succeeds {
+    every account: Account { cents_in(result, account) == cents_paid(runs, account) }
+  }
+
+  var paid = Balances()
+  for at, run in runs {
+    invariant every account: Account { cents_in(paid, account) == cents_paid(runs[..at], account) }
+
+    post(edit paid, run.postings)
+  }
+
+  paid
+}
+
+fn post(edit balances: Balances, postings: [Posting]) {
+  claim if succeeds {
+    every account: Account {
+      cents_in(balances, account)
+        == cents_in(old balances, account) + cents_posted(postings, account)
+    }
+  }
+
+  for at, posting in postings {
+    invariant every account: Account {
+      cents_in(balances, account)
+        == cents_in(old balances, account) + cents_posted(postings[..at], account)
+    }
+
+    balances[posting.account] = money.add(balance(balances, posting.account), posting.amount)
+  }
+}
+
+// Returns the postings that take each account from what was paid to what's due.
+pub fn settle(paid: Balances, due: Balances) -> List<Posting> {
+  claim if succeeds {
+    every account: Account {
+      cents_in(paid, account) + cents_posted(result, account) == cents_in(due, account)
+    }
+  }
+
+  // Only differences are posted, and each is posted whole.
+  claim if succeeds {
+    every posting in result {
+      posting.amount != 0
+        and posting.amount.units == cents_in(due, posting.account) - cents_in(paid, posting.account)
+    }
+  }
+
+  // An account that's no longer due at all has to be reversed, so the paid ones count too.
+  var accounts = Set.of(due.keys())
+  accounts.extend(paid.keys())
+
+  var postings = List<Posting>()
+  for account in accounts {
+    amount = money.subtract(balance(due, account), balance(paid, account))
+    if amount != 0 { postings.push(Posting { account, amount }) }
+  }
+
+  postings
+}
