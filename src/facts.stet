@@ -26,7 +26,7 @@ pub fn Employee.entries_during(self, fact: Str, period: Period) -> [Entry] {
 
 pub type Facts {
   pub readonly rows: List<Row> = [],
-  employees: Map<Text, Employee> = Map(),  // By `unicode.name_key`.
+  pub readonly employees: Map<Text, Employee> = Map(),  // By `unicode.name_key`.
 }
 
 pub fn Facts.new() -> Facts { Facts {} }
@@ -106,8 +106,6 @@ fn check_fact(row: Row, plan: Plan) {
     else => fail Problem("the plan has no fact or event called `{row.fact}`")
   }
 }
-
-pub fn Facts.names(self) -> List<Text> { @employees.map((_, employee) => employee.name).sorted() }
 
 pub fn Facts.employee(self, name: Str) -> read Employee? {
   employee = try @employees.get(unicode.name_key(name))

@@ -20,7 +20,7 @@ test "a spreadsheet's export is read" {
       + "2026-03-01,Ann,bonus,-5.50,,\r\n"
   )
 
-  expect facts.names() == ["Ann", "Ng, Zoë"]
+  expect facts.employees.map((_, employee) => employee.name) == ["Ng, Zoë", "Ann"]
   expect facts.employee("Ng, Zoë")?.first_day == date("2019-05-01")
   expect facts.employee("ann") is none
   expect facts.rows[0].value == "66000"

@@ -10,7 +10,11 @@ pub data Account { employee: Text, period_end: Date, contribution: Text }
 // adjustment.
 pub data Posting { account: Account, amount: Money }
 
-pub data Run { period: Period, postings: List<Posting> }
+pub data Run {
+  period: Period,
+  contributions: List<Text>,  // In the plan's order.
+  postings: List<Posting>,
+}
 
 // An account that's missing has a balance of zero.
 pub type Balances = Map<Account, Money>

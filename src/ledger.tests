@@ -7,7 +7,7 @@ fn savings(amounts: [(Text, Money)]) -> Balances {
 }
 
 fn run_of(take postings: List<Posting>) -> Run {
-  Run { period: calendar.single_day(date("2026-01-31")), postings }
+  Run { period: calendar.single_day(date("2026-01-31")), contributions: ["saving"], postings }
 }
 
 test "only differences are posted, including for accounts that are new or gone" {

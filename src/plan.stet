@@ -27,6 +27,11 @@ pub data Definition { meaning: Meaning, line: Int, source: Text }
 // totals, and no amount depends on the day.
 pub type Plan { pub readonly calendar: Calendar, pub readonly definitions: Map<Text, Definition> }
 
+pub fn Plan.contributions(self) -> List<Text> {
+  @definitions.keys()
+    .filter(name => @definitions[name].meaning is :amount(it) and it.is_contribution)
+}
+
 const figure_characters = ascii_set("0123456789_.,%-")
 
 pub fn parse(text: Str) -> Plan {
@@ -153,9 +158,7 @@ fn Plan.check(self) {
     }
   }
 
-  if not @definitions.any((_, it) => it.meaning is :amount(amount) and amount.is_contribution) {
-    fail Problem("the plan has no contribution")
-  }
+  if @contributions().is_empty() { fail Problem("the plan has no contribution") }
 }
 
 // Returns whether what's defined can change from day to day.

@@ -1,0 +1,61 @@
+import ./facts
+import ./plan
+
+const rules = """
+  periods monthly from 2026-01-01
+  fact salary
+  contribution saving = prorate(salary / 12) * 10% cap 1000 per year
+  """
+
+const hired = "Ann,2026-01-01,salary,36000"
+
+fn next_run(plan_text: Str, rows: Str, closed: [Run]) -> Run {
+  parsed = plan.parse(plan_text)
+  prepare(parsed, facts.parse("employee,date,fact,value\n{rows}", parsed), closed)
+}
+
+fn closed_runs(count: Int) -> List<Run> {
+  var closed = List<Run>()
+  for _ in 0..count { closed.push(next_run(rules, hired, closed)) }
+  closed
+}
+
+fn Run.summary(self) -> Text {
+  @postings.map(it => "{it.account.period_end.month}:{it.amount}").sorted().join(" ")
+}
+
+test "with no news, a run pays only its own period" {
+  expect closed_runs(5).map(run => run.summary())
+    == ["1:300.00", "2:300.00", "3:300.00", "4:100.00", ""]
+}
+
+test "a backdated raise adjusts its own periods, and the one where the cap was reached" {
+  raised = "{hired}\nAnn,2026-02-15,salary,42000"
+  var closed = closed_runs(4)
+  closed.push(next_run(rules, raised, closed))
+  expect closed[4].summary() == "2:25.00 3:50.00 4:-75.00"
+  expect next_run(rules, raised, closed).summary() == ""
+}
+
+test "withdrawing a correction reverses its adjustments" {
+  var closed = closed_runs(1)
+  closed.push(next_run(rules, "Ann,2026-01-01,salary,48000", closed))
+  expect closed[1].summary() == "1:100.00 2:400.00"
+  expect next_run(rules, hired, closed).summary() == "1:-100.00 2:-100.00 3:300.00"
+}
+
+test "an employee whose rows are all removed is reversed" {
+  expect next_run(rules, "", closed_runs(2)).summary() == "1:-300.00 2:-300.00"
+}
+
+test "a change to the plan is a correction too" {
+  expect next_run(rules.replace("10%", "11%"), hired, closed_runs(1)).summary()
+    == "1:30.00 2:330.00"
+}
+
+test "the closed runs have to be the plan's periods, with none missing" {
+  closed = closed_runs(3)
+  expect next_run(rules.replace("monthly", "weekly"), hired, closed) fails Problem { .. }
+  expect next_run(rules, hired, closed[1..]) fails Problem { .. }
+  expect next_run(rules, hired, [closed[0], closed[2]]) fails Problem { .. }
+}
