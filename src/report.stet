@@ -1,0 +1,91 @@
+// Lays out a pay run for the clerk.
+import time { Date }
+import unicode
+import ./ledger { Posting, Run }
+import ./money { Money }
+
+pub type Status = preview | closed
+
+// A table with a label and then a column for each contribution, and lines of text between its rows.
+type Page { contributions: List<Text>, lines: List<Line> = [] }
+type Line = row(List<Text>) | text(Text)
+
+pub fn of_run(run: Run, status: Status) -> Text {
+  var page = Page { contributions: run.contributions }
+
+  // A contribution that's been taken out of the plan still needs a column when it's reversed.
+  for posting in run.postings { page.contributions.push_unique(posting.account.contribution) }
+
+  page.add_text(match status {
+    :preview => "Pay run for {run.period} (preview, not closed)"
+    :closed => "Pay run for {run.period} (closed)"
+  })
+
+  postings = run.postings.group_by(posting => posting.account.employee)
+  for employee in postings.keys().sorted() {
+    page.add_employee(employee, run.period.last, postings[employee])
+  }
+
+  page.add_heading("All employees")
+  page.add_sums("This period", run.postings.filter(it => it.account.period_end == run.period.last))
+  page.add_changes(
+    "Adjustments",
+    run.postings.filter(it => it.account.period_end != run.period.last),
+  )
+  page.add_sums("Due in this run", run.postings)
+  page.text()
+}
+
+fn Page.add_employee(edit self, employee: Str, current: Date, postings: [Posting]) {
+  @add_heading(employee)
+  @add_sums("This period", postings.filter(posting => posting.account.period_end == current))
+
+  by_period = postings.group_by(posting => posting.account.period_end)
+  earlier = by_period.keys().filter(period_end => period_end != current).sorted()
+  for period_end in earlier {
+    @add_changes("Adjustment for period ending {period_end}", by_period[period_end])
+  }
+
+  if not earlier.is_empty() { @add_sums("Due in this run", postings) }
+}
+
+fn Page.add_text(edit self, take text: Text) { @lines.push(:text(text)) }
+
+fn Page.add_heading(edit self, title: Str) {
+  @add_text("")
+  @lines.push(:row([Text(title)] + @contributions))
+}
+
+fn Page.add_sums(edit self, label: Str, postings: [Posting]) {
+  @lines.push(:row(["  {label}"] + @sums(postings).map(sum => "{sum}")))
+}
+
+fn Page.add_changes(edit self, label: Str, postings: [Posting]) {
+  @lines.push(
+    :row(["  {label}"] + @sums(postings).map(sum => if sum > 0 { "+{sum}" } else { "{sum}" }))
+  )
+}
+
+fn Page.sums(self, postings: [Posting]) -> List<Money> {
+  var sums = List.filled(@contributions.size, Money(0))
+  for posting in postings {
+    column = @contributions.find(posting.account.contribution) else panic("each has a column")
+    sums[column] = money.add(sums[column], posting.amount)
+  }
+
+  sums
+}
+
+fn Page.text(self) -> Text {
+  rows = @lines.map(line => if line is :row(cells) { cells } else { List<Text>() })
+  alignments: List<unicode.Align> = [:left]
+  table = unicode.format_table(rows, alignments + @contributions.map(_ => unicode.Align.right))
+
+  var text = ""
+  for at, aligned in table.lines() {
+    text.add(if @lines[at] is :text(line) { line } else { aligned })
+    text.add("\n")
+  }
+
+  text
+}

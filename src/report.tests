@@ -1,0 +1,52 @@
+import ./calendar { Period }
+import ./helpers { date }
+import ./ledger { Account }
+
+fn posting(employee: Str, period_end: Str, contribution: Str, amount: Money) -> Posting {
+  Posting { account: Account { employee, period_end: date(period_end), contribution }, amount }
+}
+
+fn march(take postings: List<Posting>) -> Run {
+  period = Period { first: date("2026-03-01"), last: date("2026-03-31") }
+  Run { period, contributions: ["saving", "match"], postings }
+}
+
+test "each earlier period has its own row, in order" {
+  run = march([
+    posting("Zoë", "2026-03-31", "match", 5),
+    posting("Ann", "2026-02-28", "retired", -1.50),
+    posting("Ann", "2026-03-31", "saving", 1300),
+    posting("Ann", "2026-01-31", "saving", 0.25),
+  ])
+
+  expect of_run(run, :closed) == """
+    Pay run for 2026-03-01 to 2026-03-31 (closed)
+
+    Ann                                         saving  match  retired
+      This period                              1300.00   0.00     0.00
+      Adjustment for period ending 2026-01-31    +0.25   0.00     0.00
+      Adjustment for period ending 2026-02-28     0.00   0.00    -1.50
+      Due in this run                          1300.25   0.00    -1.50
+
+    Zoë                                         saving  match  retired
+      This period                                 0.00   5.00     0.00
+
+    All employees                               saving  match  retired
+      This period                              1300.00   5.00     0.00
+      Adjustments                                +0.25   0.00    -1.50
+      Due in this run                          1300.25   5.00    -1.50
+
+    """
+}
+
+test "a run with nothing due says so" {
+  expect of_run(march([]), :preview) == """
+    Pay run for 2026-03-01 to 2026-03-31 (preview, not closed)
+
+    All employees      saving  match
+      This period        0.00   0.00
+      Adjustments        0.00   0.00
+      Due in this run    0.00   0.00
+
+    """
+}
