@@ -1,9 +1,12 @@
 // Pay periods, and the plan years that they belong to.
+import json { Json }
 import time { Date }
 import ./problem { Problem }
 
 // A stretch of days, which includes both of its ends.
 pub data Period { first: Date, last: Date } where first.day_number() <= last.day_number()
+
+pub Period is Json
 
 pub Period is Shown {
   fn text(self) -> Text {

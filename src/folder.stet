@@ -1,7 +1,12 @@
-// A payroll's files, which are all in one folder.
+// A payroll's files, which are all in one folder. Each closed run is a file of its own in closed/,
+// named for its period's last day.
 import io
+import json
+import time { Date }
 import ./facts { Facts }
+import ./ledger { Run }
 import ./plan { Plan }
+import ./problem { Problem }
 
 pub data Inputs { plan: Plan, facts: Facts }
 
@@ -10,4 +15,48 @@ pub fn read_inputs(folder: Path) -> Inputs {
   rules = plan.parse(plan_text) catch e { fail e.at("plan.txt") }
   facts_text = io.read_text("{folder}/facts.csv")
   Inputs { plan: rules, facts: facts.parse(facts_text, rules) catch e { fail e.at("facts.csv") } }
+}
+
+// Returns the closed runs, oldest first.
+pub fn read_runs(folder: Path) -> List<Run> {
+  names = io.list_names("{folder}/closed") catch io.Error { reason: :missing, .. } { return [] }
+  var runs = List<Run>()
+  for name in names {
+    if name.strip_suffix(".json") is some(stem) and Date.parse(stem) is some(period_end) {
+      runs.push(read_run(folder, period_end))
+    }
+  }
+
+  runs
+}
+
+pub fn read_run(folder: Path, period_end: Date) -> Run {
+  saved = io.read("{folder}/closed/{period_end}.json") catch io.Error { reason: :missing, .. } {
+    fail Problem("there's no closed run for a period ending {period_end}")
+  }
+
+  damaged = "closed/{period_end}.json is damaged"
+  run = json.decode_saved<Run>(saved) catch e { fail Problem("{e}").at(damaged) }
+  if run.period.last != period_end {
+    fail Problem("it holds the run for {run.period}").at(damaged)
+  }
+
+  run
+}
+
+// The file appears whole or not at all, and only if its name is free. So if two clerks close a run
+// at once, one of them is refused, and no lock is needed.
+pub fn save_run(folder: Path, run: Run) {
+  io.make_folders("{folder}/closed")
+  contents = json.encode(run) + "\n"
+  io.save_new(
+    "{folder}/closed/{run.period.last}.json",
+    contents,
+  ) catch io.Error { reason: :exists, .. } {
+    fail already_closed(run.period.last)
+  }
+}
+
+pub fn already_closed(period_end: Date) -> Problem {
+  Problem("the run ending {period_end} is already closed, and `show` prints it")
 }

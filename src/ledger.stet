@@ -1,4 +1,5 @@
 // What the closed runs have paid, and what the next one has to post to make that right.
+import json { Json }
 import time { Date }
 import ./calendar { Period }
 import ./money { Money }
@@ -15,6 +16,8 @@ pub data Run {
   contributions: List<Text>,  // In the plan's order.
   postings: List<Posting>,
 }
+
+pub Run is Json { is_saved = true }
 
 // An account that's missing has a balance of zero.
 pub type Balances = Map<Account, Money>

@@ -1,28 +1,55 @@
 import cli
 import io
 import system
+import time { Date }
 import ./folder
 import ./payrun
 import ./problem { Problem }
 import ./report
 
+// No file is ever replaced, changed or removed, so a closed run is never rewritten.
+claim never uses files except [files.read, io.make_folders, io.save_new]
+
 // Works out retirement contributions, and adjusts earlier pay periods when backdated facts arrive.
 // FOLDER holds the formulas in plan.txt, and the employees' facts in facts.csv.
 type Command =
-  | preview(folder: cli.File)  // print the next pay run, and save nothing
+  | preview(folder: cli.File)                // print the next pay run, and save nothing
+  | close(folder: cli.File, last_day: Date)  // close the next pay run for good, and print it
+  | show(folder: cli.File, last_day: Date)   // print a closed pay run
 
 Command is cli.Cli
 
 // Returns what to print.
 fn perform(command: Command) -> Text {
+  claim if command is not :close(_, _) { folder.save_run never called }
+
   match command {
     :preview(place) => preview(place.path())
+    :close(place, last_day) => close(place.path(), last_day)
+    :show(place, last_day) => report.of_run(folder.read_run(place.path(), last_day), :closed)
   }
 }
 
 fn preview(place: Path) -> Text {
   inputs = folder.read_inputs(place)
-  report.of_run(payrun.prepare(inputs.plan, inputs.facts, []), :preview)
+  report.of_run(payrun.prepare(inputs.plan, inputs.facts, folder.read_runs(place)), :preview)
+}
+
+// The clerk names the run, so that repeating the command can't close the following one.
+fn close(place: Path, last_day: Date) -> Text {
+  closed = folder.read_runs(place)
+  if closed.any(run => run.period.last == last_day) { fail folder.already_closed(last_day) }
+
+  inputs = folder.read_inputs(place)
+  run = payrun.prepare(inputs.plan, inputs.facts, closed)
+  if run.period.last != last_day {
+    fail Problem("the next run to close ends on {run.period.last}, not {last_day}")
+  }
+
+  // This comes first, so that a run is never closed unless it can be printed.
+  output = report.of_run(run, :closed)
+  folder.save_run(place, run)
+  output
 }
 
 fn main() -> u8 {

@@ -1,5 +1,8 @@
 // These tests run the real main on a simulated machine.
-import server/scenarios { CommandResult, run_command, start_command, write_file }
+import server/scenarios {
+  CommandResult, check_all_or_nothing, check_concurrent, read_file, remove_file, run_command,
+  start_command, write_file,
+}
 
 const example_plan: Str = embed "../example/plan.txt"
 const example_facts: Str = embed "../example/facts.csv"
@@ -38,6 +41,82 @@ const january = """
 test "a preview prints the first run" with scenarios {
   with_example(() => {
     expect run_command("preview acme") == CommandResult { stdout: january }
+  })
+}
+
+fn close_runs(last_days: [Str]) {
+  for last_day in last_days { expect run_command("close acme {last_day}").exit_code == 0 }
+}
+
+const backdated_raise = "Ann,2026-02-15,salary,204000,raise approved in May\n"
+
+test "a closed run stays as it was, whatever comes later" with scenarios {
+  with_example(() => {
+    printed = CommandResult { stdout: january.replace("preview, not closed", "closed") }
+    expect run_command("close acme 2026-01-31") == printed
+    saved = read_file("acme/closed/2026-01-31.json")
+
+    write_file("acme/facts.csv", example_facts.replace("180000", "190000"))
+    expect run_command("close acme 2026-01-31")
+      == refusal("the run ending 2026-01-31 is already closed, and `show` prints it")
+    expect run_command("close acme 2026-02-28").stdout.contains("period ending 2026-01-31")
+    expect run_command("show acme 2026-01-31") == printed
+    expect read_file("acme/closed/2026-01-31.json") == saved
+  })
+}
+
+test "an adjustment is carried by one run only" with scenarios {
+  with_example(() => {
+    close_runs(["2026-01-31", "2026-02-28"])
+    write_file("acme/facts.csv", example_facts + backdated_raise)
+    previewed = run_command("preview acme").stdout
+    expect previewed.contains("Adjustment for period ending 2026-02-28")
+    expect run_command("preview acme").stdout == previewed
+    expect run_command("close acme 2026-03-31").stdout
+      == previewed.replace("preview, not closed", "closed")
+    expect run_command("preview acme") is CommandResult { exit_code: 0, stdout, .. }
+      and not stdout.contains("Adjustment for")
+  })
+}
+
+test "runs are closed in order" with scenarios {
+  with_example(() => {
+    expect run_command("close acme 2026-02-28")
+      == refusal("the next run to close ends on 2026-01-31, not 2026-02-28")
+    expect run_command("show acme 2026-02-28")
+      == refusal("there's no closed run for a period ending 2026-02-28")
+  })
+}
+
+test "a closed run that's damaged, misnamed or missing stops the next" with scenarios {
+  with_example(() => {
+    close_runs(["2026-01-31", "2026-02-28"])
+    first = "acme/closed/2026-01-31.json"
+    write_file(first, "\{")
+    expect run_command("close acme 2026-03-31").stderr.contains("2026-01-31.json is damaged")
+    write_file(first, read_file("acme/closed/2026-02-28.json") else panic("it was closed"))
+    expect run_command("close acme 2026-03-31").stderr.contains("it holds the run for 2026-02-01")
+    remove_file(first)
+    expect run_command("close acme 2026-03-31").stderr.contains("a closed run is missing")
+    expect read_file("acme/closed/2026-03-31.json") is none
+  })
+}
+
+table Concurrent | arguments: Str {
+  close_january  | "close acme 2026-01-31"
+  close_february | "close acme 2026-02-28"
+  preview        | "preview acme"
+}
+
+test "two commands at once act as if one ran after the other" with scenarios {
+  first = each(Concurrent.all)
+  second = each(Concurrent.all)
+  with_example(() => check_concurrent(first.arguments, second.arguments))
+}
+
+test "whatever fails, a run is closed whole or not at all" with scenarios {
+  with_example(() => {
+    check_all_or_nothing("close acme 2026-01-31", reads: ["preview acme", "show acme 2026-01-31"])
   })
 }
 

@@ -24,6 +24,13 @@ cp "$(dirname "$0")/../example/plan.txt" "$(dirname "$0")/../example/facts.csv" 
 expect_exit 0 "$PROGRAM" preview acme
 expect_text out 'Due in this run  950.32  475.16'
 
+expect_exit 0 "$PROGRAM" close acme 2026-01-31
+mv out closed
+expect_exit 1 "$PROGRAM" close acme 2026-01-31
+expect_text err 'already closed'
+expect_exit 0 "$PROGRAM" show acme 2026-01-31
+diff closed out
+
 expect_exit 2 "$PROGRAM" preview missing
 expect_text err 'no such file or folder'
 
