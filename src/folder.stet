@@ -3,12 +3,11 @@
 import io
 import json
 import time { Date }
-import ./facts { Facts }
+import ./facts
+import ./inputs { Inputs }
 import ./ledger { Run }
-import ./plan { Plan }
+import ./plan
 import ./problem { Problem }
-
-pub data Inputs { plan: Plan, facts: Facts }
 
 pub fn read_inputs(folder: Path) -> Inputs {
   plan_text = io.read_text("{folder}/plan.txt")

@@ -2,6 +2,7 @@
 import json { Json }
 import time { Date }
 import ./calendar { Period }
+import ./inputs { Record }
 import ./money { Money }
 
 // One employee's contribution for the period that ends on a day.
@@ -15,6 +16,7 @@ pub data Run {
   period: Period,
   contributions: List<Text>,  // In the plan's order.
   postings: List<Posting>,
+  inputs: Record,
 }
 
 pub Run is Json { is_saved = true }

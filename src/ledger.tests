@@ -1,4 +1,4 @@
-import ./helpers { date }
+import ./helpers { date, empty_record }
 
 fn savings(amounts: [(Text, Money)]) -> Balances {
   Map.of(amounts, ((employee, amount)) => {
@@ -7,7 +7,12 @@ fn savings(amounts: [(Text, Money)]) -> Balances {
 }
 
 fn run_of(take postings: List<Posting>) -> Run {
-  Run { period: calendar.single_day(date("2026-01-31")), contributions: ["saving"], postings }
+  Run {
+    period: calendar.single_day(date("2026-01-31")),
+    contributions: ["saving"],
+    postings,
+    inputs: empty_record(),
+  }
 }
 
 test "only differences are posted, including for accounts that are new or gone" {

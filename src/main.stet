@@ -31,8 +31,7 @@ fn perform(command: Command) -> Text {
 }
 
 fn preview(place: Path) -> Text {
-  inputs = folder.read_inputs(place)
-  report.of_run(payrun.prepare(inputs.plan, inputs.facts, folder.read_runs(place)), :preview)
+  report.of_run(payrun.prepare(folder.read_inputs(place), folder.read_runs(place)), :preview)
 }
 
 // The clerk names the run, so that repeating the command can't close the following one.
@@ -40,8 +39,7 @@ fn close(place: Path, last_day: Date) -> Text {
   closed = folder.read_runs(place)
   if closed.any(run => run.period.last == last_day) { fail folder.already_closed(last_day) }
 
-  inputs = folder.read_inputs(place)
-  run = payrun.prepare(inputs.plan, inputs.facts, closed)
+  run = payrun.prepare(folder.read_inputs(place), closed)
   if run.period.last != last_day {
     fail Problem("the next run to close ends on {run.period.last}, not {last_day}")
   }

@@ -1,18 +1,18 @@
 // Prepares the next pay run. Every period is worked out again from the first, so a correction
 // reaches whatever its totals influence, and only the differences from what was paid are posted.
 import ./calendar { Period }
-import ./facts { Facts }
+import ./inputs { Inputs }
 import ./ledger { Account, Balances, Run, cents_in, cents_paid, cents_posted }
 import ./plan { Plan }
 import ./problem { Problem }
 import ./sheet
 
 // Returns what the plan and the facts give for these periods, as if they'd been known all along.
-pub fn amounts_due(plan: Plan, facts: Facts, periods: [Period]) -> Balances {
-  contributions = plan.contributions()
+pub fn amounts_due(now: Inputs, periods: [Period]) -> Balances {
+  contributions = now.plan.contributions()
   var due = Balances()
-  for _, employee in facts.employees {
-    for workings in sheet.calculate(plan, employee, periods) {
+  for _, employee in now.facts.employees {
+    for workings in sheet.calculate(now.plan, employee, periods) {
       for contribution in contributions {
         amount = workings.amounts[contribution]
         if amount == 0 { continue }
@@ -45,12 +45,12 @@ pub fn periods_so_far(plan: Plan, closed: [Run]) -> List<Period> {
   periods
 }
 
-pub fn prepare(plan: Plan, facts: Facts, closed: [Run]) -> Run {
+pub fn prepare(now: Inputs, closed: [Run]) -> Run {
   // With this run, every account has been paid just what it would have been from the start.
   claim if succeeds {
     every account: Account {
       cents_paid(closed, account) + cents_posted(result.postings, account)
-        == cents_in(amounts_due(plan, facts, periods_so_far(plan, closed)), account)
+        == cents_in(amounts_due(now, periods_so_far(now.plan, closed)), account)
     }
   }
 
@@ -58,11 +58,16 @@ pub fn prepare(plan: Plan, facts: Facts, closed: [Run]) -> Run {
   claim if succeeds {
     every posting in result.postings {
       cents_paid(closed, posting.account)
-        != cents_in(amounts_due(plan, facts, periods_so_far(plan, closed)), posting.account)
+        != cents_in(amounts_due(now, periods_so_far(now.plan, closed)), posting.account)
     }
   }
 
-  periods = periods_so_far(plan, closed)
-  postings = ledger.settle(ledger.paid_by(closed), amounts_due(plan, facts, periods))
-  Run { period: periods[closed.size], contributions: plan.contributions(), postings }
+  periods = periods_so_far(now.plan, closed)
+  postings = ledger.settle(ledger.paid_by(closed), amounts_due(now, periods))
+  Run {
+    period: periods[closed.size],
+    contributions: now.plan.contributions(),
+    postings,
+    inputs: now.record(closed.map(run => run.inputs)),
+  }
 }

@@ -1,5 +1,4 @@
-import ./facts
-import ./plan
+import ./helpers { parse_inputs }
 
 const rules = """
   periods monthly from 2026-01-01
@@ -7,11 +6,10 @@ const rules = """
   contribution saving = prorate(salary / 12) * 10% cap 1000 per year
   """
 
-const hired = "Ann,2026-01-01,salary,36000"
+const hired = "Ann,2026-01-01,salary,36000,"
 
 fn next_run(plan_text: Str, rows: Str, closed: [Run]) -> Run {
-  parsed = plan.parse(plan_text)
-  prepare(parsed, facts.parse("employee,date,fact,value\n{rows}", parsed), closed)
+  prepare(parse_inputs(plan_text, rows), closed)
 }
 
 fn closed_runs(count: Int) -> List<Run> {
@@ -30,7 +28,7 @@ test "with no news, a run pays only its own period" {
 }
 
 test "a backdated raise adjusts its own periods, and the one where the cap was reached" {
-  raised = "{hired}\nAnn,2026-02-15,salary,42000"
+  raised = "{hired}\nAnn,2026-02-15,salary,42000,"
   var closed = closed_runs(4)
   closed.push(next_run(rules, raised, closed))
   expect closed[4].summary() == "2:25.00 3:50.00 4:-75.00"
@@ -39,7 +37,7 @@ test "a backdated raise adjusts its own periods, and the one where the cap was r
 
 test "withdrawing a correction reverses its adjustments" {
   var closed = closed_runs(1)
-  closed.push(next_run(rules, "Ann,2026-01-01,salary,48000", closed))
+  closed.push(next_run(rules, "Ann,2026-01-01,salary,48000,", closed))
   expect closed[1].summary() == "1:100.00 2:400.00"
   expect next_run(rules, hired, closed).summary() == "1:-100.00 2:-100.00 3:300.00"
 }

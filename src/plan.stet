@@ -25,7 +25,11 @@ pub data Definition { meaning: Meaning, line: Int, source: Text }
 
 // A Plan has been checked: each formula reads only what's defined above it, apart from running
 // totals, and no amount depends on the day.
-pub type Plan { pub readonly calendar: Calendar, pub readonly definitions: Map<Text, Definition> }
+pub type Plan {
+  pub readonly text: Text,
+  pub readonly calendar: Calendar,
+  pub readonly definitions: Map<Text, Definition>,
+}
 
 pub fn Plan.contributions(self) -> List<Text> {
   @definitions.keys()
@@ -64,7 +68,7 @@ fn read_plan(edit input: Scanner) -> Plan {
     definitions[name] = Definition { meaning, line: lines.line_at(start), source }
   }
 
-  Plan { calendar, definitions }
+  Plan { text: input.text, calendar, definitions }
 }
 
 fn on_one_line(source: Str) -> Text {

@@ -1,5 +1,5 @@
 import ./calendar { Period }
-import ./helpers { date }
+import ./helpers { date, empty_record }
 import ./ledger { Account }
 
 fn posting(employee: Str, period_end: Str, contribution: Str, amount: Money) -> Posting {
@@ -8,7 +8,7 @@ fn posting(employee: Str, period_end: Str, contribution: Str, amount: Money) -> 
 
 fn march(take postings: List<Posting>) -> Run {
   period = Period { first: date("2026-03-01"), last: date("2026-03-31") }
-  Run { period, contributions: ["saving", "match"], postings }
+  Run { period, contributions: ["saving", "match"], postings, inputs: empty_record() }
 }
 
 test "each earlier period has its own row, in order" {
