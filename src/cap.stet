@@ -1,8 +1,16 @@
 // Holds an amount to its caps.
+import ./formula { Scope }
 import ./money { Money }
 
 // What a cap applies to, as in `cap 500 per year`.
 pub type Span = period | year | lifetime
+
+// The running total that counts toward a cap.
+pub table Span.scope(self) -> Scope? {
+  :period   => none
+  :year     => :earlier_this_year
+  :lifetime => :earlier_ever
+}
 
 // A cap as it stands in one period. `used` is what earlier periods in its span have taken.
 pub data Limit { span: Span, most: Money, used: Money }

@@ -31,9 +31,12 @@ pub type Plan {
   pub readonly definitions: Map<Text, Definition>,
 }
 
+pub fn Plan.is_contribution(self, name: Str) -> Bool {
+  @definitions.get(name)?.meaning is some(:amount(amount)) and amount.is_contribution
+}
+
 pub fn Plan.contributions(self) -> List<Text> {
-  @definitions.keys()
-    .filter(name => @definitions[name].meaning is :amount(it) and it.is_contribution)
+  @definitions.keys().filter(name => @is_contribution(name))
 }
 
 const figure_characters = ascii_set("0123456789_.,%-")

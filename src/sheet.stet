@@ -2,7 +2,7 @@
 // so the answer is always what the facts would have given from the start.
 import time { Date }
 import ./calendar { Period }
-import ./cap { Limit, Span }
+import ./cap { Limit }
 import ./facts { Employee }
 import ./formula { Formula, Operator, Sampling, Scope }
 import ./fraction { Fraction }
@@ -32,14 +32,6 @@ pub fn Totals.over(self, scope: Scope) -> Money {
     :previous => @previous
     :earlier_this_year => @this_year
     :earlier_ever => @ever
-  }
-}
-
-fn Totals.within(self, span: Span) -> Money {
-  match span {
-    :period => 0
-    :year => @this_year
-    :lifetime => @ever
   }
 }
 
@@ -123,7 +115,13 @@ fn Work.fill_amount(edit self, name: Str, amount: Amount) {
   var limits = List<Limit>()
   for rule in amount.caps {
     most = @for_period(rule.limit).cent_below()
-    limits.push(Limit { span: rule.span, most, used: @sheet.earlier[name].within(rule.span) })
+    used = if rule.span.scope() is some(scope) {
+      @sheet.earlier[name].over(scope)
+    } else {
+      Money(0)
+    }
+
+    limits.push(Limit { span: rule.span, most, used })
   }
 
   capped = cap.apply(wanted, limits)
