@@ -11,9 +11,11 @@ pub data Row { employee: Text, date: Date, fact: Text, value: Text, note: Text }
 
 pub data Employee {
   name: Text,
-  first_day: Date,                         // The earliest date in their rows.
+  first_day: Date? = none,                 // The earliest date in their rows.
   timelines: Map<Text, Timeline> = Map(),  // By the name of the fact or event.
 }
+
+pub fn Employee.has_rows_by(self, day: Date) -> Bool { @first_day is some(first) and first <= day }
 
 // Returns the row for a fact that's in force on a day.
 pub fn Employee.entry_on(self, fact: Str, day: Date) -> read Entry? {
@@ -75,10 +77,8 @@ pub fn Facts.add(edit self, row: Row, plan: Plan) {
   figure = Figure.parse(row.value)
     else fail Problem("`{row.value}` isn't a number such as 1200, 0.5 or 6%")
 
-  edit employee = @employees.get_or_insert(unicode.name_key(row.employee), Employee {
-    name: row.employee,
-    first_day: row.date,
-  })
+  edit employee =
+    @employees.get_or_insert(unicode.name_key(row.employee), Employee { name: row.employee })
 
   if employee.name != row.employee {
     fail Problem("`{row.employee}` is spelled `{employee.name}` in an earlier row")
@@ -91,7 +91,7 @@ pub fn Facts.add(edit self, row: Row, plan: Plan) {
     )
   }
 
-  if row.date < employee.first_day { employee.first_day = row.date }
+  if not employee.has_rows_by(row.date) { employee.first_day = row.date }
   @rows.push(row)
 }
 
@@ -107,7 +107,8 @@ fn check_fact(row: Row, plan: Plan) {
   }
 }
 
-pub fn Facts.employee(self, name: Str) -> read Employee? {
-  employee = try @employees.get(unicode.name_key(name))
-  if employee.name == name { employee } else { none }
+// Someone who isn't in the facts has no rows.
+pub fn Facts.employee(self, name: Str) -> Employee {
+  if @employees.get(unicode.name_key(name)) is some(known) and known.name == name { return known }
+  Employee { name }
 }

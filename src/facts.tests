@@ -21,8 +21,8 @@ test "a spreadsheet's export is read" {
   )
 
   expect facts.employees.map((_, employee) => employee.name) == ["Ng, Zoë", "Ann"]
-  expect facts.employee("Ng, Zoë")?.first_day == date("2019-05-01")
-  expect facts.employee("ann") is none
+  expect facts.employee("Ng, Zoë").first_day == date("2019-05-01")
+  expect facts.employee("ann").first_day is none
   expect facts.rows[0].value == "66000"
   expect facts.rows[0].note == "raise, at last"
 }

@@ -14,8 +14,8 @@ const rules = """
 fn traced(old_salary: Int, new_salary: Int) -> Text {
   before = parse_inputs(rules, "Ann,2026-01-01,share,10%,\nAnn,2026-01-01,salary,{old_salary},")
   after = parse_inputs(rules, "Ann,2026-01-01,share,10%,\nAnn,2026-01-01,salary,{new_salary},")
-  old_ann = before.facts.employee("Ann") else panic("she has rows")
-  new_ann = after.facts.employee("Ann") else panic("she has rows")
+  old_ann = before.facts.employee("Ann")
+  new_ann = after.facts.employee("Ann")
   periods = before.plan.calendar.periods(2)
   old_sheets = sheet.calculate(before.plan, old_ann, periods)
   new_sheets = sheet.calculate(after.plan, new_ann, periods)

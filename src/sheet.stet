@@ -9,7 +9,7 @@ import ./fraction { Fraction }
 import ./money { Money }
 import ./plan { Amount, Plan }
 import ./problem { Problem }
-import ./timeline { Figure }
+import ./timeline { Entry, Figure }
 
 // One employee's workings for one period. Its maps go by the names of the plan's amounts.
 pub data Sheet {
@@ -53,7 +53,7 @@ pub fn calculate(plan: Plan, employee: Employee, periods: [Period]) -> List<Shee
       fail e.at("{employee.name}, {period}")
     }
 
-    is_on_payroll = employee.first_day <= period.last
+    is_on_payroll = employee.has_rows_by(period.last)
     var work = Work { plan, employee, sheet: Sheet { period, year, is_on_payroll, earlier } }
     work.fill()
     sheets.push(take work.sheet)
@@ -87,6 +87,13 @@ pub fn figure_on(plan: Plan, employee: Employee, name: Str, day: Date) -> read F
     :rate(steps) => (try steps.on(day)).figure
     :event | :helper(_) | :amount(_) => panic("only facts and rates have figures")
   }
+}
+
+// Returns a rate's steps, or the employee's rows for a fact or an event, that are dated in a
+// period.
+pub fn entries_during(plan: Plan, employee: Employee, name: Str, period: Period) -> [Entry] {
+  if plan.definitions[name].meaning is :rate(steps) { return steps.during(period) }
+  employee.entries_during(name, period)
 }
 
 // A sheet that's being filled in.
@@ -202,13 +209,8 @@ fn Work.average(edit self, body: Formula, only_weekdays: Bool) -> Fraction {
 fn Work.days_of_change(self) -> List<Date> {
   var days = List<Date>()
   for name, definition in @plan.definitions {
-    entries = match definition.meaning {
-      :fact(_) => @employee.entries_during(name, @sheet.period)
-      :rate(steps) => steps.during(@sheet.period)
-      :event | :helper(_) | :amount(_) => continue
-    }
-
-    for entry in entries { days.push(entry.date) }
+    if definition.meaning is not (:fact(_) | :rate(_)) { continue }
+    for entry in entries_during(@plan, @employee, name, @sheet.period) { days.push(entry.date) }
   }
 
   days

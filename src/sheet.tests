@@ -12,7 +12,7 @@ fn amounts(definitions: Str, rows: [Str] = ["2020-01-01,salary,36000"]) -> Text 
     rules = plan.parse("{preamble}\n{definitions}")
     lines = rows.map(row => "Ann,{row}").join("\n")
     known = facts.parse("employee,date,fact,value\n{lines}", rules)
-    ann = known.employee("Ann") else panic("Ann has a row")
+    ann = known.employee("Ann")
     calculate(rules, ann, rules.calendar.periods(4)).map(sheet => "{sheet.amounts["x"]}").join(" ")
   } catch e {
     e.message
