@@ -83,8 +83,8 @@ fn figure_changes(was: Version, now: Version, name: Str, days: Period) -> List<T
 fn event_changes(was: Version, now: Version, name: Str) -> List<Text> {
   var lines = List<Text>()
   for date in dates_during(was, now, name, now.sheet().period) {
-    before = was.employee.entries_during(name, calendar.single_day(date)).first()
-    after = now.employee.entries_during(name, calendar.single_day(date)).first()
+    before: read Entry? = was.employee.entries_during(name, calendar.single_day(date)).first()
+    after: read Entry? = now.employee.entries_during(name, calendar.single_day(date)).first()
     if is_same(figure_of(before), figure_of(after)) { continue }
 
     change =

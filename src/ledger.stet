@@ -12,10 +12,15 @@ pub data Account { employee: Text, period_end: Date, contribution: Text }
 // adjustment.
 pub data Posting { account: Account, amount: Money }
 
+// How an employee's amounts for the run's own period came about, or why an earlier period's
+// changed.
+pub data Note { employee: Text, period_end: Date, lines: List<Text> }
+
 pub data Run {
   period: Period,
   contributions: List<Text>,  // In the plan's order.
   postings: List<Posting>,
+  notes: List<Note>,
   inputs: Record,
 }
 

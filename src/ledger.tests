@@ -11,6 +11,7 @@ fn run_of(take postings: List<Posting>) -> Run {
     period: calendar.single_day(date("2026-01-31")),
     contributions: ["saving"],
     postings,
+    notes: [],
     inputs: empty_record(),
   }
 }

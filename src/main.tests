@@ -21,15 +21,17 @@ fn refusal(message: Str) -> CommandResult {
   CommandResult { exit_code: 1, stderr: "payroll: {message}\n" }
 }
 
-// Ben was there for 13 of January's 31 days, so his gross is 1677.42.
+// Ben was there for 13 of January's 31 days.
 const january = """
   Pay run for 2026-01-01 to 2026-01-31 (preview, not closed)
 
   Ann                saving   match
     This period      900.00  450.00
+      - gross is 15000.00
 
   Ben                saving   match
     This period       50.32   25.16
+      - gross is 1677.42
 
   All employees      saving   match
     This period      950.32  475.16

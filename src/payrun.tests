@@ -1,4 +1,4 @@
-import ./helpers { parse_inputs }
+import ./helpers { date, parse_inputs }
 
 const rules = """
   periods monthly from 2026-01-01
@@ -56,4 +56,21 @@ test "the closed runs have to be the plan's periods, with none missing" {
   expect next_run(rules.replace("monthly", "weekly"), hired, closed) fails Problem { .. }
   expect next_run(rules, hired, closed[1..]) fails Problem { .. }
   expect next_run(rules, hired, [closed[0], closed[2]]) fails Problem { .. }
+}
+
+test "a closed run that's been edited is refused, and not adjusted" {
+  var closed = closed_runs(2)
+  match each("amount", "period", "plan") {
+    "amount" => closed[0].postings[0].amount = 200
+    "period" => closed[0].postings[0].account.period_end = date("2026-03-31")
+    else => closed[1].inputs.plan = ""
+  }
+
+  expect next_run(rules, "Ann,2026-01-01,salary,48000,", closed) fails Problem { .. }
+}
+
+test "a closed run can't have paid for a later period" {
+  var closed = closed_runs(1)
+  closed[0].postings.push(closed_runs(2)[1].postings[0])
+  expect next_run(rules, hired, closed) fails Problem { .. }
 }

@@ -1,7 +1,8 @@
 // Lays out a pay run for the clerk.
+import printf
 import time { Date }
 import unicode
-import ./ledger { Posting, Run }
+import ./ledger { Note, Posting, Run }
 import ./money { Money }
 
 pub type Status = preview | closed
@@ -22,8 +23,14 @@ pub fn of_run(run: Run, status: Status) -> Text {
   })
 
   postings = run.postings.group_by(posting => posting.account.employee)
-  for employee in postings.keys().sorted() {
-    page.add_employee(employee, run.period.last, postings[employee])
+  notes = run.notes.group_by(note => note.employee)
+  for employee in Set.of(postings.keys() + notes.keys()).keys().sorted() {
+    page.add_employee(
+      employee,
+      run.period.last,
+      postings.get(employee) else [],
+      notes.get(employee) else [],
+    )
   }
 
   page.add_heading("All employees")
@@ -36,17 +43,24 @@ pub fn of_run(run: Run, status: Status) -> Text {
   page.text()
 }
 
-fn Page.add_employee(edit self, employee: Str, current: Date, postings: [Posting]) {
+fn Page.add_employee(edit self, employee: Str, current: Date, postings: [Posting], notes: [Note]) {
   @add_heading(employee)
   @add_sums("This period", postings.filter(posting => posting.account.period_end == current))
+  @add_notes(notes, current)
 
   by_period = postings.group_by(posting => posting.account.period_end)
   earlier = by_period.keys().filter(period_end => period_end != current).sorted()
   for period_end in earlier {
     @add_changes("Adjustment for period ending {period_end}", by_period[period_end])
+    @add_notes(notes, period_end)
   }
 
   if not earlier.is_empty() { @add_sums("Due in this run", postings) }
+}
+
+fn Page.add_notes(edit self, notes: [Note], period_end: Date) {
+  note = notes.first_where(it => it.period_end == period_end) else return
+  for line in note.lines { @add_text("    - {printf.replace_control_chars(line)}") }
 }
 
 fn Page.add_text(edit self, take text: Text) { @lines.push(:text(text)) }

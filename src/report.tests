@@ -6,9 +6,9 @@ fn posting(employee: Str, period_end: Str, contribution: Str, amount: Money) -> 
   Posting { account: Account { employee, period_end: date(period_end), contribution }, amount }
 }
 
-fn march(take postings: List<Posting>) -> Run {
+fn march(take postings: List<Posting>, take notes: List<Note> = []) -> Run {
   period = Period { first: date("2026-03-01"), last: date("2026-03-31") }
-  Run { period, contributions: ["saving", "match"], postings, inputs: empty_record() }
+  Run { period, contributions: ["saving", "match"], postings, notes, inputs: empty_record() }
 }
 
 test "each earlier period has its own row, in order" {
@@ -37,6 +37,27 @@ test "each earlier period has its own row, in order" {
       Due in this run                          1300.25   5.00    -1.50
 
     """
+}
+
+test "notes go under their rows, even if nothing is due, and can't control the terminal" {
+  run = march(
+    [posting("Ann", "2026-02-28", "match", 1)],
+    [
+      Note { employee: "Ann", period_end: date("2026-02-28"), lines: ["a raise", "\u{1b}[2J"] },
+      Note { employee: "Ben", period_end: date("2026-03-31"), lines: ["capped"] },
+    ],
+  )
+
+  expect of_run(run, :closed).contains("""
+      Adjustment for period ending 2026-02-28    0.00  +1.00
+        - a raise
+        - \u{fffd}[2J
+      Due in this run                            0.00   1.00
+
+    Ben                                        saving  match
+      This period                                0.00   0.00
+        - capped
+    """)
 }
 
 test "a run with nothing due says so" {
