@@ -13,9 +13,10 @@ claim never uses files except [files.read, io.make_folders, io.save_new]
 // Works out retirement contributions, and adjusts earlier pay periods when backdated facts arrive.
 // FOLDER holds the formulas in plan.txt, and the employees' facts in facts.csv.
 type Command =
-  | preview(folder: cli.File)                // print the next pay run, and save nothing
-  | close(folder: cli.File, last_day: Date)  // close the next pay run for good, and print it
-  | show(folder: cli.File, last_day: Date)   // print a closed pay run
+  | preview(folder: cli.File)                  // print the next pay run, and save nothing
+  | close(folder: cli.File, last_day: Date)    // close the next pay run for good, and print it
+  | show(folder: cli.File, last_day: Date)     // print a closed pay run
+  | history(folder: cli.File, employee: Text)  // print an employee's originals and adjustments
 
 Command is cli.Cli
 
@@ -27,6 +28,7 @@ fn perform(command: Command) -> Text {
     :preview(place) => preview(place.path())
     :close(place, last_day) => close(place.path(), last_day)
     :show(place, last_day) => report.of_run(folder.read_run(place.path(), last_day), :closed)
+    :history(place, employee) => report.of_history(folder.read_runs(place.path()), employee)
   }
 }
 

@@ -81,6 +81,30 @@ test "an adjustment is carried by one run only" with scenarios {
   })
 }
 
+test "a history adds each period's adjustments to its original" with scenarios {
+  with_example(() => {
+    close_runs(["2026-01-31"])
+    write_file("acme/facts.csv", example_facts.replace("2026-01-19", "2026-01-01"))
+    close_runs(["2026-02-28"])
+    expect run_command("history acme Ben").stdout == """
+      Closed contributions for Ben
+
+      Period ending 2026-01-31                 saving   match
+        Original                                50.32   25.16
+        Adjusted in the run ending 2026-02-28  +69.68  +34.84
+        Total                                  120.00   60.00
+
+      Period ending 2026-02-28                 saving   match
+        Original                               120.00   60.00
+
+      All periods                              saving   match
+        Total                                  240.00  120.00
+
+      """
+    expect run_command("history acme Bob") == refusal("no closed run has a contribution for `Bob`")
+  })
+}
+
 test "runs are closed in order" with scenarios {
   with_example(() => {
     expect run_command("close acme 2026-02-28")

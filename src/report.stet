@@ -1,9 +1,10 @@
-// Lays out a pay run for the clerk.
+// Lays out a pay run, or an employee's history, for the clerk.
 import printf
 import time { Date }
 import unicode
 import ./ledger { Note, Posting, Run }
 import ./money { Money }
+import ./problem { Problem }
 
 pub type Status = preview | closed
 
@@ -41,6 +42,55 @@ pub fn of_run(run: Run, status: Status) -> Text {
   )
   page.add_sums("Due in this run", run.postings)
   page.text()
+}
+
+// Lists what the closed runs have paid for an employee, by the period that it was paid for.
+pub fn of_history(closed: [Run], employee: Str) -> Text {
+  var page = Page { contributions: [] }
+
+  // By the period that was paid for, and then by the run that paid.
+  var paid = Map<Date, Map<Date, List<Posting>>>()
+  for run in closed {
+    for contribution in run.contributions { page.contributions.push_unique(contribution) }
+    for posting in run.postings {
+      if posting.account.employee != employee { continue }
+      page.contributions.push_unique(posting.account.contribution)
+      paid
+        .get_or_insert(posting.account.period_end, Map())
+        .get_or_insert(run.period.last, [])
+        .push(posting)
+    }
+  }
+
+  if paid.is_empty() {
+    fail Problem("no closed run has a contribution for `{employee}`")
+  }
+
+  page.add_text("Closed contributions for {printf.replace_control_chars(employee)}")
+
+  var everything = List<Posting>()
+  for period_end in paid.keys().sorted() {
+    page.add_period_history(period_end, paid[period_end])
+    everything += paid[period_end].values().flat_map(postings => postings)
+  }
+
+  page.add_heading("All periods")
+  page.add_sums("Total", everything)
+  page.text()
+}
+
+fn Page.add_period_history(edit self, period_end: Date, by_run: Map<Date, List<Posting>>) {
+  @add_heading("Period ending {period_end}")
+  @add_sums("Original", by_run.get(period_end) else [])
+
+  later_runs = by_run.keys().filter(run_end => run_end != period_end)
+  for run_end in later_runs {
+    @add_changes("Adjusted in the run ending {run_end}", by_run[run_end])
+  }
+
+  if not later_runs.is_empty() {
+    @add_sums("Total", by_run.values().flat_map(postings => postings))
+  }
 }
 
 fn Page.add_employee(edit self, employee: Str, current: Date, postings: [Posting], notes: [Note]) {
