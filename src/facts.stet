@@ -54,6 +54,12 @@ pub fn parse(text: Str, plan: Plan) -> Facts {
 }
 
 fn read_row(reader: csv.Reader) -> Row {
+  // If a hand-typed row has no comma for its note, 60,000 would be read as 60 with the note 000.
+  after_comma = (reader.get("note") else "").cut('.').0
+  if after_comma.size == 3 and after_comma.bytes.all(b => b.is_digit()) {
+    fail Problem("the value seems to have a comma in it, since the note is only three digits")
+  }
+
   date = cell(reader, "date")
   Row {
     employee: cell(reader, "employee"),

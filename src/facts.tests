@@ -47,3 +47,9 @@ test "a row that's pasted twice, or under another spelling, is refused" {
 
 // Taking an empty file for "no employees" would reverse every contribution.
 expect read(each("", "Ann,2026-01-01,salary,1")) fails Problem { .. }
+
+test "the end of 60,000 isn't taken for a note" {
+  value = each("60,000", "60,000.50")
+  expect read("employee,date,fact,value,note\nAnn,2026-01-01,salary,{value}") fails Problem { .. }
+  expect read("employee,date,fact,value,note\nAnn,2026-01-01,salary,60,401(k)").rows.size == 1
+}
