@@ -74,3 +74,63 @@ test "a closed run can't have paid for a later period" {
   closed[0].postings.push(closed_runs(2)[1].postings[0])
   expect next_run(rules, hired, closed) fails Problem { .. }
 }
+
+// With these, a name can change its kind, its formula or its cap between two runs, or be left out.
+table Meaning  | text: Str {
+  missing      | ""
+  fact         | "fact @ default 2"
+  event        | "event @"
+  rate         | "rate @ 3 from 2026-01-01 4 from 2026-02-10"
+  helper       | "let @ = salary / 7"
+  amount       | "amount @ = prorate(salary) / 100"
+  contribution | "contribution @ = prorate(salary) / 100"
+  capped       | "contribution @ = 400 cap 500 per year"
+  growing      | "contribution @ = previous(@) + earlier_ever(last) / 10 + 1"
+}
+
+fn Meaning.is_dated(self) -> Bool { self is :fact | :rate }
+
+type Draft { a: Meaning, b: Meaning, has_late_year: Bool }
+
+fn Draft.text(self) -> Text {
+  var text = "periods monthly from 2026-01-01 {if @has_late_year { "year from 02-01" } else { "" }}"
+  text.add(" fact salary {@a.text.replace("@", "a")} {@b.text.replace("@", "b")}")
+  text.add(" contribution last = earlier_this_year(last) / 2")
+  if @a is not :missing { text.add(" + prorate(a)") }
+  if @b is not :missing { text.add(" + at_start(b)") }
+  text
+}
+
+test "however the plan is rewritten, each adjustment has a cause" (before: Draft, after: Draft) {
+  var closed = List<Run>()
+  for _ in 0..3 { closed.push(next_run(before.text(), hired, closed)) }
+  run = next_run(after.text(), hired, closed)
+  for posting in run.postings {
+    period_end = posting.account.period_end
+    if period_end == run.period.last { continue }
+    note = run.notes.first_where(it => it.period_end == period_end) else panic("there's no note")
+    var causes: List<Text> = ["the plan", "earlier", "period before"]
+    if before.a.is_dated() and after.a.is_dated() { causes.push("a is ") }
+    if before.b.is_dated() and after.b.is_dated() { causes.push("b is ") }
+    expect note.lines.any(line => causes.any(cause => line.contains(cause)))
+    expect note.lines.any(line => line.contains(posting.account.contribution))
+  }
+}
+
+const example_plan: Str = embed "../example/plan.txt"
+
+// Changes one byte of a text, or cuts the text off there.
+fn damage(text: Str, position: u16, new_byte: u8?) -> Text {
+  var bytes = copy text.bytes
+  at = Int(position) % bytes.size
+  if new_byte is some(byte) { bytes[at] = byte } else { bytes.truncate(at) }
+  bytes.utf8_lossy()
+}
+
+test "damaged input is worked out or refused, and never panics" (position: u16, new_byte: u8?) {
+  rows =
+    "Ann,2026-01-01,salary,180000,\nAnn,2026-01-10,share,6%,\"a, b\"\nAnn,2026-01-20,bonus,1.5,"
+  closed = [next_run(example_plan, rows, [])]
+  _ = next_run(damage(example_plan, position, new_byte), rows, closed) catch Problem(_) {}
+  _ = next_run(example_plan, damage(rows, position, new_byte), closed) catch Problem(_) {}
+}
