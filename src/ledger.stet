@@ -105,3 +105,6 @@ pub fn settle(paid: Balances, due: Balances) -> List<Posting> {
 
   postings
 }
+
+// A run reads back from its file as it was saved.
+pub proof fn run_reads_back(run: Run) { claim json.decode_saved<Run>(json.encode(run)) == run }

@@ -10,6 +10,11 @@ import ./report
 // No file is ever replaced, changed or removed, so a closed run is never rewritten.
 claim never uses files except [files.read, io.make_folders, io.save_new]
 
+// What's saved is a run that was prepared from the closed runs that had just been read.
+claim before folder.save_run(_, saved) {
+  last folder.read_runs returned closed and payrun.prepare(closed: closed) returned saved
+}
+
 // Works out retirement contributions, and adjusts earlier pay periods when backdated facts arrive.
 // FOLDER holds the formulas in plan.txt, and the employees' facts in facts.csv.
 type Command =
