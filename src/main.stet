@@ -10,6 +10,9 @@ import ./report
 // No file is ever replaced, changed or removed, so a closed run is never rewritten.
 claim never uses files except [files.read, io.make_folders, io.save_new]
 
+// Nothing but a run is ever written.
+claim never uses files except [files.read, folder.save_run]
+
 // What's saved is a run that was prepared from the closed runs that had just been read.
 claim before folder.save_run(_, saved) {
   last folder.read_runs returned closed and payrun.prepare(closed: closed) returned saved
