@@ -14,3 +14,20 @@
 5. No contribution takes a total over its cap, and a cap never takes money back.
 6. Arithmetic is exact, and an amount is rounded once, to the nearest cent.
 7. If the plan, the facts or the closed runs don't make sense, nothing is closed, and I'm told where to look.
+
+## Other rules
+- Nothing is due for an employee before the period that holds their earliest row. After that the formulas decide, so a flat contribution needs a condition such as `if at_end(salary) > 0` to stop when they leave.
+- An employee can have one row for a fact or an event on a date. A second is refused.
+- Names that differ only in case or the like are refused as two spellings of one employee. Renaming an employee or a contribution reverses the old name's amounts and pays them under the new one.
+- An event dated before the first period is refused. A fact may be dated earlier, and either may be dated in the future.
+- A value can't have a comma or a currency sign. A note that's just three digits is refused, since it's probably the end of a number such as 60,000.
+- Extra columns and blank rows in facts.csv are ignored.
+- Reading a rate before its first date, or dividing by zero, stops the whole run. The side of an `if`, `and` or `or` that isn't needed isn't worked out.
+- A cap applies after rounding, and its limit is rounded down to the cent. A negative amount passes through it, and makes room. A cap that's lowered from a later date takes nothing back.
+- Later formulas and running totals see an amount as it is after rounding and caps. Totals use the corrected amounts, not what was paid at the time.
+- Monthly periods begin by the 28th, and semimonthly ones on the 1st or the 16th. The periods can't be changed once a run is closed.
+- Runs are closed in order. The clock isn't read, so a run can be closed before its period ends.
+- A period whose contributions come out the same gets no adjustment. An employee with no amounts and no adjustments is left out of the run.
+- An explanation compares with the last closed run, so in "is 960.00, not 900.00" the second figure includes earlier adjustments.
+- `show` and `history` print the closed files as they are, without reading the plan or the facts.
+- An amount or a total has to fit in 64 bits of cents. A formula can nest about 200 deep, and chain about 1,000 operations.
