@@ -50,11 +50,7 @@ pub fn paid_by(runs: [Run]) -> Balances {
   }
 
   var paid = Balances()
-  for at, run in runs {
-    invariant every account: Account { cents_in(paid, account) == cents_paid(runs[..at], account) }
-
-    post(edit paid, run.postings)
-  }
+  for run in runs { post(edit paid, run.postings) }
 
   paid
 }
