@@ -1,16 +1,61 @@
-// Plays a clerk who changes facts and rates at random between runs, and checks the closed runs
-// against a slow model of one plan. The model goes day by day in whole numbers, and calls none of
-// the program's code.
+// Plays a clerk who changes facts, rates and the plan's year at random between runs, and checks the
+// closed runs against a slow model of one set of formulas, on every kind of calendar. The model
+// goes day by day in whole numbers, and calls none of the program's code.
 import time { Date }
 import ./helpers { date, parse_inputs }
 import ./ledger { Run }
 import ./payrun
 
+// Each crosses a new year in its first few periods, and two of them cross February 29.
+table Schedule   | frequency: Str | first_day: Str {
+  biweekly       | "biweekly"     | "2026-12-07"
+  weekly         | "weekly"       | "2026-12-19"
+  from_the_1st   | "semimonthly"  | "2026-12-01"
+  from_the_16th  | "semimonthly"  | "2027-12-16"
+  calendar_month | "monthly"      | "2027-11-01"
+  offset_month   | "monthly"      | "2026-11-28"
+}
+
+// The model names a day by the number of days since the first period's start.
+fn Schedule.date(self, day: Int) -> Date { date(@first_day).plus_days(day) else panic("it's near") }
+
+fn Schedule.begins_a_period(self, day: Int) -> Bool {
+  match self {
+    :weekly => day % 7 == 0
+    :biweekly => day % 14 == 0
+    :from_the_1st | :from_the_16th => @date(day).day is 1 | 16
+    :calendar_month => @date(day).day == 1
+    :offset_month => @date(day).day == 28
+  }
+}
+
+type Days { first: Int, last: Int }
+
+fn Schedule.periods(self, count: Int) -> List<Days> {
+  var periods = List<Days>(), first = 0, day = 1
+  while periods.size < count {
+    if @begins_a_period(day) {
+      periods.push(Days { first, last: day - 1 })
+      first = day
+    }
+
+    day += 1
+  }
+
+  periods
+}
+
+// One of five days in each of the first five periods, so that dates often tie, and often fall on a
+// period's first or last day.
+type Slot = Int where 0 <= it < 25
+
+fn Schedule.day_of(self, slot: Slot) -> Int {
+  period = @periods(5)[slot / 5]
+  min(period.first + (period.last + 1 - period.first) * (slot % 5) / 4, period.last)
+}
+
 type Person = ann | ben
 type Kind = salary | share | bonus
-
-// Days fall every half week from the first period's start, so they often tie, and cross a new year.
-type Slot = Int where 0 <= it < 20
 type Level = Int where 0 <= it <= 9
 
 type Step =
@@ -18,22 +63,23 @@ type Step =
   | forget(u8)
   | set_match_rate(Slot, Level)
   | set_limit(Level)
+  | set_year_start(Slot?)
   | close
 
 // Both sides start again from the first period at each close, so a longer history is slow.
 type Steps = List<Step> where it.size <= 40
 
 type World {
-  rows: Map<(Person, Kind, Int), Int> = Map(),  // By the number of days since the start.
+  schedule: Schedule,
+  year_start: Date? = none,  // Only its month and day matter.
+  rows: Map<(Person, Kind, Int), Int> = Map(),
   match_percents: Map<Int, Int> = Map.of_pairs([(0, 50)]),
   limit: Int = 300,
 }
 
-fn day(number: Int) -> Date { date("2026-12-07").plus_days(number) else panic("it's near") }
-
 fn World.take_step(edit self, step: Step) {
   match step {
-    :set(person, kind, slot, level) => @rows[(person, kind, slot * 7 / 2)] = match kind {
+    :set(person, kind, slot, level) => @rows[(person, kind, @schedule.day_of(slot))] = match kind {
       :salary => level * 17_777
       :share => level * 3
       :bonus => level * 333 - 999
@@ -41,69 +87,92 @@ fn World.take_step(edit self, step: Step) {
     :forget(which) => if not @rows.is_empty() {
       _ = @rows.swap_remove(@rows.keys()[which % @rows.size])
     }
-    :set_match_rate(slot, level) => @match_percents[slot * 7 / 2] = level * 11
+    :set_match_rate(slot, level) => @match_percents[@schedule.day_of(slot)] = level * 11
     :set_limit(level) => @limit = level * 100
+    :set_year_start(slot) => {
+      // A plan's year can't begin on February 29.
+      start = slot.map(it => @schedule.date(@schedule.day_of(it)))
+      if start is not some(Date { month: 2, day: 29, .. }) { @year_start = start }
+    }
     :close => {}
   }
 }
 
 fn World.next_run(self, closed: [Run]) -> Run {
+  year_line = @year_start.map(start => "year from {"{start}"[5..]}") else ""
+  match_rate = @match_percents.map((from, percent) => "{percent}% from {@schedule.date(from)}")
   rules = """
-    periods biweekly from 2026-12-07
+    periods {@schedule.frequency} from {@schedule.first_day}
+    {year_line}
     fact salary
     fact share default 4
     event bonus
-    rate match_rate {@match_percents.map((from, percent) => "{percent}% from {day(from)}").join(" ")}
+    rate match_rate {match_rate.join(" ")}
     rate limit {@limit} from 2026-01-01
     amount gross = prorate(salary / 26) + bonus
     contribution saving = gross * at_end(share) / 100 cap at_end(limit) per year
     contribution match = prorate(saving * match_rate) cap 90 per period cap 250 per lifetime
     contribution loyalty = if previous(gross) > 0 then earlier_this_year(gross) * 1% else 1
     """
-  rows =
-    @rows.map(((person, kind, from), value) => "{person.name},{day(from)},{kind.name},{value},")
+  rows = @rows.map(((person, kind, from), value) => {
+    "{person.name},{@schedule.date(from)},{kind.name},{value},"
+  })
+
   payrun.prepare(parse_inputs(rules, rows.join("\n")), closed)
 }
 
 fn rounded(top: Int, bottom: Int) -> Int { top.sign() * ((2 * top.abs() + bottom) / (2 * bottom)) }
 
-fn World.fact(self, person: Person, kind: Kind, today: Int, default: Int) -> Int {
-  for from in reverse 0..=today {
-    if @rows.get((person, kind, from)) is some(value) { return value }
-  }
-
-  default
+fn World.begins_a_year(self, day: Int) -> Bool {
+  start = @year_start else date("2001-01-01")
+  today = @schedule.date(day)
+  today.month == start.month and today.day == start.day
 }
 
-fn World.match_percent(self, today: Int) -> Int {
-  @match_percents.get(today) else @match_percent(today - 1)
+// What's in force on one day.
+type Today { salary: Int = 0, share: Int = 4, bonus: Int = 0, match_percent: Int = 0 }
+
+fn World.diary(self, person: Person, last_day: Int) -> List<Today> {
+  var diary = List<Today>(), today = Today {}
+  for day in 0..=last_day {
+    today = Today {
+      salary: @rows.get((person, :salary, day)) else today.salary,
+      share: @rows.get((person, :share, day)) else today.share,
+      bonus: @rows.get((person, :bonus, day)) else 0,
+      match_percent: @match_percents.get(day) else today.match_percent,
+    }
+
+    diary.push(today)
+  }
+
+  diary
 }
 
 // Cents that aren't zero, by employee, the last day of the period, and contribution.
 type Cents = Map<(Text, Date, Text), Int>
 
 fn World.expected(self, period_count: Int) -> Cents {
+  periods = @schedule.periods(period_count)
   var cents = Cents()
   for person in Person.all {
+    diary = @diary(person, periods[period_count - 1].last)
     var last_gross = 0, year_gross = 0, year_saving = 0, all_match = 0
-    for period in 0..period_count {
-      last = period * 14 + 13
-      if day(last).year != day(last - 14).year { (year_gross, year_saving) = (0, 0) }
-      if not @rows.any(((who, _, from), _) => who == person and from <= last) { continue }
-
-      var salaries = 0, bonuses = 0, percents = 0
-      for today in period * 14..=last {
-        salaries += @fact(person, :salary, today, 0)
-        bonuses += @rows.get((person, :bonus, today)) else 0
-        percents += @match_percent(today)
+    for period in periods {
+      for day in period.first..=period.last {
+        if @begins_a_year(day) { (year_gross, year_saving) = (0, 0) }
       }
 
-      gross = rounded(100 * (salaries + bonuses * 26 * 14), 26 * 14)
-      saving = min(rounded(gross * @fact(person, :share, last, 4), 100), @limit * 100 - year_saving)
-      matched = min(min(rounded(saving * percents, 1400), 9000), 25_000 - all_match)
+      if not @rows.any(((who, _, from), _) => who == person and from <= period.last) { continue }
+
+      days = diary[period.first..period.last + 1]
+      at_end = diary[period.last]
+      gross = rounded(100 * days.sum(it => it.salary + it.bonus * 26 * days.size), 26 * days.size)
+      saving = min(rounded(gross * at_end.share, 100), @limit * 100 - year_saving)
+      full_match = rounded(saving * days.sum(it => it.match_percent), 100 * days.size)
+      matched = min(min(full_match, 9000), 25_000 - all_match)
       loyalty = if last_gross > 0 { rounded(year_gross, 100) } else { 100 }
       for (name, amount) in [("saving", saving), ("match", matched), ("loyalty", loyalty)] {
-        cents[(Text(person.name), day(last), Text(name))] = amount
+        cents[(Text(person.name), @schedule.date(period.last), Text(name))] = amount
       }
 
       last_gross = gross
@@ -152,8 +221,9 @@ fn expect_explained(run: Run, expected: Cents) {
 
 type Dollars = Decimal(2)
 
-test "originals and adjustments add up to what the model gives from the start" (steps: Steps) {
-  var world = World {}, closed = List<Run>()
+// Ann starts with a salary, and two runs are closed before the steps, and one after.
+fn play(schedule: Schedule, steps: [Step]) {
+  var world = World { schedule }, closed = List<Run>()
   world.take_step(:set(:ann, :salary, 0, 5))
   for step in [Step.close, :close] + steps + [:close] {
     world.take_step(step)
@@ -167,4 +237,17 @@ test "originals and adjustments add up to what the model gives from the start" (
     again = world.next_run(closed)
     expect again.postings.all(posting => posting.account.period_end == again.period.last)
   }
+}
+
+test "originals and adjustments add up to what the model gives from the start" (
+  schedule: Schedule,
+  steps: Steps,
+) {
+  play(schedule, steps)
+}
+
+// Random steps seldom put the year's first day just where it matters.
+test "the year can be moved to the first, a middle or the last day of a closed period" {
+  slot = each(5, 7, 9, 10)
+  play(each(Schedule.all), [:close, :set_year_start(slot), :close, :close, :set_year_start(none)])
 }
