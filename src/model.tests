@@ -62,7 +62,7 @@ type Step =
   | set(Person, Kind, Slot, Level)
   | forget(u8)
   | set_match_rate(Slot, Level)
-  | set_limit(Level)
+  | set_limit(Slot, Level)  // From slot 0 it's a correction, and from a later one a change.
   | set_year_start(Slot?)
   | close
 
@@ -74,7 +74,7 @@ type World {
   year_start: Date? = none,  // Only its month and day matter.
   rows: Map<(Person, Kind, Int), Int> = Map(),
   match_percents: Map<Int, Int> = Map.of_pairs([(0, 50)]),
-  limit: Int = 300,
+  limits: Map<Int, Int> = Map.of_pairs([(0, 300)]),
 }
 
 fn World.take_step(edit self, step: Step) {
@@ -88,7 +88,7 @@ fn World.take_step(edit self, step: Step) {
       _ = @rows.swap_remove(@rows.keys()[which % @rows.size])
     }
     :set_match_rate(slot, level) => @match_percents[@schedule.day_of(slot)] = level * 11
-    :set_limit(level) => @limit = level * 100
+    :set_limit(slot, level) => @limits[@schedule.day_of(slot)] = level * 100
     :set_year_start(slot) => {
       // A plan's year can't begin on February 29.
       start = slot.map(it => @schedule.date(@schedule.day_of(it)))
@@ -101,6 +101,7 @@ fn World.take_step(edit self, step: Step) {
 fn World.next_run(self, closed: [Run]) -> Run {
   year_line = @year_start.map(start => "year from {"{start}"[5..]}") else ""
   match_rate = @match_percents.map((from, percent) => "{percent}% from {@schedule.date(from)}")
+  limit = @limits.map((from, dollars) => "{dollars} from {@schedule.date(from)}")
   rules = """
     periods {@schedule.frequency} from {@schedule.first_day}
     {year_line}
@@ -108,11 +109,18 @@ fn World.next_run(self, closed: [Run]) -> Run {
     fact share default 4
     event bonus
     rate match_rate {match_rate.join(" ")}
-    rate limit {@limit} from 2026-01-01
-    amount gross = prorate(salary / 26) + bonus
+    rate limit {limit.join(" ")}
+    let wage = salary / 26
+    let saved_wage = wage * share / 100
+    amount gross = prorate(wage) + bonus
+    amount covered = prorate_weekdays(wage) + bonus cap at_start(limit) * 20 per year
     contribution saving = gross * at_end(share) / 100 cap at_end(limit) per year
     contribution match = prorate(saving * match_rate) cap 90 per period cap 250 per lifetime
     contribution loyalty = if previous(gross) > 0 then earlier_this_year(gross) * 1% else 1
+    contribution pension = covered * at_start(share) / 700 cap prorate(limit) / 7 per lifetime
+    contribution top_up = max(prorate(saved_wage) - at_start(saved_wage), earlier_ever(covered) / 900)
+    contribution allowance = if bonus <> 0 or covered < gross and at_end(salary) >= 88_885
+      then min(period_days, 30, previous(allowance) + 8) else -0.005
     """
   rows = @rows.map(((person, kind, from), value) => {
     "{person.name},{@schedule.date(from)},{kind.name},{value},"
@@ -130,16 +138,26 @@ fn World.begins_a_year(self, day: Int) -> Bool {
 }
 
 // What's in force on one day.
-type Today { salary: Int = 0, share: Int = 4, bonus: Int = 0, match_percent: Int = 0 }
+type Today {
+  is_weekday: Bool = false,
+  salary: Int = 0,
+  share: Int = 4,
+  bonus: Int = 0,
+  match_percent: Int = 0,
+  limit: Int = 0,
+}
 
 fn World.diary(self, person: Person, last_day: Int) -> List<Today> {
+  a_monday = date("2026-01-05")
   var diary = List<Today>(), today = Today {}
   for day in 0..=last_day {
     today = Today {
+      is_weekday: time.days_between(a_monday, @schedule.date(day)) % 7 < 5,
       salary: @rows.get((person, :salary, day)) else today.salary,
       share: @rows.get((person, :share, day)) else today.share,
       bonus: @rows.get((person, :bonus, day)) else 0,
       match_percent: @match_percents.get(day) else today.match_percent,
+      limit: @limits.get(day) else today.limit,
     }
 
     diary.push(today)
@@ -147,6 +165,48 @@ fn World.diary(self, person: Person, last_day: Int) -> List<Today> {
 
   diary
 }
+
+// The plan's amounts in cents, by name. One that's missing is zero.
+type Amounts = Map<Text, Int>
+
+fn of(amounts: Amounts, name: Str) -> Int { amounts.get(name) else 0 }
+
+// What's left of a limit, which is nothing if it's been lowered below what was used.
+fn room(limit: Int, used: Int) -> Int { max(limit - used, 0) }
+
+fn pay(days: [Today], bonus: Int) -> Int {
+  rounded(100 * days.sum(it => it.salary) + bonus * 26 * days.size, 26 * days.size)
+}
+
+fn amounts_for(days: [Today], previous: Amounts, this_year: Amounts, ever: Amounts) -> Amounts {
+  first = days[0]
+  last = days[days.size - 1]
+  weekdays = days.filter(it => it.is_weekday)
+  bonus = 100 * days.sum(it => it.bonus)
+
+  gross = pay(days, bonus)
+  covered = min(pay(weekdays, bonus), room(first.limit * 2000, of(this_year, "covered")))
+  saving = min(rounded(gross * last.share, 100), room(last.limit * 100, of(this_year, "saving")))
+  full_match = rounded(saving * days.sum(it => it.match_percent), 100 * days.size)
+  pension_limit = 100 * days.sum(it => it.limit) / (7 * days.size)
+  rise = days.sum(it => it.salary * it.share - first.salary * first.share)
+  has_allowance = bonus != 0 or (covered < gross and last.salary >= 88_885)
+  allowance = min(100 * min(days.size, 30), of(previous, "allowance") + 800)
+
+  Map.of_pairs([
+    ("gross", gross),
+    ("covered", covered),
+    ("saving", saving),
+    ("match", min(min(full_match, 9000), room(25_000, of(ever, "match")))),
+    ("loyalty", if of(previous, "gross") > 0 { rounded(of(this_year, "gross"), 100) } else { 100 }),
+    ("pension", min(rounded(covered * first.share, 700), room(pension_limit, of(ever, "pension")))),
+    ("top_up", max(rounded(rise, 26 * days.size), rounded(of(ever, "covered"), 900))),
+    ("allowance", if has_allowance { allowance } else { -1 }),
+  ])
+}
+
+const unpaid_amounts: List<Text> = ["gross", "covered"]
+const contributions: List<Text> = ["saving", "match", "loyalty", "pension", "top_up", "allowance"]
 
 // Cents that aren't zero, by employee, the last day of the period, and contribution.
 type Cents = Map<(Text, Date, Text), Int>
@@ -156,29 +216,23 @@ fn World.expected(self, period_count: Int) -> Cents {
   var cents = Cents()
   for person in Person.all {
     diary = @diary(person, periods[period_count - 1].last)
-    var last_gross = 0, year_gross = 0, year_saving = 0, all_match = 0
+    var amounts = Amounts(), this_year = Amounts(), ever = Amounts()
     for period in periods {
       for day in period.first..=period.last {
-        if @begins_a_year(day) { (year_gross, year_saving) = (0, 0) }
+        if @begins_a_year(day) { this_year.clear() }
       }
 
       if not @rows.any(((who, _, from), _) => who == person and from <= period.last) { continue }
 
-      days = diary[period.first..period.last + 1]
-      at_end = diary[period.last]
-      gross = rounded(100 * days.sum(it => it.salary + it.bonus * 26 * days.size), 26 * days.size)
-      saving = min(rounded(gross * at_end.share, 100), @limit * 100 - year_saving)
-      full_match = rounded(saving * days.sum(it => it.match_percent), 100 * days.size)
-      matched = min(min(full_match, 9000), 25_000 - all_match)
-      loyalty = if last_gross > 0 { rounded(year_gross, 100) } else { 100 }
-      for (name, amount) in [("saving", saving), ("match", matched), ("loyalty", loyalty)] {
-        cents[(Text(person.name), @schedule.date(period.last), Text(name))] = amount
+      amounts = amounts_for(diary[period.first..period.last + 1], amounts, this_year, ever)
+      for name, amount in amounts {
+        this_year.get_or_insert(name, 0) += amount
+        ever.get_or_insert(name, 0) += amount
       }
 
-      last_gross = gross
-      year_gross += gross
-      year_saving += saving
-      all_match += matched
+      for name in contributions {
+        cents[(Text(person.name), @schedule.date(period.last), name)] = amounts[name]
+      }
     }
   }
 
@@ -208,9 +262,7 @@ fn expect_explained(run: Run, expected: Cents) {
       it => it.employee == account.employee and it.period_end == account.period_end
     )
     expect notes.size == 1
-    expect not ["gross", "saving", "match", "loyalty"].any(
-      it => notes[0].lines[0].starts_with("{it} is")
-    )
+    expect not (unpaid_amounts + contributions).any(it => notes[0].lines[0].starts_with("{it} is"))
 
     cents = expected.get((account.employee, account.period_end, account.contribution)) else 0
     amounts =
@@ -250,4 +302,18 @@ test "originals and adjustments add up to what the model gives from the start" (
 test "the year can be moved to the first, a middle or the last day of a closed period" {
   slot = each(5, 7, 9, 10)
   play(each(Schedule.all), [:close, :set_year_start(slot), :close, :close, :set_year_start(none)])
+}
+
+// Ann saves over 130 a period, so two periods take her past the new limit of 100.
+test "a cap that's lowered partway through a year stops what's next, and takes nothing back" {
+  slot = each(10, 12, 14)
+  play(each(Schedule.all), [
+    :set_year_start(0),
+    :close,
+    :set_limit(slot, 1),
+    :close,
+    :set(:ann, :bonus, 21, 0),
+    :close,
+    :set_limit(24, 9),
+  ])
 }
