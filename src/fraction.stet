@@ -3,18 +3,27 @@ import big { Integer }
 import ./money { Money }
 
 // A fraction needn't be in its lowest terms, so ask `compare` whether two are equal.
-pub type Fraction { top: Integer, bottom: Integer }
+pub type Fraction { pub readonly top: Integer, pub readonly bottom: Integer }
   claim @bottom.value() > 0
 
-pub fn whole(n: Int) -> Fraction { ratio(n, 1) }
+pub fn whole(n: Int) -> Fraction {
+  claim result.equals(n, 1)
+
+  ratio(n, 1)
+}
 
 pub fn ratio(top: Int, bottom: Int) -> Fraction {
   require bottom > 0
+  claim result.equals(top, bottom)
 
   Fraction { top: Integer.from_int(top), bottom: Integer.from_int(bottom) }
 }
 
-pub fn of_money(amount: Money) -> Fraction { ratio(amount.units, 100) }
+pub fn of_money(amount: Money) -> Fraction {
+  claim result.equals(amount.units, 100)
+
+  ratio(amount.units, 100)
+}
 
 // Reads a number such as 1200, -0.5, 24_500 or 6.25%.
 pub fn parse(text: Str) -> Fraction? {
@@ -36,26 +45,35 @@ pub fn parse(text: Str) -> Fraction? {
 fn is_digits(text: Str) -> Bool { not text.is_empty() and text.bytes.all(b => b.is_digit()) }
 
 // Whether this is exactly `top / bottom`.
-spec fn Fraction.equals(self, top: Int, bottom: Int) -> Bool {
+pub spec fn Fraction.equals(self, top: Int, bottom: Int) -> Bool {
   @top.value() * bottom == top * @bottom.value()
 }
 
-// Canceling is slow, so it's put off until the denominator has outgrown a machine word.
+// Canceling is slow, so it's put off until the denominator has outgrown a machine word. `Nat.gcd`
+// isn't proved, so it only proposes a divisor, and the number is the same whatever it returns.
 fn shortened(take top: Integer, take bottom: Integer) -> Fraction {
   proved require bottom.value() > 0
   claim result.equals(old top.value(), old bottom.value())
 
   if bottom.magnitude.limbs.size <= 1 { return Fraction { top, bottom } }
   common = top.magnitude.gcd(bottom.magnitude).to_integer()
-  Fraction { top: divide_evenly(top, common), bottom: divide_evenly(bottom, common) }
+  canceled(top, bottom, common) else Fraction { top, bottom }
 }
 
-fn divide_evenly(n: Integer, divisor: Integer) -> Integer {
-  claim result.value() * divisor.value() == n.value()
+fn canceled(top: Integer, bottom: Integer, common: Integer) -> Fraction? {
+  proved require bottom.value() > 0 and common.value() >= 0
+  claim if result is some(shorter) { shorter.equals(top.value(), bottom.value()) }
 
-  division = n.div_rem_truncated(divisor) else panic("a common divisor isn't zero")
-  if not division.remainder.is_zero() { panic("a common divisor leaves no remainder") }
-  division.quotient
+  Fraction { top: try divide_evenly(top, common), bottom: try divide_evenly(bottom, common) }
+}
+
+// Returns none unless the divisor goes into `n` exactly.
+fn divide_evenly(n: Integer, divisor: Integer) -> Integer? {
+  claim if result is some(quotient) { quotient.value() * divisor.value() == n.value() }
+  claim never panics except ["deep recursion"]
+
+  division = try n.div_rem_truncated(divisor)
+  if division.remainder.is_zero() { division.quotient } else { none }
 }
 
 pub fn Fraction.is_zero(self) -> Bool { @top.is_zero() }
@@ -103,9 +121,17 @@ spec fn Fraction.excess(self, amount: Money) -> Int {
   amount.units * @bottom.value() - 100 * @top.value()
 }
 
+// Whether it's within what 64 bits of cents can count.
+spec fn Fraction.is_countable(self) -> Bool {
+  Int.min_value() * @bottom.value() <= 100 * @top.value() <= Int.max_value() * @bottom.value()
+}
+
 // Rounds to the nearest cent, and half a cent away from zero.
 pub fn Fraction.nearest_cent(self) -> Money {
   claim if succeeds { -@bottom.value() <= 2 * @excess(result) <= @bottom.value() }
+  claim if succeeds and 2 * @excess(result) == @bottom.value() { @top.value() > 0 }
+  claim if succeeds and 2 * @excess(result) == -@bottom.value() { @top.value() < 0 }
+  claim if @is_countable() { succeeds }
 
   @to_money(:half_up)
 }
@@ -113,6 +139,7 @@ pub fn Fraction.nearest_cent(self) -> Money {
 // Rounds down, as a limit has to be.
 pub fn Fraction.cent_below(self) -> Money {
   claim if succeeds { -@bottom.value() < @excess(result) <= 0 }
+  claim if @is_countable() { succeeds }
 
   @to_money(:floor)
 }

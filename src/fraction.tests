@@ -36,5 +36,16 @@ test "a long calculation loses nothing" {
   expect ratio(1, 3).plus(ratio(1, 2).negated()).compare(ratio(-1, 6)) == 0
 }
 
+test "a denominator that outgrows a machine word is canceled" {
+  large = ratio(-6 * 10.pow(17), 10.pow(18))
+  expect large.times(large.negated()) == ratio(-9, 25)
+}
+
+test "a proposed divisor that doesn't go evenly into both is turned down" {
+  (top, bottom) = (Integer.from_int(-12), Integer.from_int(18))
+  expect canceled(top, bottom, Integer.from_int(6)) == ratio(-2, 3)
+  expect canceled(top, bottom, Integer.from_int(each(0, 4, 5, 9))) is none
+}
+
 expect whole(0).inverse() is none
 expect whole(Int.max_value()).nearest_cent() fails Problem { .. }

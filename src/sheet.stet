@@ -217,6 +217,28 @@ fn Work.days_of_change(self) -> List<Date> {
 }
 
 fn apply(operator: Operator, left: Fraction, right: Fraction) -> Fraction {
+  // The two numbers are a / d and b / d.
+  spec a = left.top.value() * right.bottom.value()
+  spec b = right.top.value() * left.bottom.value()
+  spec d = left.bottom.value() * right.bottom.value()
+  claim fails == (operator is :divide and b == 0)
+  claim if succeeds {
+    match operator {
+      :add => result.equals(a + b, d)
+      :subtract => result.equals(a - b, d)
+      :multiply => result.equals(a * b, d * d)
+      :divide => result.equals(a, b)
+      :min => result.equals(min(a, b), d)
+      :max => result.equals(max(a, b), d)
+      :less => says(result, a < b)
+      :at_most => says(result, a <= b)
+      :equal => says(result, a == b)
+      :unequal => says(result, a != b)
+      :at_least => says(result, a >= b)
+      :greater => says(result, a > b)
+    }
+  }
+
   match operator {
     :add => left.plus(right)
     :subtract => left.plus(right.negated())
@@ -231,6 +253,10 @@ fn apply(operator: Operator, left: Fraction, right: Fraction) -> Fraction {
     :at_least => truth(left.compare(right) >= 0)
     :greater => truth(left.compare(right) > 0)
   }
+}
+
+spec fn says(answer: Fraction, is_true: Bool) -> Bool {
+  answer.equals(if is_true { 1 } else { 0 }, 1)
 }
 
 fn truth(is_true: Bool) -> Fraction {
