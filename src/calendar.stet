@@ -65,9 +65,17 @@ fn Frequency.last_day(self, first: Date) -> Date? {
   }
 }
 
+// Whether each period ends after all of those before it.
+pub spec fn in_order(periods: [Period]) -> Bool {
+  every i in 0..periods.size, j in 0..i {
+    periods[j].last.day_number() < periods[i].last.day_number()
+  }
+}
+
 // Returns the first `count` pay periods.
 pub fn Calendar.periods(self, count: Size) -> List<Period> {
-  claim if succeeds { result.size == count }
+  claim if succeeds { result.size == count and in_order(result) }
+  claim if succeeds and count > 0 { result[0].first == @first_day }
 
   // No day is skipped, and none is paid twice.
   claim if succeeds {
@@ -95,6 +103,21 @@ fn out_of_dates() -> Problem { Problem("the pay periods run past the year 9999")
 // Names a period's plan year by the calendar year in which that begins. A period that straddles two
 // belongs to the later one.
 pub fn Calendar.year_of(self, period: Period) -> Int {
+  claim @year_has_begun(result, period.last) and not @year_has_begun(result + 1, period.last)
+
   has_begun = (Int(period.last.month), Int(period.last.day)) >= (@year_start.month, @year_start.day)
   if has_begun { period.last.year } else { period.last.year - 1 }
+}
+
+// Whether a plan year's first day is on or before a day.
+spec fn Calendar.year_has_begun(self, year: Int, day: Date) -> Bool {
+  (year, @year_start.month, @year_start.day) <= (Int(day.year), Int(day.month), Int(day.day))
+}
+
+// So once a year's total has started again, no later period belongs to the old year.
+pub proof fn years_are_in_order(calendar: Calendar, periods: [Period]) {
+  require in_order(periods)
+  claim every i in 0..periods.size, j in 0..i {
+    calendar.year_of(periods[j]) <= calendar.year_of(periods[i])
+  }
 }

@@ -1,7 +1,7 @@
 // Prepares the next pay run. Every period is worked out again from the first, so a correction
 // reaches whatever its totals influence, and only the differences from what was paid are posted.
 import time { Date }
-import ./calendar { Period }
+import ./calendar { Period, in_order }
 import ./explain
 import ./influence { Version }
 import ./inputs { Inputs, Record }
@@ -17,6 +17,8 @@ pub data Calculation { due: Balances = Balances(), notes: List<Note> = [] }
 
 // Returns what the plan and the facts give for these periods, as if they'd been known all along.
 pub fn from_the_start(now: Inputs, periods: [Period]) -> Calculation {
+  proved require in_order(periods)
+
   contributions = now.plan.contributions()
   var calculation = Calculation {}
   for _, employee in now.facts.employees {
@@ -50,7 +52,7 @@ pub fn from_the_start(now: Inputs, periods: [Period]) -> Calculation {
 
 // Returns the closed periods, and then the open one.
 pub fn periods_so_far(plan: Plan, closed: [Run]) -> List<Period> {
-  claim if succeeds { result.size == closed.size + 1 }
+  claim if succeeds { result.size == closed.size + 1 and in_order(result) }
   claim if succeeds {
     every i in 0..closed.size { result[i] == closed[i].period }
   }
@@ -114,6 +116,8 @@ fn explain_all(
   now: Inputs,
   periods: [Period],
 ) -> List<Note> {
+  proved require in_order(periods)
+
   if adjustments.is_empty() { return [] }
   was = inputs.replay(records) catch e {
     fail e.at("the last closed run's plan and facts are damaged")

@@ -1,7 +1,9 @@
 // Works out a plan's amounts for one employee, period by period. Nothing here knows what was paid,
 // so the answer is always what the facts would have given from the start.
+part proofs/sheet
+
 import time { Date }
-import ./calendar { Period }
+import ./calendar { Period, in_order }
 import ./cap { Limit }
 import ./facts { Employee }
 import ./formula { Formula, Operator, Sampling, Scope }
@@ -44,29 +46,84 @@ fn Totals.advanced(self, latest: Money, is_new_year: Bool) -> Totals {
   }
 }
 
+pub spec fn Sheet.cents(self, name: Str) -> Int {
+  if @amounts.get(name) is some(amount) { amount.units } else { 0 }
+}
+
+spec fn cents_ever(sheets: [Sheet], name: Str) -> Int { sheets.sum(sheet => sheet.cents(name)) }
+
+spec fn cents_in_year(sheets: [Sheet], name: Str, year: Int) -> Int {
+  sheets.sum(sheet => if sheet.year == year { sheet.cents(name) } else { 0 })
+}
+
+// Whether a sheet's running totals are what the amounts on the sheets before it add up to.
+spec fn Sheet.has_totals_of(self, plan: Plan, before: [Sheet]) -> Bool {
+  every name, definition in plan.definitions {
+    if definition.meaning is :amount(_) {
+      @earlier.get(name) is some(totals)
+        and totals.previous.units
+          == (if before.last() is some(last) { last.cents(name) } else { 0 })
+        and totals.this_year.units == cents_in_year(before, name, @year)
+        and totals.ever.units == cents_ever(before, name)
+    }
+  }
+}
+
 // Returns a sheet for each period. The periods have to be the plan's, from its first.
 pub fn calculate(plan: Plan, employee: Employee, periods: [Period]) -> List<Sheet> {
+  proved require in_order(periods)
+  claim if succeeds { result.size == periods.size }
+  claim if succeeds {
+    every at, sheet in result {
+      sheet.period == periods[at] and sheet.year == plan.calendar.year_of(periods[at])
+    }
+  }
+
+  claim if succeeds {
+    every at, sheet in result { sheet.has_totals_of(plan, result[..at]) }
+  }
+
   var sheets = List<Sheet>()
-  for period in periods {
-    year = plan.calendar.year_of(period)
-    earlier = totals_before(plan, sheets.last(), year) catch e {
-      fail e.at("{employee.name}, {period}")
+  for done, period in periods {
+    invariant sheets.size == done
+    invariant every at, sheet in sheets {
+      sheet.period == periods[at] and sheet.year == plan.calendar.year_of(periods[at])
     }
 
-    is_on_payroll = employee.has_rows_by(period.last)
-    var work = Work { plan, employee, sheet: Sheet { period, year, is_on_payroll, earlier } }
-    work.fill()
-    sheets.push(take work.sheet)
+    invariant every at, sheet in sheets { sheet.has_totals_of(plan, sheets[..at]) }
+
+    proof calendar.years_are_in_order(plan.calendar, periods)
+    sheet = next_sheet(plan, employee, sheets, period)
+    proof totals_add_up(plan, sheets, sheet)
+    sheets.push(sheet)
   }
 
   sheets
 }
 
-fn totals_before(plan: Plan, last_sheet: read Sheet?, year: Int) -> Map<Text, Totals> {
+fn next_sheet(plan: Plan, employee: Employee, before: [Sheet], period: Period) -> Sheet {
+  claim if succeeds {
+    result.period == period and result.year == plan.calendar.year_of(period)
+  }
+
+  claim if succeeds { carries_totals(plan, before, result.year, result.earlier) }
+
+  year = plan.calendar.year_of(period)
+  earlier = totals_after(plan, before, year) catch e { fail e.at("{employee.name}, {period}") }
+  is_on_payroll = employee.has_rows_by(period.last)
+  var work = Work { plan, employee, sheet: Sheet { period, year, is_on_payroll, earlier } }
+  work.fill()
+  take work.sheet
+}
+
+// Returns the running totals for the period that follows these sheets.
+fn totals_after(plan: Plan, before: [Sheet], year: Int) -> Map<Text, Totals> {
+  claim if succeeds { carries_totals(plan, before, year, result) }
+
   var totals = Map<Text, Totals>()
   for name, definition in plan.definitions {
     if definition.meaning is not :amount(_) { continue }
-    totals[name] = if last_sheet is some(last) {
+    totals[name] = if before.last() is some(last) {
       last.earlier[name].advanced(last.amounts[name], last.year != year)
     } else {
       Totals {}
