@@ -136,9 +136,14 @@ pub fn Fraction.nearest_cent(self) -> Money {
   @to_money(:half_up)
 }
 
+// Whether an amount is the greatest that isn't above this number.
+pub spec fn Fraction.rounds_down_to(self, amount: Money) -> Bool {
+  -@bottom.value() < @excess(amount) <= 0
+}
+
 // Rounds down, as a limit has to be.
 pub fn Fraction.cent_below(self) -> Money {
-  claim if succeeds { -@bottom.value() < @excess(result) <= 0 }
+  claim if succeeds { @rounds_down_to(result) }
   claim if @is_countable() { succeeds }
 
   @to_money(:floor)

@@ -1,15 +1,15 @@
 // Works out a plan's amounts for one employee, period by period. Nothing here knows what was paid,
 // so the answer is always what the facts would have given from the start.
-part proofs/sheet
+part sheet_rules, proofs/sheet
 
 import time { Date }
 import ./calendar { Period, in_order }
-import ./cap { Limit }
+import ./cap { Limit, Span }
 import ./facts { Employee }
 import ./formula { Formula, Operator, Sampling, Scope }
 import ./fraction { Fraction }
 import ./money { Money }
-import ./plan { Amount, Plan }
+import ./plan { Amount, Cap, Plan }
 import ./problem { Problem }
 import ./timeline { Entry, Figure }
 
@@ -21,7 +21,11 @@ pub data Sheet {
   earlier: Map<Text, Totals>,
   amounts: Map<Text, Money> = Map(),
   cuts: Map<Text, Cut> = Map(),
+  uncapped: ProofOnly<SpecMap<Text, Uncapped>> = proof_only(SpecMap()),
 }
+
+// What an amount's formula came to, and what each of its caps' formulas did.
+pub spec data Uncapped { wanted: Money, limits: List<Money> }
 
 // What an amount would have been, and the cap that held it back.
 pub data Cut { wanted: Money, limit: Limit }
@@ -46,55 +50,30 @@ fn Totals.advanced(self, latest: Money, is_new_year: Bool) -> Totals {
   }
 }
 
-pub spec fn Sheet.cents(self, name: Str) -> Int {
-  if @amounts.get(name) is some(amount) { amount.units } else { 0 }
-}
-
-spec fn cents_ever(sheets: [Sheet], name: Str) -> Int { sheets.sum(sheet => sheet.cents(name)) }
-
-spec fn cents_in_year(sheets: [Sheet], name: Str, year: Int) -> Int {
-  sheets.sum(sheet => if sheet.year == year { sheet.cents(name) } else { 0 })
-}
-
-// Whether a sheet's running totals are what the amounts on the sheets before it add up to.
-spec fn Sheet.has_totals_of(self, plan: Plan, before: [Sheet]) -> Bool {
-  every name, definition in plan.definitions {
-    if definition.meaning is :amount(_) {
-      @earlier.get(name) is some(totals)
-        and totals.previous.units
-          == (if before.last() is some(last) { last.cents(name) } else { 0 })
-        and totals.this_year.units == cents_in_year(before, name, @year)
-        and totals.ever.units == cents_ever(before, name)
-    }
-  }
-}
-
 // Returns a sheet for each period. The periods have to be the plan's, from its first.
 pub fn calculate(plan: Plan, employee: Employee, periods: [Period]) -> List<Sheet> {
   proved require in_order(periods)
   claim if succeeds { result.size == periods.size }
   claim if succeeds {
     every at, sheet in result {
-      sheet.period == periods[at] and sheet.year == plan.calendar.year_of(periods[at])
+      sheet.is_for(plan, employee, periods[at])
+        and sheet.has_totals_of(plan, result[..at])
+        and sheet.is_capped_after(plan, result[..at])
     }
-  }
-
-  claim if succeeds {
-    every at, sheet in result { sheet.has_totals_of(plan, result[..at]) }
   }
 
   var sheets = List<Sheet>()
   for done, period in periods {
     invariant sheets.size == done
-    invariant every at, sheet in sheets {
-      sheet.period == periods[at] and sheet.year == plan.calendar.year_of(periods[at])
-    }
+    invariant every at, sheet in sheets { sheet.is_for(plan, employee, periods[at]) }
 
     invariant every at, sheet in sheets { sheet.has_totals_of(plan, sheets[..at]) }
+    invariant every at, sheet in sheets { sheet.is_capped_after(plan, sheets[..at]) }
 
     proof calendar.years_are_in_order(plan.calendar, periods)
     sheet = next_sheet(plan, employee, sheets, period)
     proof totals_add_up(plan, sheets, sheet)
+    prove sheet.is_capped_after(plan, sheets)
     sheets.push(sheet)
   }
 
@@ -102,11 +81,14 @@ pub fn calculate(plan: Plan, employee: Employee, periods: [Period]) -> List<Shee
 }
 
 fn next_sheet(plan: Plan, employee: Employee, before: [Sheet], period: Period) -> Sheet {
-  claim if succeeds {
-    result.period == period and result.year == plan.calendar.year_of(period)
-  }
+  claim if succeeds { result.is_for(plan, employee, period) }
 
   claim if succeeds { carries_totals(plan, before, result.year, result.earlier) }
+  claim if succeeds {
+    every name, definition in plan.definitions {
+      if definition.meaning is :amount(amount) { result.is_filled(plan, name, amount) }
+    }
+  }
 
   year = plan.calendar.year_of(period)
   earlier = totals_after(plan, before, year) catch e { fail e.at("{employee.name}, {period}") }
@@ -162,7 +144,19 @@ type Work {
 }
 
 fn Work.fill(edit self) {
+  claim if succeeds {
+    every name, definition in @plan.definitions {
+      if definition.meaning is :amount(amount) { @sheet.is_filled(@plan, name, amount) }
+    }
+  }
+
   for name, definition in @plan.definitions {
+    invariant every done, its in @plan.definitions {
+      if not _rest.has(done) and its.meaning is :amount(its_amount) {
+        @sheet.is_filled(@plan, done, its_amount)
+      }
+    }
+
     :amount(amount) = definition.meaning else continue
     if @sheet.is_on_payroll {
       @fill_amount(name, amount) catch e {
@@ -175,9 +169,19 @@ fn Work.fill(edit self) {
 }
 
 fn Work.fill_amount(edit self, name: Str, amount: Amount) {
+  claim if succeeds and @sheet.is_on_payroll { @sheet.is_filled(@plan, name, amount) }
+  claim every other: Text {
+    other == name
+      or (@sheet.cents(other) == (old @sheet).cents(other)
+        and @sheet.uncapped.get(other) == (old @sheet).uncapped.get(other))
+  }
+
   wanted = @for_period(amount.formula).nearest_cent()
   var limits = List<Limit>()
-  for rule in amount.caps {
+  for done, rule in amount.caps {
+    invariant limits.size == done
+    invariant every k, limit in limits { @sheet.is_limit_for(@plan, name, amount.caps[k], limit) }
+
     most = @for_period(rule.limit).cent_below()
     used = if rule.span.scope() is some(scope) {
       @sheet.earlier[name].over(scope)
@@ -190,16 +194,26 @@ fn Work.fill_amount(edit self, name: Str, amount: Amount) {
 
   capped = cap.apply(wanted, limits)
   @sheet.amounts[name] = capped.amount
+  @sheet.uncapped = proof_only(
+    @sheet.uncapped.with_entry(name, Uncapped { wanted, limits: limits.map(it => it.most) })
+  )
   if capped.limit is some(limit) { @sheet.cuts[name] = Cut { wanted, limit } }
 }
 
 // The plan's check has made sure that the day doesn't matter.
 fn Work.for_period(edit self, body: Formula) -> Fraction {
+  claim if succeeds and plain_value(@plan, @sheet.period, body, @sheet.period.last) is some(value) {
+    result == value
+  }
+
   @value(body, @sheet.period.last) catch TooDeep(_) { fail plan.too_deep() }
 }
 
 fn Work.value(edit self, body: Formula, day: Date) -> Fraction {
   max_depth 1300
+  claim if succeeds and plain_value(@plan, @sheet.period, body, day) is some(value) {
+    result == value
+  }
 
   match body {
     :number(number) => number
@@ -215,6 +229,8 @@ fn Work.value(edit self, body: Formula, day: Date) -> Fraction {
 }
 
 fn Work.look_up(edit self, name: Str, day: Date) -> Fraction {
+  claim if succeeds and rate_on(@plan, name, day) is some(value) { result == value }
+
   match @plan.definitions[name].meaning {
     :fact(_) | :rate(_) => {
       figure = figure_on(@plan, @employee, name, day)
@@ -241,6 +257,12 @@ fn Work.look_up(edit self, name: Str, day: Date) -> Fraction {
 }
 
 fn Work.sample(edit self, sampling: Sampling, body: Formula) -> Fraction {
+  claim if succeeds
+      and plain_value(@plan, @sheet.period, :sample(sampling, body), @sheet.period.last)
+        is some(value) {
+    result == value
+  }
+
   match sampling {
     :at_start => @value(body, @sheet.period.first)
     :at_end => @value(body, @sheet.period.last)

@@ -30,3 +30,35 @@ proof fn totals_add_up(plan: Plan, before: [Sheet], next: Sheet) {
 
   claim next.has_totals_of(plan, before)
 }
+
+// Whether an amount is what its caps allow, going by the sheet's own running totals.
+spec fn Sheet.is_filled(self, plan: Plan, name: Str, amount: Amount) -> Bool {
+  if not @is_on_payroll { return @cents(name) == 0 }
+  totals = @earlier.get(name) else Totals {}
+  @obeys_caps(plan, name, amount, totals.this_year.units, totals.ever.units)
+}
+
+spec fn Sheet.is_limit_for(self, plan: Plan, name: Str, rule: Cap, limit: Limit) -> Bool {
+  totals = @earlier.get(name) else Totals {}
+  limit.used.units == used_in(rule.span, totals.this_year.units, totals.ever.units)
+    and if plain_value(plan, @period, rule.limit, @period.last) is some(value) {
+      value.rounds_down_to(limit.most)
+    }
+}
+
+proof fn stays_under(plan: Plan, sheets: [Sheet], name: Text, rule: Cap, most: Money) {
+  require has_fixed_cap(plan, name, rule, most)
+  require every at, sheet in sheets { sheet.is_capped_after(plan, sheets[..at]) }
+  claim is_under(sheets, name, rule.span, most)
+  decreases sheets.size
+
+  if sheets.last() is some(last) {
+    before = sheets[..sheets.size - 1]
+    stays_under(plan, before, name, rule, most)
+    prove last.is_capped_after(plan, before)
+    prove last.cents(name) <= 0
+      or used_in(rule.span, cents_in_year(before, name, last.year), cents_ever(before, name))
+          + last.cents(name)
+        <= most.units
+  }
+}
