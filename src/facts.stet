@@ -30,6 +30,11 @@ pub type Facts {
   pub readonly rows: List<Row> = [],
   pub readonly employees: Map<Text, Employee> = Map(),  // By `unicode.name_key`.
 }
+  // No employee is there twice, and everyone who has a row is there.
+  claim every key, employee in @employees { key == unicode.name_key(employee.name) }
+  claim every row in @rows {
+    @employees.get(unicode.name_key(row.employee))?.name == row.employee
+  }
 
 pub fn Facts.new() -> Facts { Facts {} }
 

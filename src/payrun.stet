@@ -1,6 +1,7 @@
 // Prepares the next pay run. Every period is worked out again from the first, so a correction
 // reaches whatever its totals influence, and only the differences from what was paid are posted.
 import time { Date }
+import unicode
 import ./calendar { Period, in_order }
 import ./explain
 import ./influence { Version }
@@ -10,31 +11,47 @@ import ./ledger {
 }
 import ./plan { Plan }
 import ./problem { Problem }
-import ./sheet
+import ./sheet { Sheet }
 
 // `notes` has the workings of the last period.
 pub data Calculation { due: Balances = Balances(), notes: List<Note> = [] }
+
+// What an account should come to: the amount on its employee's sheet for its period. That's zero if
+// there's no such employee, period or contribution, and none if the sheets can't be worked out.
+pub spec fn cents_earned(now: Inputs, periods: [Period], account: Account) -> Int? {
+  employee = now.facts.employees.get(unicode.name_key(account.employee)) else return 0
+  at = periods.find_where(period => period.last == account.period_end) else return 0
+  if employee.name != account.employee or not now.plan.is_contribution(account.contribution) {
+    return 0
+  }
+
+  (try sheet.calculated(now.plan, employee, periods))[at].cents(account.contribution)
+}
 
 // Returns what the plan and the facts give for these periods, as if they'd been known all along.
 pub fn from_the_start(now: Inputs, periods: [Period]) -> Calculation {
   proved require in_order(periods)
 
+  // No employee, period or contribution is left out, and nothing else is due.
+  claim if succeeds {
+    every account: Account {
+      cents_earned(now, periods, account) == cents_in(result.due, account)
+    }
+  }
+
   contributions = now.plan.contributions()
   var calculation = Calculation {}
   for _, employee in now.facts.employees {
-    sheets = sheet.calculate(now.plan, employee, periods)
-    for workings in sheets {
-      for contribution in contributions {
-        account = Account {
-          employee: employee.name,
-          period_end: workings.period.last,
-          contribution,
-        }
-
-        amount = workings.amounts[contribution]
-        if amount != 0 { calculation.due[account] = amount }
+    invariant every account: Account {
+      if _rest.has(unicode.name_key(account.employee)) {
+        cents_in(calculation.due, account) == 0
+      } else {
+        cents_earned(now, periods, account) == cents_in(calculation.due, account)
       }
     }
+
+    sheets = sheet.calculate(now.plan, employee, periods)
+    enter_sheets(edit calculation.due, employee.name, sheets, contributions)
 
     latest = sheets.last() else continue
     lines = explain.workings(now.plan, latest)
@@ -50,8 +67,64 @@ pub fn from_the_start(now: Inputs, periods: [Period]) -> Calculation {
   calculation
 }
 
+// Enters an employee's contributions, which are all zero so far.
+fn enter_sheets(edit due: Balances, employee: Str, sheets: [Sheet], contributions: [Text]) {
+  proved require every i in 0..sheets.size, j in 0..i {
+    sheets[i].period.last != sheets[j].period.last
+  }
+
+  proved require every account: Account {
+    account.employee != employee or cents_in(due, account) == 0
+  }
+
+  claim has_entered(old due, due, employee, sheets, contributions)
+
+  for done, workings in sheets {
+    invariant has_entered(old due, due, employee, sheets[..done], contributions)
+
+    enter_sheet(edit due, employee, workings, contributions)
+  }
+}
+
+fn enter_sheet(edit due: Balances, employee: Str, workings: Sheet, contributions: [Text]) {
+  proved require every account: Account {
+    account.employee != employee
+      or account.period_end != workings.period.last
+      or cents_in(due, account) == 0
+  }
+
+  claim has_entered(old due, due, employee, [workings], contributions)
+
+  for done, contribution in contributions {
+    invariant has_entered(old due, due, employee, [workings], contributions[..done])
+
+    account = Account { employee, period_end: workings.period.last, contribution }
+    amount = workings.amounts[contribution]
+    if amount != 0 { due[account] = amount }
+  }
+}
+
+spec fn has_entered(
+  before: Balances,
+  after: Balances,
+  employee: Str,
+  sheets: [Sheet],
+  contributions: [Text],
+) -> Bool {
+  every account: Account {
+    if account.employee == employee
+        and contributions.has(account.contribution)
+        and sheets.find_where(it => it.period.last == account.period_end) is some(at) {
+      cents_in(after, account) == sheets[at].cents(account.contribution)
+    } else {
+      cents_in(after, account) == cents_in(before, account)
+    }
+  }
+}
+
 // Returns the closed periods, and then the open one.
 pub fn periods_so_far(plan: Plan, closed: [Run]) -> List<Period> {
+  claim if succeeds { result == plan.calendar.periods(closed.size + 1) }
   claim if succeeds { result.size == closed.size + 1 and in_order(result) }
   claim if succeeds {
     every i in 0..closed.size { result[i] == closed[i].period }
@@ -75,19 +148,23 @@ pub fn periods_so_far(plan: Plan, closed: [Run]) -> List<Period> {
 }
 
 pub fn prepare(now: Inputs, closed: [Run]) -> Run {
+  claim if succeeds {
+    result.period == periods_so_far(now.plan, closed)[closed.size]
+  }
+
   // With this run, every account has been paid just what it would have been from the start.
   claim if succeeds {
     every account: Account {
-      cents_paid(closed, account) + cents_posted(result.postings, account)
-        == cents_in(from_the_start(now, periods_so_far(now.plan, closed)).due, account)
+      cents_earned(now, periods_so_far(now.plan, closed), account)
+        == cents_paid(closed, account) + cents_posted(result.postings, account)
     }
   }
 
   // An account that's been paid the right amount isn't touched.
   claim if succeeds {
     every posting in result.postings {
-      cents_paid(closed, posting.account)
-        != cents_in(from_the_start(now, periods_so_far(now.plan, closed)).due, posting.account)
+      cents_earned(now, periods_so_far(now.plan, closed), posting.account)
+        != cents_paid(closed, posting.account)
     }
   }
 

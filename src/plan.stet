@@ -36,6 +36,8 @@ pub fn Plan.is_contribution(self, name: Str) -> Bool {
 }
 
 pub fn Plan.contributions(self) -> List<Text> {
+  claim every name: Text { result.has(name) == @is_contribution(name) }
+
   @definitions.keys().filter(name => @is_contribution(name))
 }
 

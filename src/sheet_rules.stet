@@ -1,5 +1,12 @@
-// What `calculate` promises about its sheets. None of this is run.
+// What `calculate` promises about its sheets. Only claims use any of this.
 part of sheet
+
+// For claims, which can then tell whether `calculate` returned.
+pub fn calculated(plan: Plan, employee: Employee, periods: [Period]) -> List<Sheet>? {
+  proved require in_order(periods)
+
+  calculate(plan, employee, periods) catch _ { none }
+}
 
 spec fn Sheet.is_for(self, plan: Plan, employee: Employee, period: Period) -> Bool {
   @period == period
