@@ -74,6 +74,8 @@ pub spec fn in_order(periods: [Period]) -> Bool {
 
 // Returns the first `count` pay periods.
 pub fn Calendar.periods(self, count: Size) -> List<Period> {
+  claim never panics
+  claim terminates
   claim if succeeds { result.size == count and in_order(result) }
   claim if succeeds and count > 0 { result[0].first == @first_day }
 
@@ -86,6 +88,10 @@ pub fn Calendar.periods(self, count: Size) -> List<Period> {
 
   var periods = List<Period>()
   while periods.size < count {
+    invariant if periods.last() is some(latest) {
+      periods.size <= latest.last.day_number() + 1 - @first_day.day_number()
+    }
+
     first = if periods.last() is some(before) {
       before.last.plus_days(1) else fail out_of_dates()
     } else {

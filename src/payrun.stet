@@ -1,5 +1,7 @@
 // Prepares the next pay run. Every period is worked out again from the first, so a correction
 // reaches whatever its totals influence, and only the differences from what was paid are posted.
+part payrun_rules, proofs/payrun
+
 import time { Date }
 import unicode
 import ./calendar { Period, in_order }
@@ -15,18 +17,6 @@ import ./sheet { Sheet }
 
 // `notes` has the workings of the last period.
 pub data Calculation { due: Balances = Balances(), notes: List<Note> = [] }
-
-// What an account should come to: the amount on its employee's sheet for its period. That's zero if
-// there's no such employee, period or contribution, and none if the sheets can't be worked out.
-pub spec fn cents_earned(now: Inputs, periods: [Period], account: Account) -> Int? {
-  employee = now.facts.employees.get(unicode.name_key(account.employee)) else return 0
-  at = periods.find_where(period => period.last == account.period_end) else return 0
-  if employee.name != account.employee or not now.plan.is_contribution(account.contribution) {
-    return 0
-  }
-
-  (try sheet.calculated(now.plan, employee, periods))[at].cents(account.contribution)
-}
 
 // Returns what the plan and the facts give for these periods, as if they'd been known all along.
 pub fn from_the_start(now: Inputs, periods: [Period]) -> Calculation {
@@ -104,27 +94,9 @@ fn enter_sheet(edit due: Balances, employee: Str, workings: Sheet, contributions
   }
 }
 
-spec fn has_entered(
-  before: Balances,
-  after: Balances,
-  employee: Str,
-  sheets: [Sheet],
-  contributions: [Text],
-) -> Bool {
-  every account: Account {
-    if account.employee == employee
-        and contributions.has(account.contribution)
-        and sheets.find_where(it => it.period.last == account.period_end) is some(at) {
-      cents_in(after, account) == sheets[at].cents(account.contribution)
-    } else {
-      cents_in(after, account) == cents_in(before, account)
-    }
-  }
-}
-
 // Returns the closed periods, and then the open one.
 pub fn periods_so_far(plan: Plan, closed: [Run]) -> List<Period> {
-  claim if succeeds { result == plan.calendar.periods(closed.size + 1) }
+  claim if succeeds { planned_periods(plan, closed.size + 1) == result }
   claim if succeeds { result.size == closed.size + 1 and in_order(result) }
   claim if succeeds {
     every i in 0..closed.size { result[i] == closed[i].period }
@@ -148,23 +120,27 @@ pub fn periods_so_far(plan: Plan, closed: [Run]) -> List<Period> {
 }
 
 pub fn prepare(now: Inputs, closed: [Run]) -> Run {
+  spec planned = planned_periods(now.plan, closed.size + 1)
+
+  // The closed runs are the plan's first periods with no gap, and this run is for the next.
   claim if succeeds {
-    result.period == periods_so_far(now.plan, closed)[closed.size]
+    planned is some(periods)
+      and result.period == periods[closed.size]
+      and every at, run in closed { run.period == periods[at] }
   }
 
   // With this run, every account has been paid just what it would have been from the start.
-  claim if succeeds {
+  claim if succeeds and planned is some(periods) {
     every account: Account {
-      cents_earned(now, periods_so_far(now.plan, closed), account)
+      cents_earned(now, periods, account)
         == cents_paid(closed, account) + cents_posted(result.postings, account)
     }
   }
 
-  // An account that's been paid the right amount isn't touched.
+  // So an account that's been paid the right amount isn't touched, and any other has one posting.
   claim if succeeds {
     every posting in result.postings {
-      cents_earned(now, periods_so_far(now.plan, closed), posting.account)
-        != cents_paid(closed, posting.account)
+      posting.amount != 0 and posting.amount.units == cents_posted(result.postings, posting.account)
     }
   }
 

@@ -62,9 +62,16 @@ pub fn calculate(plan: Plan, employee: Employee, periods: [Period]) -> List<Shee
     }
   }
 
+  // A sheet depends on its own period and the sheets before it, and on nothing later.
+  claim if succeeds {
+    every at, sheet in result { sheet.follows(plan, employee, result[..at], periods[at]) }
+  }
+
   var sheets = List<Sheet>()
   for done, period in periods {
     invariant sheets.size == done
+    invariant every at, sheet in sheets { sheet.follows(plan, employee, sheets[..at], periods[at]) }
+
     invariant every at, sheet in sheets { sheet.is_for(plan, employee, periods[at]) }
 
     invariant every at, sheet in sheets { sheet.has_totals_of(plan, sheets[..at]) }

@@ -8,6 +8,20 @@ pub fn calculated(plan: Plan, employee: Employee, periods: [Period]) -> List<She
   calculate(plan, employee, periods) catch _ { none }
 }
 
+fn following(plan: Plan, employee: Employee, before: [Sheet], period: Period) -> Sheet? {
+  next_sheet(plan, employee, before, period) catch _ { none }
+}
+
+spec fn Sheet.follows(
+  self,
+  plan: Plan,
+  employee: Employee,
+  before: [Sheet],
+  period: Period,
+) -> Bool {
+  following(plan, employee, before, period) is some(sheet) and identical(self, sheet)
+}
+
 spec fn Sheet.is_for(self, plan: Plan, employee: Employee, period: Period) -> Bool {
   @period == period
     and @year == plan.calendar.year_of(period)
@@ -149,4 +163,23 @@ spec fn has_fixed_cap(plan: Plan, name: Str, rule: Cap, most: Money) -> Bool {
     and rule.limit is :number(limit)
     and limit.rounds_down_to(most)
     and most >= 0
+}
+
+// Adding periods leaves the earlier periods' sheets as they were.
+pub proof fn later_periods_change_nothing(
+  plan: Plan,
+  employee: Employee,
+  periods: [Period],
+  more: [Period],
+) {
+  require in_order(periods), in_order(more), periods.is_prefix_of(more)
+  claim if calculated(plan, employee, periods) is some(first)
+      and calculated(plan, employee, more) is some(second) {
+    identical(first, second[..periods.size])
+  }
+
+  if calculated(plan, employee, periods) is some(first)
+      and calculated(plan, employee, more) is some(second) {
+    sheets_agree(plan, employee, more, first, second, first.size)
+  }
 }

@@ -62,3 +62,26 @@ proof fn stays_under(plan: Plan, sheets: [Sheet], name: Text, rule: Cap, most: M
         <= most.units
   }
 }
+
+proof fn sheets_agree(
+  plan: Plan,
+  employee: Employee,
+  periods: [Period],
+  first: [Sheet],
+  second: [Sheet],
+  count: Int,
+) {
+  require 0 <= count <= first.size <= second.size <= periods.size
+  require every at, sheet in first { sheet.follows(plan, employee, first[..at], periods[at]) }
+  require every at, sheet in second { sheet.follows(plan, employee, second[..at], periods[at]) }
+  claim identical(first[..count], second[..count])
+  decreases count
+
+  if count > 0 {
+    at = count - 1
+    sheets_agree(plan, employee, periods, first, second, at)
+    prove first[at].follows(plan, employee, first[..at], periods[at])
+    prove second[at].follows(plan, employee, second[..at], periods[at])
+    prove identical(first[at], second[at])
+  }
+}

@@ -1,0 +1,54 @@
+// What `prepare` is measured against. Only claims use any of this.
+part of payrun
+
+fn planned_periods(plan: Plan, count: Size) -> List<Period>? {
+  claim never panics
+  claim terminates
+
+  plan.calendar.periods(count) catch _ { none }
+}
+
+// What an account should come to: the amount on its employee's sheet for its period. That's zero if
+// there's no such employee, period or contribution, and none if the sheets can't be worked out.
+pub spec fn cents_earned(now: Inputs, periods: [Period], account: Account) -> Int? {
+  employee = now.facts.employees.get(unicode.name_key(account.employee)) else return 0
+  at = periods.find_where(period => period.last == account.period_end) else return 0
+  if employee.name != account.employee or not now.plan.is_contribution(account.contribution) {
+    return 0
+  }
+
+  (try sheet.calculated(now.plan, employee, periods))[at].cents(account.contribution)
+}
+
+// Once a run is closed, the same plan and facts give a next run that pays only its own period.
+pub proof fn no_news_no_adjustment(now: Inputs, closed: [Run]) {
+  require not closed.is_empty()
+
+  spec before = closed[..closed.size - 1]
+  spec latest = closed[closed.size - 1]
+  claim if prepare(now, before) returns run
+      and run == latest
+      and prepare(now, closed) returns next {
+    every posting in next.postings { posting.account.period_end == next.period.last }
+  }
+
+  if prepare(now, before) returns run and run == latest and prepare(now, closed) returns next {
+    periods = planned_periods(now.plan, before.size + 1) else []
+    more = planned_periods(now.plan, closed.size + 1) else []
+    prove periods.size == closed.size and more.size == closed.size + 1
+    prove periods == more[..periods.size]
+    prove every posting in next.postings { posting.account.period_end == next.period.last } by {
+      account = posting.account
+      prove cents_posted(run.postings, account) == cents_posted(latest.postings, account)
+      prove cents_paid(closed, account)
+        == cents_paid(before, account) + cents_posted(latest.postings, account)
+      prove cents_earned(now, periods, account) == cents_paid(closed, account)
+      prove cents_earned(now, more, account) is not none
+      prove cents_posted(next.postings, account) != 0
+      prove cents_earned(now, more, account)
+        == cents_paid(closed, account) + cents_posted(next.postings, account)
+      prove next.period == more[periods.size]
+      only_the_new_period_earns(now, periods, more, account)
+    }
+  }
+}
