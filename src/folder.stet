@@ -18,19 +18,42 @@ pub fn read_inputs(folder: Path) -> Inputs {
 
 // Returns the closed runs, oldest first.
 pub fn read_runs(folder: Path) -> List<Run> {
+  // No run that's listed is passed over, and each is as it was read from its file.
+  claim if succeeds {
+    every io.list_names(_) returned names {
+      every name in names {
+        if day_in(name) is some(day) {
+          any run in result { run.period.last == day }
+        }
+      }
+    }
+  }
+
+  claim if succeeds {
+    every run in result { read_run(folder, run.period.last) returned run }
+  }
+
   names = io.list_names("{folder}/closed") catch io.Error { reason: :missing, .. } { return [] }
   var runs = List<Run>()
   for name in names {
-    if name.strip_suffix(".json") is some(stem) and Date.parse(stem) is some(period_end) {
-      runs.push(read_run(folder, period_end))
-    }
+    if day_in(name) is some(period_end) { runs.push(read_run(folder, period_end)) }
   }
 
   runs
 }
 
+fn day_in(file_name: Str) -> Date? { Date.parse(try file_name.strip_suffix(".json")) }
+
+fn run_file(folder: Path, period_end: Date) -> Path { "{folder}/closed/{period_end}.json" }
+
 pub fn read_run(folder: Path, period_end: Date) -> Run {
-  saved = io.read("{folder}/closed/{period_end}.json") catch io.Error { reason: :missing, .. } {
+  claim if succeeds {
+    result.period.last == period_end and any io.read(path, _) returned contents {
+      path == run_file(folder, period_end) and json.decode_saved<Run>(contents) == result
+    }
+  }
+
+  saved = io.read(run_file(folder, period_end)) catch io.Error { reason: :missing, .. } {
     fail Problem("there's no closed run for a period ending {period_end}")
   }
 
@@ -46,12 +69,17 @@ pub fn read_run(folder: Path, period_end: Date) -> Run {
 // The file appears whole or not at all, and only if its name is free. So if two clerks close a run
 // at once, one of them is refused, and no lock is needed.
 pub fn save_run(folder: Path, run: Run) {
+  // Just one file is written. It's named for the run's last day, and reads back as this run.
+  claim before io.save_new(path, contents, _) {
+    path == run_file(folder, run.period.last) and json.decode_saved<Run>(contents) == run
+  }
+
+  claim io.save_new.calls.size <= 1
+  claim if succeeds { io.save_new returned _ }
+
   io.make_folders("{folder}/closed")
   contents = json.encode(run) + "\n"
-  io.save_new(
-    "{folder}/closed/{run.period.last}.json",
-    contents,
-  ) catch io.Error { reason: :exists, .. } {
+  io.save_new(run_file(folder, run.period.last), contents) catch io.Error { reason: :exists, .. } {
     fail already_closed(run.period.last)
   }
 }

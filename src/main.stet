@@ -13,9 +13,13 @@ claim never uses files except [files.read, io.make_folders, io.save_new]
 // Nothing but a run is ever written.
 claim never uses files except [files.read, folder.save_run]
 
-// What's saved is a run that was prepared from the closed runs that had just been read.
-claim before folder.save_run(_, saved) {
-  last folder.read_runs returned closed and payrun.prepare(closed: closed) returned saved
+// What's saved is a run that was prepared from the plan, the facts and the closed runs that had
+// just been read from that same folder.
+claim before folder.save_run(place, saved) {
+  last folder.read_runs(place) returned closed
+    and last folder.read_inputs(place) returned now
+    and last payrun.prepare(given, closed) returned saved
+    and identical(given, now)
 }
 
 // Works out retirement contributions, and adjusts earlier pay periods when backdated facts arrive.
@@ -46,6 +50,16 @@ fn preview(place: Path) -> Text {
 
 // The clerk names the run, so that repeating the command can't close the following one.
 fn close(place: Path, last_day: Date) -> Text {
+  claim before folder.save_run(to, saved) { to == place and saved.period.last == last_day }
+
+  // A run is only printed as closed once it's been saved, and it's the saved one that's printed.
+  claim if succeeds {
+    any folder.save_run(_, saved) returned _ { report.of_run(saved, :closed) returned result }
+  }
+
+  // Every refusal comes before the run is saved.
+  claim if fails { folder.save_run never returned _ }
+
   closed = folder.read_runs(place)
   if closed.any(run => run.period.last == last_day) { fail folder.already_closed(last_day) }
 

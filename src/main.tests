@@ -67,6 +67,29 @@ test "a closed run stays as it was, whatever comes later" with scenarios {
   })
 }
 
+// No claim spells out the file's name. This text is also what the first release saved, so a change
+// here has to go on reading it.
+const saved_january: Str = embed "golden/2026-01-31.json"
+
+test "a closed run is saved under its last day, with its amounts, plan and facts" with scenarios {
+  with_example(() => {
+    close_runs(["2026-01-31"])
+    expect read_file("acme/closed/2026-01-31.json") == saved_january
+  })
+}
+
+test "a run from the first release needs no adjustment, and other files are ignored"
+    with scenarios {
+  with_example(() => {
+    write_file("acme/closed/2026-01-31.json", saved_january)
+    write_file("acme/closed/2026-02-28.json.bak", saved_january)
+    write_file("acme/closed/notes.json", "")
+    preview = run_command("preview acme").stdout
+    expect preview.starts_with("Pay run for 2026-02-01 to 2026-02-28")
+    expect not preview.contains("Adjustment for")
+  })
+}
+
 test "an adjustment is carried by one run only" with scenarios {
   with_example(() => {
     close_runs(["2026-01-31", "2026-02-28"])
