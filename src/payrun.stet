@@ -144,6 +144,13 @@ pub fn prepare(now: Inputs, closed: [Run]) -> Run {
     }
   }
 
+  // Each adjustment has a note for its employee and period.
+  claim if succeeds {
+    every posting in result.postings {
+      posting.account.period_end == result.period.last or has_note(result.notes, posting.account)
+    }
+  }
+
   periods = periods_so_far(now.plan, closed)
   calculation = from_the_start(now, periods)
   paid = ledger.paid_by(closed)
@@ -170,6 +177,9 @@ fn explain_all(
   periods: [Period],
 ) -> List<Note> {
   proved require in_order(periods)
+  claim if succeeds {
+    every posting in adjustments { has_note(result, posting.account) }
+  }
 
   if adjustments.is_empty() { return [] }
   was = inputs.replay(records) catch e {
@@ -177,12 +187,24 @@ fn explain_all(
   }
 
   var notes = List<Note>()
-  for name, postings in adjustments.group_by(posting => posting.account.employee) {
+  by_employee = adjustments.group_by(posting => posting.account.employee)
+  for name, postings in by_employee {
+    invariant every posting in adjustments {
+      _rest.has(posting.account.employee) or has_note(notes, posting.account)
+    }
+
+    spec earlier_notes = notes
     old_employee = was.facts.employee(name)
     new_employee = now.facts.employee(name)
     old_sheets = sheet.calculate(was.plan, old_employee, periods)
     new_sheets = sheet.calculate(now.plan, new_employee, periods)
-    for period_end, in_period in postings.group_by(posting => posting.account.period_end) {
+    by_period = postings.group_by(posting => posting.account.period_end)
+    for period_end, in_period in by_period {
+      invariant earlier_notes.is_prefix_of(notes)
+      invariant every posting in postings {
+        _rest.has(posting.account.period_end) or has_note(notes, posting.account)
+      }
+
       at = periods.find_where(period => period.last == period_end)
         else fail altered(name, period_end)
       before = Version { plan: was.plan, employee: old_employee, sheets: old_sheets[..at + 1] }

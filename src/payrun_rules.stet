@@ -20,6 +20,12 @@ pub spec fn cents_earned(now: Inputs, periods: [Period], account: Account) -> In
   (try sheet.calculated(now.plan, employee, periods))[at].cents(account.contribution)
 }
 
+spec fn has_note(notes: [Note], account: Account) -> Bool {
+  any note in notes {
+    note.employee == account.employee and note.period_end == account.period_end
+  }
+}
+
 // Once a run is closed, the same plan and facts give a next run that pays only its own period.
 pub proof fn no_news_no_adjustment(now: Inputs, closed: [Run]) {
   require not closed.is_empty()
