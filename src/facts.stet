@@ -30,10 +30,14 @@ pub type Facts {
   pub readonly rows: List<Row> = [],
   pub readonly employees: Map<Text, Employee> = Map(),  // By `unicode.name_key`.
 }
-  // No employee is there twice, and everyone who has a row is there.
+  // No employee is there twice.
   claim every key, employee in @employees { key == unicode.name_key(employee.name) }
+
+  // Everyone who has a row is there, and is on the payroll from that row's date.
   claim every row in @rows {
-    @employees.get(unicode.name_key(row.employee))?.name == row.employee
+    @employees.get(unicode.name_key(row.employee)) is some(employee)
+      and employee.name == row.employee
+      and employee.has_rows_by(row.date)
   }
 
 pub fn Facts.new() -> Facts { Facts {} }
@@ -83,6 +87,8 @@ fn cell(reader: csv.Reader, column: Str) -> Text {
 // A row that would be ignored or counted twice is refused, since either would misstate someone's
 // pay.
 pub fn Facts.add(edit self, row: Row, plan: Plan) {
+  claim if succeeds { @rows == old @rows + [row] }
+
   if row.employee.is_empty() { fail Problem("the employee is missing") }
   check_fact(row, plan)
   figure = Figure.parse(row.value)

@@ -35,6 +35,16 @@ test "a backdated raise adjusts its own periods, and the one where the cap was r
   expect next_run(rules, raised, closed).summary() == ""
 }
 
+test "sorting the rows, or rewording a number, a note or the plan, is no news" {
+  rows = [hired, "Ann,2026-02-15,salary,42000,raise", "Ben,2026-01-20,salary,50000,"]
+  var closed = List<Run>()
+  for _ in 0..3 { closed.push(next_run(rules, rows.join("\n"), closed)) }
+
+  reworded = rows.reversed().join("\n").replace("000,", "_000.0,checked ")
+  run = next_run(rules.replace("10%", "(1 / 10)  # a tenth\n"), reworded, closed)
+  expect run.summary() == "4:25.00 4:5.37"  // What their caps have left, and no adjustment.
+}
+
 test "withdrawing a correction reverses its adjustments" {
   var closed = closed_runs(1)
   closed.push(next_run(rules, "Ann,2026-01-01,salary,48000,", closed))

@@ -29,6 +29,11 @@ fn Timeline.count_before(self, day: Int) -> Size {
 
 // Returns false, and adds nothing, if there's an entry for that date already.
 pub fn Timeline.add(edit self, take entry: Entry) -> Bool {
+  claim result == every other in old @entries { other.day() != (old entry).day() }
+  claim every kept: Entry {
+    @entries.has(kept) == ((old @entries).has(kept) or (result and kept == old entry))
+  }
+
   at = @count_before(entry.day())
   if @entries.get(at) is some(next) and next.day() == entry.day() { return false }
   @entries.insert(at, entry)
@@ -48,5 +53,9 @@ pub fn Timeline.on(self, date: Date) -> read Entry? {
 }
 
 pub fn Timeline.during(self, period: Period) -> [Entry] {
+  claim result == @entries.filter(
+    entry => period.first.day_number() <= entry.day() <= period.last.day_number()
+  )
+
   @entries[@count_before(period.first.day_number())..@count_before(period.last.day_number() + 1)]
 }
