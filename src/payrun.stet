@@ -69,11 +69,7 @@ fn enter_sheets(edit due: Balances, employee: Str, sheets: [Sheet], contribution
 
   claim has_entered(old due, due, employee, sheets, contributions)
 
-  for done, workings in sheets {
-    invariant has_entered(old due, due, employee, sheets[..done], contributions)
-
-    enter_sheet(edit due, employee, workings, contributions)
-  }
+  for workings in sheets { enter_sheet(edit due, employee, workings, contributions) }
 }
 
 fn enter_sheet(edit due: Balances, employee: Str, workings: Sheet, contributions: [Text]) {

@@ -72,13 +72,10 @@ pub fn calculate(plan: Plan, employee: Employee, periods: [Period]) -> List<Shee
     invariant sheets.size == done
     invariant every at, sheet in sheets { sheet.follows(plan, employee, sheets[..at], periods[at]) }
 
-    invariant every at, sheet in sheets { sheet.is_for(plan, employee, periods[at]) }
-
-    invariant every at, sheet in sheets { sheet.has_totals_of(plan, sheets[..at]) }
-    invariant every at, sheet in sheets { sheet.is_capped_after(plan, sheets[..at]) }
-
-    proof calendar.years_are_in_order(plan.calendar, periods)
     sheet = next_sheet(plan, employee, sheets, period)
+
+    // The year's total starts again whenever the year differs, so no year may come back.
+    proof calendar.years_are_in_order(plan.calendar, periods)
     proof totals_add_up(plan, sheets, sheet)
     prove sheet.is_capped_after(plan, sheets)
     sheets.push(sheet)

@@ -80,8 +80,5 @@ proof fn sheets_agree(
   if count > 0 {
     at = count - 1
     sheets_agree(plan, employee, periods, first, second, at)
-    prove first[at].follows(plan, employee, first[..at], periods[at])
-    prove second[at].follows(plan, employee, second[..at], periods[at])
-    prove identical(first[at], second[at])
   }
 }
