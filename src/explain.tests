@@ -85,3 +85,10 @@ test "a period's workings give its amounts and its caps" {
   expect workings(known.plan, sheets[4])
     == ["gross is 3000.00", "saving is 0.00 (its cap of 1000.00 per year cuts it from 300.00)"]
 }
+
+test "a rate that now begins later is called unset" {
+  later = rules
+    .replace("1000 from 2026-01-01", "1000 from 2026-02-01")
+    .replace("cap at_end(limit)", "cap if at_end(salary) > 0 then 100 else at_end(limit)")
+  expect why(1, hired, hired, later)[0] == "limit is unset, not 1000, for 2026-01-31"
+}

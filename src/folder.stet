@@ -18,6 +18,12 @@ pub fn read_inputs(folder: Path) -> Inputs {
 
 // Returns the closed runs, oldest first.
 pub fn read_runs(folder: Path) -> List<Run> {
+  // Only a folder that's missing counts as having no runs, and not one that can't be read.
+  claim if succeeds {
+    io.list_names(runs_folder(folder)) returned _
+      or io.list_names(runs_folder(folder)) failed io.Error { reason: :missing, .. }
+  }
+
   // No run that's listed is passed over, and each is as it was read from its file.
   claim if succeeds {
     every io.list_names(_) returned names {
@@ -33,7 +39,7 @@ pub fn read_runs(folder: Path) -> List<Run> {
     every run in result { read_run(folder, run.period.last) returned run }
   }
 
-  names = io.list_names("{folder}/closed") catch io.Error { reason: :missing, .. } { return [] }
+  names = io.list_names(runs_folder(folder)) catch io.Error { reason: :missing, .. } { return [] }
   var runs = List<Run>()
   for name in names {
     if day_in(name) is some(period_end) { runs.push(read_run(folder, period_end)) }
@@ -44,7 +50,9 @@ pub fn read_runs(folder: Path) -> List<Run> {
 
 fn day_in(file_name: Str) -> Date? { Date.parse(try file_name.strip_suffix(".json")) }
 
-fn run_file(folder: Path, period_end: Date) -> Path { "{folder}/closed/{period_end}.json" }
+fn runs_folder(folder: Path) -> Path { "{folder}/closed" }
+
+fn run_file(folder: Path, period_end: Date) -> Path { "{runs_folder(folder)}/{period_end}.json" }
 
 pub fn read_run(folder: Path, period_end: Date) -> Run {
   claim if succeeds {
@@ -77,7 +85,7 @@ pub fn save_run(folder: Path, run: Run) {
   claim io.save_new.calls.size <= 1
   claim if succeeds { io.save_new returned _ }
 
-  io.make_folders("{folder}/closed")
+  io.make_folders(runs_folder(folder))
   contents = json.encode(run) + "\n"
   io.save_new(run_file(folder, run.period.last), contents) catch io.Error { reason: :exists, .. } {
     fail already_closed(run.period.last)

@@ -70,9 +70,14 @@ test "the closed runs have to be the plan's periods, with none missing" {
 
 test "a closed run that's been edited is refused, and not adjusted" {
   var closed = closed_runs(2)
-  match each("amount", "period", "plan") {
+  match each("amount", "period", "day", "deletion", "plan") {
     "amount" => closed[0].postings[0].amount = 200
     "period" => closed[0].postings[0].account.period_end = date("2026-03-31")
+    "day" => closed[0].postings.push(Posting {
+      account: Account { employee: "Ann", period_end: date("2026-01-30"), contribution: "saving" },
+      amount: 1,
+    })
+    "deletion" => closed[0].postings.clear()
     else => closed[1].inputs.plan = ""
   }
 
