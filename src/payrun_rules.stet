@@ -13,9 +13,8 @@ fn planned_periods(plan: Plan, count: Size) -> List<Period>? {
 pub spec fn cents_earned(now: Inputs, periods: [Period], account: Account) -> Int? {
   employee = now.facts.employees.get(unicode.name_key(account.employee)) else return 0
   at = periods.find_where(period => period.last == account.period_end) else return 0
-  if employee.name != account.employee or not now.plan.is_contribution(account.contribution) {
-    return 0
-  }
+  some(:amount(amount)) = now.plan.definitions.get(account.contribution)?.meaning else return 0
+  if employee.name != account.employee or not amount.is_contribution { return 0 }
 
   (try sheet.calculated(now.plan, employee, periods))[at].cents(account.contribution)
 }
