@@ -117,16 +117,22 @@ contribution top_up = gross * at_end(if new_terms = 1 then 2% else 1%)
 ```
 
 ## What's proved, and what's tested
-Proved, for every input that isn't refused:
-- With each new run, the original amount plus all adjustments is, to the cent, what the program works out from the start with today's plan and facts. That holds for each employee, period and contribution. One that's already been paid that much gets no adjustment.
-- Only `close` saves a run, and what it saves is that run. No file is ever replaced, changed or removed.
-- Given a cap's limit and the total so far, nothing is added that takes the total over it, no money is taken back, and an amount is cut only if there's no room for another cent.
-- Adding, multiplying, dividing and comparing are exact, and rounding moves an amount by at most half a cent.
-- Pay periods follow one another with no gap or overlap.
+The proofs begin with a plan and facts that have been read, and cover every run that isn't refused. That a good run isn't refused is only tested.
 
-Only tested:
-- That the amounts worked out from the start are what the formulas mean. That includes reading the plan and the facts, proration, and the running totals that caps are given. Random histories of corrections are compared with a separate day-by-day model.
-- That every closed run in the folder is found, that each adjustment is explained, and that the printed figures are the saved ones.
+| Rule | Proved | Where the proof stops |
+|-|-|-|
+| Closed runs are never rewritten | No file is ever replaced, changed or removed, and only `close` saves one. It saves a single file, for the day that you named, which reads back as the run prepared from that folder's plan, facts and closed runs. | It relies on the standard library to write a file only if its name is free. Spelling and recognizing the name closed/DATE.json are only tested. |
+| Originals plus adjustments are right | With each new run they equal, to the cent, the amount worked out from the start with today's plan and facts. That holds for every employee who has a row, every period so far and every contribution in the plan, and anything else that was paid is reversed. No closed run that's listed in the folder is passed over. | That a formula's value is what the formula means is only tested. |
+| No news, no adjustment | Adding a period leaves the earlier periods' amounts as they were. So after a close, the same plan and facts give a run that pays only its own period. | That sorting or rewording the files changes nothing is only tested. |
+| Adjustments are explained | An amount that's wrong gets one adjustment, with a note for its employee and period. An amount that's right gets none. | What the note says is only tested. |
+| Caps | Each running total is the sum of the employee's earlier amounts, in the plan's year or ever. Nothing is added that takes a total over that period's limit, a cap never makes an amount negative, and an amount is cut only if a cap has no room for another cent. A total is never over a cap that's a plain number. | A limit is proved to be the one that you wrote if it's a number, or a rate in `at_start` or `at_end`. The value of any other limit is only tested. These are the corrected amounts, so a correction can still lower one by an adjustment. |
+| Exact arithmetic | `+ - * /`, `min`, `max` and the comparisons are exact. Rounding gives the nearest cent, with half a cent going away from zero, and a limit is rounded down. | Reading a number from its digits, and that a formula rounds nothing along the way, are only tested. |
+| Periods | They begin on the plan's first day and follow one another with no gap or overlap. Each belongs to the plan year of its last day. | How long each frequency's periods are is only tested. |
+
+Also only tested:
+- Reading plan.txt and facts.csv, proration, and which facts a formula sees. Random histories of corrections are compared with a separate day-by-day model. It has one set of formulas, which uses every function and every kind of cap, and it varies the facts, the rates, the limits, the pay frequency and the start of the year.
+- That a mistake in a file is refused, with a message that says where it is.
+- That the printed figures are the saved ones, and that a closed run records the plan and the facts that it came from.
 - That a close happens whole or not at all through a kill, a power loss or a failing disk, and only once if two people try together.
 
 Checked on every `preview` and `close`: that the closed runs are the plan's periods with no gaps, and that an amount about to be adjusted follows from the plan and the facts that were saved with the last run.
