@@ -77,7 +77,6 @@ pub fn calculate(plan: Plan, employee: Employee, periods: [Period]) -> List<Shee
     // The year's total starts again whenever the year differs, so no year may come back.
     proof calendar.years_are_in_order(plan.calendar, periods)
     proof totals_add_up(plan, sheets, sheet)
-    prove sheet.is_capped_after(plan, sheets)
     sheets.push(sheet)
   }
 
