@@ -53,3 +53,9 @@ test "the end of 60,000 isn't taken for a note" {
   expect read("employee,date,fact,value,note\nAnn,2026-01-01,salary,{value}") fails Problem { .. }
   expect read("employee,date,fact,value,note\nAnn,2026-01-01,salary,60,401(k)").rows.size == 1
 }
+
+// A name that's pasted from an e-mail often has a no-break space.
+test "a second spelling that looks just like the first is refused" {
+  expect complaint("Ann Lee,2026-01-01,salary,1\nAnn\u{a0}Lee,2026-01-15,salary,2")
+    .starts_with("line 3: ")
+}
