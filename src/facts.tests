@@ -59,3 +59,52 @@ test "a second spelling that looks just like the first is refused" {
   expect complaint("Ann Lee,2026-01-01,salary,1\nAnn\u{a0}Lee,2026-01-15,salary,2")
     .starts_with("line 3: ")
 }
+
+fn complaint_about_names(first: Str, second: Str) -> Text {
+  complaint("\"{first}\",2026-01-01,salary,1\n\"{second}\",2026-01-15,salary,2")
+}
+
+fn characters_where(is_wanted: fn(Char) -> Bool) -> List<Char> {
+  var found = List<Char>()
+  for code in u32(128)..0x11_0000 {
+    if Char.of(code) is some(c) and is_wanted(c) { found.push(c) }
+  }
+
+  found
+}
+
+test "no kind of space, and nothing invisible, makes one employee into two" {
+  var disguises = characters_where(c => c.is_space()).map(space => "Ann{space}Lee")
+  for unseen in characters_where(c => unicode.is_default_ignorable(c)) {
+    disguises += ["{unseen}Ann Lee", "Ann {unseen} Lee", "Ann Le{unseen}e"]
+  }
+
+  for name in disguises {
+    expect complaint_about_names("Ann Lee", name).starts_with("line 3: ")
+  }
+}
+
+test "nor does what a word processor makes of a name" {
+  retyped = each(
+    "Zoë O’Neil-Griffin",
+    "Zoë O‘Neil-Griffin",
+    "Zoë OʼNeil-Griffin",
+    "Zoë O´Neil-Griffin",
+    "Zoë O`Neil-Griffin",
+    "Zoë O'Neil–Griffin",
+    "Zoë O'Neil\u{2011}Griffin",
+    "Zoë O'Neil-Gri\u{fb03}n",
+    "Zoe\u{308} O'Neil-Griffin",
+    "\u{ff3a}oë\u{a0}o’neil—griffin",
+  )
+
+  expect complaint_about_names("Zoë O'Neil-Griffin", retyped).starts_with("line 3: ")
+  expect complaint_about_names(retyped, "Zoë O'Neil-Griffin").starts_with("line 3: ")
+  expect complaint_about_names(retyped, retyped) == "it was accepted"
+}
+
+test "names that can be told apart are two employees" {
+  (first, second) =
+    each(("Ann", "Anne"), ("Zoe", "Zoë"), ("1-12", "11-2"), ("E1", "El"), ("Jo Ann", "Joann"))
+  expect complaint_about_names(first, second) == "it was accepted"
+}
