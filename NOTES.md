@@ -18,7 +18,7 @@
 ## Other rules
 - Nothing is due for an employee before the period that holds their earliest row. After that the formulas decide, so a flat contribution needs a condition such as `if at_end(salary) > 0` to stop when they leave.
 - An employee can have one row for a fact or an event on a date. A second is refused.
-- Names that differ only in case or the like are refused as two spellings of one employee. Renaming an employee or a contribution reverses the old name's amounts and pays them under the new one.
+- Names that differ only in case, in invisible characters, or in the kind of space, apostrophe, dash or ligature are refused as two spellings of one employee. Renaming an employee or a contribution reverses the old name's amounts and pays them under the new one.
 - An event dated before the first period is refused. A fact may be dated earlier, and either may be dated in the future.
 - A value can't have a comma or a currency sign. A note that's just three digits is refused, since it's probably the end of a number such as 60,000.
 - Extra columns and blank rows in facts.csv are ignored.

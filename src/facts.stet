@@ -43,7 +43,7 @@ pub type Facts {
 pub fn Facts.new() -> Facts { Facts {} }
 
 pub fn parse(text: Str, plan: Plan) -> Facts {
-  var facts = Facts.new()
+  var facts = Facts.new(), spellings = Spellings()
   {
     var reader = csv.named_reader(text, ',')
     reader.rename_columns(name => name.trim().lower_ascii())
@@ -53,7 +53,13 @@ pub fn parse(text: Str, plan: Plan) -> Facts {
 
     while reader.next() {
       if reader.row.all(cell => cell.is_blank()) { continue }
-      facts.add(read_row(reader), plan) catch e { fail e.at("line {reader.line}") }
+      {
+        row = read_row(reader)
+        facts.add(row, plan)
+        check_spelling(edit spellings, row.employee, reader.line)
+      } catch e {
+        fail e.at("line {reader.line}")
+      }
     }
   } catch csv.ParseError(error) {
     fail Problem("{error.kind.message()}").at("line {error.line}")
@@ -82,6 +88,36 @@ fn read_row(reader: csv.Reader) -> Row {
 // Only the column of notes can be missing. Any run of spaces or line breaks becomes one space.
 fn cell(reader: csv.Reader, column: Str) -> Text {
   unicode.trim(reader.get(column) else "").words().list().join(" ")
+}
+
+// Each employee's name and the line of their first row, by the name's `appearance`.
+type Spellings = Map<Text, (Text, Int)>
+
+// This isn't in `Facts.add`, because a closed run may hold two such spellings, and has to be read
+// for one of them to be reversed.
+fn check_spelling(edit spellings: Spellings, name: Str, line: Int) {
+  (first, first_line) = spellings.get_or_insert(appearance(name), (Text(name), line))
+  if first != name {
+    fail Problem(
+      "`{name}` looks like the name on line {first_line} but is typed differently, so copy it from there"
+    )
+  }
+}
+
+// Leaves out of a name what a reader wouldn't notice.
+fn appearance(name: Str) -> Text {
+  var plain = ""
+  for c in name.chars {
+    if "`´ʼ‘’".chars.has(c) {
+      plain.add("'")
+    } else if unicode.category(c) is :dash_punctuation {
+      plain.add("-")
+    } else if not unicode.is_default_ignorable(c) {
+      plain.push_char(c)
+    }
+  }
+
+  unicode.name_key(unicode.words(unicode.nfkc(plain)).join(" "))
 }
 
 // A row that would be ignored or counted twice is refused, since either would misstate someone's

@@ -1,3 +1,4 @@
+import ./facts
 import ./helpers { date, parse_inputs }
 
 const rules = """
@@ -54,6 +55,12 @@ test "withdrawing a correction reverses its adjustments" {
 
 test "an employee whose rows are all removed is reversed" {
   expect next_run(rules, "", closed_runs(2)).summary() == "1:-300.00 2:-300.00"
+}
+
+test "a look-alike name that's in a closed run can still be reversed" {
+  var both = parse_inputs(rules, hired)
+  both.facts.add(facts.Row { ..both.facts.rows[0], employee: "Ann\u{200b}" }, both.plan)
+  expect next_run(rules, hired, [prepare(both, [])]).summary() == "1:-300.00 2:300.00"
 }
 
 test "a change to the plan is a correction too" {
