@@ -54,6 +54,13 @@ test "the end of 60,000 isn't taken for a note" {
   expect read("employee,date,fact,value,note\nAnn,2026-01-01,salary,60,401(k)").rows.size == 1
 }
 
+test "nor is it taken for a column of another name, or for a note with a space after it" {
+  (column, value) = each(("notes", "204,000"), ("note", "204,000 "))
+  expect read("employee,date,fact,value,{column}\nAnn,2026-01-01,salary,{value}") fails Problem {
+    ..,
+  }
+}
+
 // A name that's pasted from an e-mail often has a no-break space.
 test "a second spelling that looks just like the first is refused" {
   expect complaint("Ann Lee,2026-01-01,salary,1\nAnn\u{a0}Lee,2026-01-15,salary,2")
