@@ -61,6 +61,27 @@ test "nor is it taken for a column of another name, or for a note with a space a
   }
 }
 
+// The row is typed by hand, and stops after its value. So if there are as many spare columns as the
+// value has commas, it has the right number of cells.
+test "a value with a comma is never read as its first part, whatever the columns" {
+  spare = each("", ",note", ", Note", ",notes", ",team", ",", ",note,team", ",team,note", ",,")
+  sign = each("", "-")
+  value = each("1,000", "204,000", "60,000.50", "1,200,000", "1,20,000", "6,5%", "12,50", "60, 000")
+  space = each("", " ", "\t")
+  expect read(
+    "employee,date,fact,value{spare}\nAnn,2026-01-01,salary,{space}{sign}{value}{space}"
+  ) fails Problem { .. }
+}
+
+test "a number in the next column is fine if the two can't be one value" {
+  column = each("note", "team")
+  (value, next) = each(("189000", "5%"), ("40.0", "12"), ("6%", "7"), ("500", "4711"), ("5", "-1"))
+  expect read(
+    "employee,date,fact,value,{column}\nAnn,2026-01-01,salary,{value},{next}"
+  ).rows[0].value == value
+  expect read("employee,date,fact,value,team\nAnn,2026-01-01,salary,60000,101").rows.size == 1
+}
+
 // A name that's pasted from an e-mail often has a no-break space.
 test "a second spelling that looks just like the first is refused" {
   expect complaint("Ann Lee,2026-01-01,salary,1\nAnn\u{a0}Lee,2026-01-15,salary,2")
