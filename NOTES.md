@@ -20,7 +20,7 @@
 - An employee can have one row for a fact or an event on a date. A second is refused.
 - Names that differ only in case, in invisible characters, or in the kind of space, apostrophe, dash or ligature are refused as two spellings of one employee. Renaming an employee or a contribution reverses the old name's amounts and pays them under the new one.
 - An event dated before the first period is refused. A fact may be dated earlier, and either may be dated in the future.
-- A value can't have a comma or a currency sign. A note that's just three digits is refused, since it's probably the end of a number such as 60,000.
+- A value can't have a comma or a currency sign. A note that's just three digits is refused, since it's probably the end of a number such as 60,000. So is a whole value below 1000 if the next cell, in any column, is a number below 1000, as in `6,5%`. Writing the value as 6.0 says that they're two cells.
 - Extra columns and blank rows in facts.csv are ignored.
 - Reading a rate before its first date, or dividing by zero, stops the whole run. The side of an `if`, `and` or `or` that isn't needed isn't worked out.
 - A cap applies after rounding, and its limit is rounded down to the cent. A negative amount passes through it, and makes room. A cap that's lowered from a later date takes nothing back.

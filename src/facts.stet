@@ -69,11 +69,7 @@ pub fn parse(text: Str, plan: Plan) -> Facts {
 }
 
 fn read_row(reader: csv.Reader) -> Row {
-  // If a hand-typed row has no comma for its note, 60,000 would be read as 60 with the note 000.
-  after_comma = (reader.get("note") else "").cut('.').0
-  if after_comma.size == 3 and after_comma.bytes.all(b => b.is_digit()) {
-    fail Problem("the value seems to have a comma in it, since the note is only three digits")
-  }
+  check_for_comma(reader)
 
   date = cell(reader, "date")
   Row {
@@ -84,6 +80,27 @@ fn read_row(reader: csv.Reader) -> Row {
     note: cell(reader, "note"),
   }
 }
+
+// If a hand-typed row has no comma for its last column, 60,000 has the right number of cells, and
+// would be read as 60.
+fn check_for_comma(reader: csv.Reader) {
+  note = cell(reader, "note")
+  before_point = note.cut('.').0
+  if before_point.size == 3 and is_digit_group(before_point) {
+    fail Problem("the value seems to have a comma in it, since the note is only three digits")
+  }
+
+  value = cell(reader, "value")
+  column = reader.names.find("value") else panic("the first row has been checked")
+  next = unicode.trim(reader.row.get(column + 1) else return)
+  if is_digit_group(value.trim_prefix("-")) and is_digit_group(next.trim_suffix("%").cut('.').0) {
+    fail Problem(
+      "`{value},{next}` looks like one value with a comma in it. If it's two cells, write {value}.0"
+    )
+  }
+}
+
+fn is_digit_group(text: Str) -> Bool { 1 <= text.size <= 3 and text.bytes.all(b => b.is_digit()) }
 
 // Only the column of notes can be missing. Any run of spaces or line breaks becomes one space.
 fn cell(reader: csv.Reader, column: Str) -> Text {

@@ -73,6 +73,12 @@ test "a value with a comma is never read as its first part, whatever the columns
   ) fails Problem { .. }
 }
 
+test "a value that may have a comma is refused with the way to say that it hasn't" {
+  expect read("employee,date,fact,value,team\nAnn,2026-01-01,bonus,40,12") fails Problem { message }
+    and message
+      == "line 2: `40,12` looks like one value with a comma in it. If it's two cells, write 40.0"
+}
+
 test "a number in the next column is fine if the two can't be one value" {
   column = each("note", "team")
   (value, next) = each(("189000", "5%"), ("40.0", "12"), ("6%", "7"), ("500", "4711"), ("5", "-1"))
