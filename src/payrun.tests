@@ -91,6 +91,12 @@ test "a closed run that's been edited is refused, and not adjusted" {
   expect next_run(rules, "Ann,2026-01-01,salary,48000,", closed) fails Problem { .. }
 }
 
+test "a closed run that's been edited to the corrected amount is refused too" {
+  var closed = closed_runs(1)
+  closed[0].postings[0].amount = 400
+  expect next_run(rules, "Ann,2026-01-01,salary,48000,", closed) fails Problem { .. }
+}
+
 test "a closed run can't have paid for a later period" {
   var closed = closed_runs(1)
   closed[0].postings.push(closed_runs(2)[1].postings[0])
