@@ -125,6 +125,14 @@ pub fn prepare(now: Inputs, closed: [Run]) -> Run {
       and every at, run in closed { run.period == periods[at] }
   }
 
+  // What the closed runs say was paid is what their own plan and facts give, so an edit to their
+  // amounts can neither cause an adjustment nor hide one.
+  claim if succeeds and planned is some(periods) and not closed.is_empty() {
+    last_inputs(closed) is some(was) and every account: Account {
+      cents_earned(was, periods[..closed.size], account) == cents_paid(closed, account)
+    }
+  }
+
   // With this run, every account has been paid just what it would have been from the start.
   claim if succeeds and planned is some(periods) {
     every account: Account {

@@ -8,6 +8,12 @@ fn planned_periods(plan: Plan, count: Size) -> List<Period>? {
   plan.calendar.periods(count) catch _ { none }
 }
 
+// The plan and the facts that were saved with the last closed run.
+fn last_inputs(closed: [Run]) -> Inputs? {
+  if closed.is_empty() { return none }
+  inputs.replay(closed.map(run => run.inputs)) catch _ { none }
+}
+
 // What an account should come to: the amount on its employee's sheet for its period. That's zero if
 // there's no such employee, period or contribution, and none if the sheets can't be worked out.
 pub spec fn cents_earned(now: Inputs, periods: [Period], account: Account) -> Int? {
