@@ -135,6 +135,6 @@ Also only tested:
 - That the printed figures are the saved ones, and that a closed run records the plan and the facts that it came from.
 - That a close happens whole or not at all through a kill, a power loss or a failing disk, and only once if two people try together.
 
-Checked on every `preview` and `close`: that the closed runs are the plan's periods with no gaps, and that an amount about to be adjusted follows from the plan and the facts that were saved with the last run.
+Checked on every `preview` and `close`: that the closed runs are the plan's periods with no gaps, and that each original plus its adjustments follows from the plan and the facts that were saved with the last run. It's proved that no run is prepared unless both hold.
 
 Every run starts again from the first period. For 1,000 employees with five years of biweekly runs, that takes about a second and 200 MB.

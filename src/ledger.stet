@@ -29,7 +29,7 @@ pub Run is Json { is_saved = true }
 // An account that's missing has a balance of zero.
 pub type Balances = Map<Account, Money>
 
-pub fn balance(balances: Balances, account: Account) -> Money { balances.get(account) else 0 }
+fn balance(balances: Balances, account: Account) -> Money { balances.get(account) else 0 }
 
 pub spec fn cents_in(balances: Balances, account: Account) -> Int {
   if balances.get(account) is some(amount) { amount.units } else { 0 }

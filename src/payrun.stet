@@ -8,9 +8,7 @@ import ./calendar { Period, in_order }
 import ./explain
 import ./influence { Version }
 import ./inputs { Inputs, Record }
-import ./ledger {
-  Account, Balances, Note, Posting, Run, balance, cents_in, cents_paid, cents_posted,
-}
+import ./ledger { Account, Balances, Note, Posting, Run, cents_in, cents_paid, cents_posted }
 import ./plan { Plan }
 import ./problem { Problem }
 import ./sheet { Sheet }
@@ -128,8 +126,10 @@ pub fn prepare(now: Inputs, closed: [Run]) -> Run {
   // What the closed runs say was paid is what their own plan and facts give, so an edit to their
   // amounts can neither cause an adjustment nor hide one.
   claim if succeeds and planned is some(periods) and not closed.is_empty() {
-    last_inputs(closed) is some(was) and every account: Account {
-      cents_earned(was, periods[..closed.size], account) == cents_paid(closed, account)
+    if last_inputs(closed.map(run => run.inputs)) returns saved {
+      saved is some(was) and every account: Account {
+        cents_earned(was, periods[..closed.size], account) == cents_paid(closed, account)
+      }
     }
   }
 
@@ -156,38 +156,53 @@ pub fn prepare(now: Inputs, closed: [Run]) -> Run {
   }
 
   periods = periods_so_far(now.plan, closed)
-  calculation = from_the_start(now, periods)
-  paid = ledger.paid_by(closed)
-  postings = ledger.settle(paid, calculation.due)
-
-  period = periods[closed.size]
+  past = periods[..closed.size]
   records = closed.map(run => run.inputs)
+  paid = ledger.paid_by(closed)
+  was = if closed.is_empty() { now } else { inputs_behind(paid, records, past) }
+
+  calculation = from_the_start(now, periods)
+  postings = ledger.settle(paid, calculation.due)
+  period = periods[closed.size]
   adjustments = postings.filter(posting => posting.account.period_end != period.last)
   Run {
     period,
     contributions: now.plan.contributions(),
     postings,
-    notes: calculation.notes + explain_all(adjustments, paid, records, now, periods[..closed.size]),
+    notes: calculation.notes + explain_all(adjustments, was, now, past),
     inputs: now.record(records),
   }
 }
 
+// Returns the last closed run's plan and facts, if they give just what was paid. Otherwise an edit
+// to a closed run's file would be "corrected" with real money, or would pass for a payment.
+fn inputs_behind(paid: Balances, records: [Record], periods: [Period]) -> Inputs {
+  proved require in_order(periods) and not records.is_empty()
+  claim if succeeds and last_inputs(records) returns saved {
+    saved is some(was) and identical(was, result)
+  }
+
+  claim if succeeds {
+    every account: Account {
+      cents_earned(result, periods, account) == cents_in(paid, account)
+    }
+  }
+
+  damaged = "the last closed run's plan and facts are damaged"
+  was = inputs.replay(records) catch e { fail e.at(damaged) }
+  calculation = from_the_start(was, periods) catch e { fail e.at(damaged) }
+  if ledger.settle(paid, calculation.due).first() is some(difference) {
+    fail altered(difference.account.employee, difference.account.period_end)
+  }
+
+  was
+}
+
 // Returns a note for each employee and closed period that has an adjustment.
-fn explain_all(
-  adjustments: [Posting],
-  paid: Balances,
-  records: [Record],
-  now: Inputs,
-  periods: [Period],
-) -> List<Note> {
+fn explain_all(adjustments: [Posting], was: Inputs, now: Inputs, periods: [Period]) -> List<Note> {
   proved require in_order(periods)
   claim if succeeds {
     every posting in adjustments { has_note(result, posting.account) }
-  }
-
-  if adjustments.is_empty() { return [] }
-  was = inputs.replay(records) catch e {
-    fail e.at("the last closed run's plan and facts are damaged")
   }
 
   var notes = List<Note>()
@@ -203,24 +218,16 @@ fn explain_all(
     old_sheets = sheet.calculate(was.plan, old_employee, periods)
     new_sheets = sheet.calculate(now.plan, new_employee, periods)
     by_period = postings.group_by(posting => posting.account.period_end)
-    for period_end, in_period in by_period {
+    for period_end, _ in by_period {
       invariant earlier_notes.is_prefix_of(notes)
       invariant every posting in postings {
         _rest.has(posting.account.period_end) or has_note(notes, posting.account)
       }
 
       at = periods.find_where(period => period.last == period_end)
-        else fail altered(name, period_end)
+        else panic("only the plan's periods are paid or due")
       before = Version { plan: was.plan, employee: old_employee, sheets: old_sheets[..at + 1] }
       after = Version { plan: now.plan, employee: new_employee, sheets: new_sheets[..at + 1] }
-
-      // Otherwise an edit to a closed run's file would be "corrected" with real money.
-      if in_period.any(
-        it => balance(paid, it.account) != before.contribution(it.account.contribution)
-      ) {
-        fail altered(name, period_end)
-      }
-
       notes.push(Note { employee: name, period_end, lines: explain.adjustment(before, after) })
     }
   }

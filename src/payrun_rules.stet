@@ -9,9 +9,9 @@ fn planned_periods(plan: Plan, count: Size) -> List<Period>? {
 }
 
 // The plan and the facts that were saved with the last closed run.
-fn last_inputs(closed: [Run]) -> Inputs? {
-  if closed.is_empty() { return none }
-  inputs.replay(closed.map(run => run.inputs)) catch _ { none }
+fn last_inputs(records: [Record]) -> Inputs? {
+  if records.is_empty() { return none }
+  inputs.replay(records) catch _ { none }
 }
 
 // What an account should come to: the amount on its employee's sheet for its period. That's zero if
