@@ -151,6 +151,14 @@ test "a closed run that's damaged, misnamed or missing stops the next" with scen
   })
 }
 
+test "a history isn't added up without a run that's missing" with scenarios {
+  with_example(() => {
+    close_runs(["2026-01-31", "2026-02-28", "2026-03-31"])
+    remove_file("acme/closed/2026-02-28.json")
+    expect run_command("history acme Ann").stderr.contains("a closed run is missing")
+  })
+}
+
 table Concurrent | arguments: Str {
   close_january  | "close acme 2026-01-31"
   close_february | "close acme 2026-02-28"
