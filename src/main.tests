@@ -159,6 +159,27 @@ test "a history isn't added up without a run that's missing" with scenarios {
   })
 }
 
+// The last run stays, since nothing can tell that it's gone.
+test "whichever earlier runs are lost, no command adds up the rest, and they can still be shown"
+    with scenarios {
+  command =
+    each("preview acme", "close acme 2026-04-30", "history acme Ann", "show acme 2026-03-31")
+  lost: List<Text> = each(["2026-01-31"], ["2026-02-28"], ["2026-01-31", "2026-02-28"])
+  with_example(() => {
+    close_runs(["2026-01-31", "2026-02-28", "2026-03-31"])
+    before = run_command("show acme 2026-03-31")
+    for last_day in lost { remove_file("acme/closed/{last_day}.json") }
+
+    result = run_command(command)
+    if command.starts_with("show") {
+      expect result == before
+    } else {
+      expect result.exit_code == 1 and result.stdout == ""
+      expect result.stderr.contains("a closed run is missing")
+    }
+  })
+}
+
 table Concurrent | arguments: Str {
   close_january  | "close acme 2026-01-31"
   close_february | "close acme 2026-02-28"
