@@ -29,5 +29,5 @@
 - Runs are closed in order. The clock isn't read, so a run can be closed before its period ends.
 - A period whose contributions come out the same gets no adjustment. An employee with no amounts and no adjustments is left out of the run.
 - An explanation compares with the last closed run, so in "is 960.00, not 900.00" the second figure includes earlier adjustments.
-- `show` and `history` print the closed files as they are, without reading the plan or the facts.
+- `show` and `history` print the closed files as they are, without reading plan.txt or facts.csv. `history` is refused if an earlier run is missing.
 - An amount or a total has to fit in 64 bits of cents. A formula can nest about 200 deep, and chain about 1,000 operations.

@@ -40,12 +40,18 @@ fn perform(command: Command) -> Text {
     :preview(place) => preview(place.path())
     :close(place, last_day) => close(place.path(), last_day)
     :show(place, last_day) => report.of_run(folder.read_run(place.path(), last_day), :closed)
-    :history(place, employee) => report.of_history(folder.read_runs(place.path()), employee)
+    :history(place, employee) => history(place.path(), employee)
   }
 }
 
 fn preview(place: Path) -> Text {
   report.of_run(payrun.prepare(folder.read_inputs(place), folder.read_runs(place)), :preview)
+}
+
+fn history(place: Path, employee: Str) -> Text {
+  closed = folder.read_runs(place)
+  payrun.check_none_missing(closed)
+  report.of_history(closed, employee)
 }
 
 // The clerk names the run, so that repeating the command can't close the following one.

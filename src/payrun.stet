@@ -89,7 +89,7 @@ fn enter_sheet(edit due: Balances, employee: Str, workings: Sheet, contributions
 }
 
 // Returns the closed periods, and then the open one.
-pub fn periods_so_far(plan: Plan, closed: [Run]) -> List<Period> {
+fn periods_so_far(plan: Plan, closed: [Run]) -> List<Period> {
   claim if succeeds { planned_periods(plan, closed.size + 1) == result }
   claim if succeeds { result.size == closed.size + 1 and in_order(result) }
   claim if succeeds {
@@ -112,6 +112,15 @@ pub fn periods_so_far(plan: Plan, closed: [Run]) -> List<Period> {
 
   periods
 }
+
+// This goes by the plan that was saved with the last run, so it works whatever plan.txt says now.
+pub fn check_none_missing(closed: [Run]) {
+  latest = closed.last() else return
+  saved_plan = plan.parse(latest.inputs.plan) catch e { fail e.at(damaged_inputs) }
+  _ = periods_so_far(saved_plan, closed)
+}
+
+const damaged_inputs = "the last closed run's plan and facts are damaged"
 
 pub fn prepare(now: Inputs, closed: [Run]) -> Run {
   spec planned = planned_periods(now.plan, closed.size + 1)
@@ -188,9 +197,8 @@ fn inputs_behind(paid: Balances, records: [Record], periods: [Period]) -> Inputs
     }
   }
 
-  damaged = "the last closed run's plan and facts are damaged"
-  was = inputs.replay(records) catch e { fail e.at(damaged) }
-  calculation = from_the_start(was, periods) catch e { fail e.at(damaged) }
+  was = inputs.replay(records) catch e { fail e.at(damaged_inputs) }
+  calculation = from_the_start(was, periods) catch e { fail e.at(damaged_inputs) }
   if ledger.settle(paid, calculation.due).first() is some(difference) {
     fail altered(difference.account.employee, difference.account.period_end)
   }
