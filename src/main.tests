@@ -217,6 +217,15 @@ test "a missing file or a wrong command line exits with 2" with scenarios {
   })
 }
 
+test "a mistyped folder isn't taken for a payroll with no closed runs" with scenarios {
+  command = each("show acne 2026-01-31", "history acne Ann")
+  with_example(() => {
+    close_runs(["2026-01-31"])
+    expect run_command(command)
+      == CommandResult { exit_code: 2, stderr: "payroll: \"acne\": no such file or folder\n" }
+  })
+}
+
 test "a reader that goes away ends the tool with 141" with scenarios {
   with_example(() => {
     process = start_command("preview acme")
