@@ -18,10 +18,12 @@ pub fn read_inputs(folder: Path) -> Inputs {
 
 // Returns the closed runs, oldest first.
 pub fn read_runs(folder: Path) -> List<Run> {
-  // Only a folder that's missing counts as having no runs, and not one that can't be read.
+  // There are taken to be no runs only if the payroll is there and its closed/ isn't, and not if
+  // either can't be read.
   claim if succeeds {
     io.list_names(runs_folder(folder)) returned _
-      or io.list_names(runs_folder(folder)) failed io.Error { reason: :missing, .. }
+      or (io.list_names(runs_folder(folder)) failed io.Error { reason: :missing, .. }
+        and io.exists(folder) returned true)
   }
 
   // No run that's listed is passed over, and each is as it was read from its file.
@@ -60,6 +62,9 @@ pub fn read_run(folder: Path, period_end: Date) -> Run {
       path == run_file(folder, period_end) and json.decode_saved<Run>(contents) == result
     }
   }
+
+  // A run is only said to be open, or damaged, in a payroll that's there.
+  claim before Problem.new(_) { io.read(_, _) returned _ or io.exists(folder) returned true }
 
   saved = io.read(run_file(folder, period_end)) catch io.Error { reason: :missing, .. } {
     fail Problem("there's no closed run for a period ending {period_end}")
