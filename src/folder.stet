@@ -41,13 +41,27 @@ pub fn read_runs(folder: Path) -> List<Run> {
     every run in result { read_run(folder, run.period.last) returned run }
   }
 
-  names = io.list_names(runs_folder(folder)) catch io.Error { reason: :missing, .. } { return [] }
+  names = io.list_names(runs_folder(folder)) catch io.Error { reason: :missing, .. } {
+    check_exists(folder)
+    return []
+  }
+
   var runs = List<Run>()
-  for name in names {
+  for done, name in names {
+    invariant every seen in names[..done] {
+      if day_in(seen) is some(day) {
+        any run in runs { run.period.last == day }
+      }
+    }
+
     if day_in(name) is some(period_end) { runs.push(read_run(folder, period_end)) }
   }
 
   runs
+}
+
+fn check_exists(folder: Path) {
+  if not io.exists(folder) { fail io.error(folder, :missing) }
 }
 
 fn day_in(file_name: Str) -> Date? { Date.parse(try file_name.strip_suffix(".json")) }
@@ -67,6 +81,7 @@ pub fn read_run(folder: Path, period_end: Date) -> Run {
   claim before Problem.new(_) { io.read(_, _) returned _ or io.exists(folder) returned true }
 
   saved = io.read(run_file(folder, period_end)) catch io.Error { reason: :missing, .. } {
+    check_exists(folder)
     fail Problem("there's no closed run for a period ending {period_end}")
   }
 
