@@ -74,3 +74,7 @@ test "a formula that would overflow the stack is refused" {
   expect complaint_about("let a = {body}")
     == "line 2: the formula is too long, or is nested too deeply"
 }
+
+test "a comment that ends in a lone carriage return doesn't swallow the cap below it" {
+  expect complaint_about("contribution a = 100  # flat\r  cap 5 per year").starts_with("line 2: ")
+}
