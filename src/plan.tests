@@ -78,3 +78,22 @@ test "a formula that would overflow the stack is refused" {
 test "a comment that ends in a lone carriage return doesn't swallow the cap below it" {
   expect complaint_about("contribution a = 100  # flat\r  cap 5 per year").starts_with("line 2: ")
 }
+
+// These are all the line breaks that Unicode has.
+test "whatever ends a comment's line, what's on the next is either read or refused" {
+  line_break = each("\n", "\r\n", "\r", "\u{b}", "\u{c}", "\u{85}", "\u{2028}", "\u{2029}")
+  comment = each("#", "# flat", "# a # b ")
+  next = each("cap 5 per year", "+ 1", "contribution b = 1")
+  start = "periods monthly from 2026-01-01\ncontribution a = 100"
+  text = "{start} {comment}{line_break}{next}"
+  if line_break.ends_with("\n") {
+    expect meanings(text) == meanings("{start} {next}")
+  } else {
+    expect complaint(text).starts_with("line 2: ")
+  }
+
+  // With nothing after it, no line break can hide anything.
+  expect meanings("{start} {comment}{line_break} \n{next}") == meanings("{start} {next}")
+}
+
+fn meanings(text: Str) -> List<Meaning> { parse(text).definitions.map((_, it) => it.meaning) }
