@@ -22,6 +22,7 @@
 - An event dated before the first period is refused. A fact may be dated earlier, and either may be dated in the future.
 - A value can't have a comma or a currency sign. A note that's just three digits is refused, since it's probably the end of a number such as 60,000. So is a whole value below 1000 if the next cell, in any column, is a number below 1000, as in `6,5%`. Writing the value as 6.0 says that they're two cells.
 - Extra columns and blank rows in facts.csv are ignored.
+- Only a line feed ends a comment. A plan is refused if a comment goes on past another kind of line break.
 - Reading a rate before its first date, or dividing by zero, stops the whole run. The side of an `if`, `and` or `or` that isn't needed isn't worked out.
 - A cap applies after rounding, and its limit is rounded down to the cent. A negative amount passes through it, and makes room. A cap that's lowered from a later date takes nothing back.
 - Later formulas and running totals see an amount as it is after rounding and caps. Totals use the corrected amounts, not what was paid at the time.

@@ -22,7 +22,11 @@ pub fn Inputs.record(self, earlier: [Record]) -> Record {
 pub fn replay(records: [Record]) -> Inputs {
   require not records.is_empty()
 
-  var replayed = Inputs { plan: plan.parse(records[records.size - 1].plan), facts: Facts.new() }
+  var replayed = Inputs {
+    plan: plan.parse_saved(records[records.size - 1].plan),
+    facts: Facts.new(),
+  }
+
   for row in rows_after(records) { replayed.facts.add(row, replayed.plan) }
   replayed
 }

@@ -116,7 +116,7 @@ fn periods_so_far(plan: Plan, closed: [Run]) -> List<Period> {
 // This goes by the plan that was saved with the last run, so it works whatever plan.txt says now.
 pub fn check_none_missing(closed: [Run]) {
   latest = closed.last() else return
-  saved_plan = plan.parse(latest.inputs.plan) catch e { fail e.at(damaged_inputs) }
+  saved_plan = plan.parse_saved(latest.inputs.plan) catch e { fail e.at(damaged_inputs) }
   _ = periods_so_far(saved_plan, closed)
 }
 

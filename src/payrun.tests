@@ -63,6 +63,13 @@ test "a look-alike name that's in a closed run can still be reversed" {
   expect next_run(rules, hired, [prepare(both, [])]).summary() == "1:-300.00 2:300.00"
 }
 
+test "a cap that a closed run's comment swallowed is applied once the plan is mended" {
+  swallowed = plan.parse_saved(rules.replace(" cap 1000", " # a tenth\r cap 100"))
+  closed = [prepare(Inputs { ..parse_inputs(rules, hired), plan: swallowed }, [])]
+  check_none_missing(closed)
+  expect next_run(rules.replace("1000", "100"), hired, closed).summary() == "1:-200.00"
+}
+
 test "a change to the plan is a correction too" {
   expect next_run(rules.replace("10%", "11%"), hired, closed_runs(1)).summary()
     == "1:30.00 2:330.00"

@@ -1,6 +1,7 @@
 // An employer's plan: its calendar, and what each of its names means.
 import scan { Scanner }
 import time { Date }
+import unicode
 import ./calendar { Calendar, Frequency, YearStart }
 import ./cap { Span }
 import ./formula { Formula, eat_keyword, expect_keyword, read_date, read_name, read_word }
@@ -43,7 +44,24 @@ pub fn Plan.contributions(self) -> List<Text> {
 
 const figure_characters = ascii_set("0123456789_.,%-")
 
+// An editor may start a new line at any of these, but only a line feed ends a comment.
+const other_line_breaks = "\r\u{b}\u{c}\u{85}\u{2028}\u{2029}"
+
 pub fn parse(text: Str) -> Plan {
+  for at, line in text.lines() {
+    comment = line.cut('#').1 else continue
+    (_, hidden) = unicode.split_prefix_where(comment, c => not other_line_breaks.chars.has(c))
+    if not unicode.trim(hidden).is_empty() {
+      fail Problem("an unusual line break doesn't end this comment, so type the break again")
+        .at("line {at + 1}")
+    }
+  }
+
+  parse_saved(text)
+}
+
+// Reads a closed run's plan, which has to go on meaning what it did then.
+pub fn parse_saved(text: Str) -> Plan {
   var input = scan.new(text.trim_prefix("\u{feff}"), scan.Comments { line: "#" })
   plan = read_plan(edit input) catch e {
     match e {
