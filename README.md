@@ -126,7 +126,7 @@ The proofs begin with a plan and facts that have been read, and cover every run 
 | No news, no adjustment | Adding a period leaves the earlier periods' amounts as they were. So after a close, the same plan and facts give a run that pays only its own period. | That sorting or rewording the files changes nothing is only tested. |
 | Adjustments are explained | An amount that's wrong gets one adjustment, with a note for its employee and period. An amount that's right gets none. | What the note says is only tested. |
 | Caps | Each running total is the sum of the employee's earlier amounts, in the plan's year or ever. Nothing is added that takes a total over that period's limit, a cap never makes an amount negative, and an amount is cut only if a cap has no room for another cent. A total is never over a cap that's a plain number. | A limit is proved to be the one that you wrote if it's a number, or a rate in `at_start` or `at_end`. The value of any other limit is only tested. These are the corrected amounts, so a correction can still lower one by an adjustment. |
-| Exact arithmetic | `+ - * /`, `min`, `max` and the comparisons are exact. Rounding gives the nearest cent, with half a cent going away from zero, and a limit is rounded down. | Reading a number from its digits, and that a formula rounds nothing along the way, are only tested. |
+| Exact arithmetic | `+ - * /`, `min`, `max` and the comparisons are exact. Rounding gives the nearest cent, with half a cent going away from zero, and a limit is rounded down. | That an amount is rounded this way is proved if its formula is a number, or a rate in `at_start` or `at_end`. For other formulas that's only tested, as are reading a number from its digits, and that a formula rounds nothing along the way. |
 | Periods | They begin on the plan's first day and follow one another with no gap or overlap. Each belongs to the plan year of its last day. | How long each frequency's periods are is only tested. |
 
 Also only tested:

@@ -126,11 +126,15 @@ spec fn Fraction.is_countable(self) -> Bool {
   Int.min_value() * @bottom.value() <= 100 * @top.value() <= Int.max_value() * @bottom.value()
 }
 
-// Rounds to the nearest cent, and half a cent away from zero.
+// Whether an amount is the nearest to this number, with half a cent going away from zero.
+pub spec fn Fraction.rounds_to(self, amount: Money) -> Bool {
+  -@bottom.value() <= 2 * @excess(amount) <= @bottom.value()
+    and (2 * @excess(amount) != @bottom.value() or @top.value() > 0)
+    and (2 * @excess(amount) != -@bottom.value() or @top.value() < 0)
+}
+
 pub fn Fraction.nearest_cent(self) -> Money {
-  claim if succeeds { -@bottom.value() <= 2 * @excess(result) <= @bottom.value() }
-  claim if succeeds and 2 * @excess(result) == @bottom.value() { @top.value() > 0 }
-  claim if succeeds and 2 * @excess(result) == -@bottom.value() { @top.value() < 0 }
+  claim if succeeds { @rounds_to(result) }
   claim if @is_countable() { succeeds }
 
   @to_money(:half_up)

@@ -79,7 +79,12 @@ spec fn Sheet.obeys_caps(
     }
   }
 
-  min(wanted, 0) <= cents <= wanted
+  is_rounded = if plain_value(plan, @period, amount.formula, @period.last) is some(value) {
+    value.rounds_to(uncapped.wanted)
+  }
+
+  is_rounded
+    and min(wanted, 0) <= cents <= wanted
     and (cents <= 0 or is_within)
     and (cents == wanted or is_full)
     and are_as_written
