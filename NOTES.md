@@ -5,6 +5,11 @@
 - **Which year does a period belong to if it straddles two?** Here it's the year of its last day. There's no separate pay date.
 - **Which year's cap does a late adjustment count toward?** Here it's the year of the period that it corrects, since the total has to be what the correct facts would have given from the start. Some tax rules go by the day of payment.
 - **Is an edit to a formula or a rate a correction too?** It is here, so it reaches back to every closed period that it changes.
+- **Should something outside closed/ record the latest run?** Nothing does here. If its latest file is lost, or the folder is restored from an older backup, that run can be closed again, and its amounts and adjustments are printed as due a second time. A second record would catch the first case, but it would have to be kept somewhere else to catch both.
+- **Should there be a list of employees?** Here anyone with a row is one. A backdated raise for "Anne", meant for Ann, pays a new employee under caps of her own, and only the preview shows it. With a list, such a row would be refused.
+- **Should an event be paid at the rate on its own day?** Here a period's events are added up first. So `prorate(wage * hours)` pays all the hours at the period's average wage, even those worked before a raise.
+- **Can an employer change its pay frequency?** Not here, once a run is closed. It has to start a new folder, where the totals and the caps start from zero.
+- **Should a plan's work be limited?** Here its author is trusted. A `prorate` nested directly in 30 others, or a `let` that's squared over and over, runs until it's stopped or out of memory.
 
 ## Rules that must always hold
 1. A closed pay run is never rewritten.
@@ -21,7 +26,7 @@
 - Names that differ only in case, in invisible characters, or in the kind of space, apostrophe, dash or ligature are refused as two spellings of one employee. Renaming an employee or a contribution reverses the old name's amounts and pays them under the new one.
 - An event dated before the first period is refused. A fact may be dated earlier, and either may be dated in the future.
 - A value can't have a comma or a currency sign. A note that's just three digits is refused, since it's probably the end of a number such as 60,000. So is a whole value below 1000 if the next cell, in any column, is a number below 1000, as in `6,5%`. Writing the value as 6.0 says that they're two cells.
-- Extra columns and blank rows in facts.csv are ignored.
+- Extra columns in facts.csv are ignored, and so are empty lines and rows of blank cells. Any line that isn't empty needs a cell for each column.
 - Only a line feed ends a comment. A plan is refused if a comment goes on past another kind of line break.
 - Reading a rate before its first date, or dividing by zero, stops the whole run. The side of an `if`, `and` or `or` that isn't needed isn't worked out.
 - A cap applies after rounding, and its limit is rounded down to the cent. A negative amount passes through it, and makes room. A cap that's lowered from a later date takes nothing back.

@@ -5,7 +5,7 @@
 Build it with `stet build`, which writes tmp/main, and put that on your PATH as `payroll`.
 
 ## Try it
-A payroll is a folder with the formulas in plan.txt and the employees' facts in facts.csv. Close four months of [the example](example), and then backdate a raise to February:
+A payroll is a folder with the formulas in plan.txt and the employees' facts in facts.csv, both in UTF-8. Close four months of [the example](example), and then backdate a raise to February:
 
 ```sh
 cp -r example acme
@@ -52,7 +52,7 @@ Ann                                         saving   match
 | `payroll show acme 2026-02-28` | Prints a closed run, just as it was. |
 | `payroll history acme Ann` | Prints each period's original amounts, adjustments and total. |
 
-It exits with 1 if it refuses the request or what's in a file, with 2 for a wrong command line or a file that can't be read or written, and with 3 if its output was lost.
+It exits with 1 if it refuses the request or what's in a file, with 2 for a wrong command line or a file that can't be read or written, and with 3 if its output was lost, or 141 if that was to a closed pipe. After those last two, `close` has still closed the run, and `show` prints it.
 
 Each closed run is a file in the folder closed/. **Back that folder up.** It's the only record of what was paid, and if its latest file is lost, that run looks as if it were still open.
 
@@ -131,10 +131,10 @@ The proofs begin with a plan and facts that have been read, and cover every run 
 
 Also only tested:
 - Reading plan.txt and facts.csv, proration, and which facts a formula sees. Random histories of corrections are compared with a separate day-by-day model. It has one set of formulas, which uses every function and every kind of cap, and it varies the facts, the rates, the limits, the pay frequency and the start of the year.
-- That a mistake in a file is refused, with a message that says where it is.
+- That a mistake in a file is refused, with a message that says where it is, and that `history` is refused if an earlier run is missing.
 - That the printed figures are the saved ones, and that a closed run records the plan and the facts that it came from.
 - That a close happens whole or not at all through a kill, a power loss or a failing disk, and only once if two people try together.
 
 Checked on every `preview` and `close`: that the closed runs are the plan's periods with no gaps, and that each original plus its adjustments follows from the plan and the facts that were saved with the last run. It's proved that no run is prepared unless both hold.
 
-Every run starts again from the first period. For 1,000 employees with five years of biweekly runs, that takes about a second and 200 MB.
+Every run starts again from the first period. For 1,000 employees with five years of biweekly runs, that takes under a second and 200 MB, or 1.5 s and 280 MB if every period is adjusted.
