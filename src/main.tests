@@ -180,6 +180,16 @@ test "whichever earlier runs are lost, no command adds up the rest, and they can
   })
 }
 
+test "the latest run isn't closed again when its file is lost" with scenarios {
+  with_example(() => {
+    close_runs(["2026-01-31", "2026-02-28", "2026-03-31", "2026-04-30", "2026-05-31"])
+    remove_file("acme/closed/2026-05-31.json")
+    again = run_command("close acme 2026-05-31")
+    expect again.exit_code == 1 and again.stdout == ""
+    expect again.stderr.contains("closed/2026-05-31.json")
+  })
+}
+
 table Concurrent | arguments: Str {
   close_january  | "close acme 2026-01-31"
   close_february | "close acme 2026-02-28"
