@@ -1,7 +1,7 @@
 // These tests run the real main on a simulated machine.
 import server/scenarios {
-  CommandResult, check_all_or_nothing, check_concurrent, read_file, remove_file, run_command,
-  start_command, write_file,
+  CommandResult, check_all_or_nothing, check_concurrent, main_host, read_file, remove_file,
+  run_command, start_command, write_file,
 }
 
 const example_plan: Str = embed "../example/plan.txt"
@@ -187,6 +187,63 @@ test "the latest run isn't closed again when its file is lost" with scenarios {
     again = run_command("close acme 2026-05-31")
     expect again.exit_code == 1 and again.stdout == ""
     expect again.stderr.contains("closed/2026-05-31.json")
+  })
+}
+
+table Month | last_day: Str {
+  january   | "2026-01-31"
+  february  | "2026-02-28"
+  march     | "2026-03-31"
+}
+
+fn Month.run_file(self) -> Text { "acme/closed/{@last_day}.json" }
+
+test "whichever runs are lost, the earliest is named, and nothing is added up or saved"
+    with scenarios {
+  command =
+    each("preview acme", "close acme 2026-03-31", "close acme 2026-04-30", "history acme Ann")
+  choice = each(1..8)
+  lost = Month.all.filter(month => ((choice >> Int(month)) & 1) == 1)
+  with_example(() => {
+    close_runs(["2026-01-31", "2026-02-28", "2026-03-31"])
+    for month in lost { remove_file(month.run_file()) }
+
+    before = all_files()
+    result = run_command(command)
+    expect result.exit_code == 1 and result.stdout == ""
+    expect Month.all.filter(month => result.stderr.contains("{month.last_day}.json")) == [lost[0]]
+    expect all_files() == before
+  })
+}
+
+fn all_files() -> Map<Text, List<u8>> { main_host().edit_disk(disk => disk.files) }
+
+type Mishap = close(Month) | lose(Month) | restore(Month)
+type Mishaps = List<Mishap> where it.size <= 12
+
+test "however runs are lost and restored, each is paid once, and the next can then be closed" (
+  mishaps: Mishaps,
+) with scenarios {
+  with_example(() => {
+    var paid = 0, lost = Map<Month, Text>()
+    for mishap in [Mishap.close(:january)] + mishaps {
+      match mishap {
+        :close(month) => {
+          is_due = Int(month) == paid and lost.is_empty()
+          result = run_command("close acme {month.last_day}")
+          expect result.exit_code == if is_due { 0 } else { 1 }
+          expect result.stdout.contains("Due in this run") == is_due
+          if is_due { paid += 1 }
+        }
+        :lose(month) => if read_file(month.run_file()) is some(saved) {
+          lost[month] = saved
+          remove_file(month.run_file())
+        }
+        :restore(month) => if lost.swap_remove(month) is some(saved) {
+          write_file(month.run_file(), saved)
+        }
+      }
+    }
   })
 }
 
