@@ -5,7 +5,6 @@
 - **Which year does a period belong to if it straddles two?** Here it's the year of its last day. There's no separate pay date.
 - **Which year's cap does a late adjustment count toward?** Here it's the year of the period that it corrects, since the total has to be what the correct facts would have given from the start. Some tax rules go by the day of payment.
 - **Is an edit to a formula or a rate a correction too?** It is here, so it reaches back to every closed period that it changes.
-- **Should something outside closed/ record the latest run?** Nothing does here. If its latest file is lost, or the folder is restored from an older backup, that run can be closed again, and its amounts and adjustments are printed as due a second time. A second record would catch the first case, but it would have to be kept somewhere else to catch both.
 - **Should there be a list of employees?** Here anyone with a row is one. A backdated raise for "Anne", meant for Ann, pays a new employee under caps of her own, and only the preview shows it. With a list, such a row would be refused.
 - **Should an event be paid at the rate on its own day?** Here a period's events are added up first. So `prorate(wage * hours)` pays all the hours at the period's average wage, even those worked before a raise.
 - **Can an employer change its pay frequency?** Not here, once a run is closed. It has to start a new folder, where the totals and the caps start from zero.
@@ -19,6 +18,7 @@
 5. No contribution takes a total over its cap, and a cap never takes money back.
 6. Arithmetic is exact, and an amount is rounded once, to the nearest cent.
 7. If the plan, the facts or the closed runs don't make sense, nothing is closed, and I'm told where to look.
+8. A run that has a receipt is never closed a second time, and a receipt is never replaced or removed.
 
 ## Other rules
 - Nothing is due for an employee before the period that holds their earliest row. After that the formulas decide, so a flat contribution needs a condition such as `if at_end(salary) > 0` to stop when they leave.
@@ -36,4 +36,6 @@
 - A period whose contributions come out the same gets no adjustment. An employee with no amounts and no adjustments is left out of the run.
 - An explanation compares with the last closed run, so in "is 960.00, not 900.00" the second figure includes earlier adjustments.
 - `show` and `history` print the closed files as they are, without reading plan.txt or facts.csv. `history` is refused if an earlier run is missing.
+- Only a receipt's name counts, and other files in receipts/ are ignored. A closed run needs no receipt, and one that wasn't saved isn't made up later.
+- A lost run that has a receipt is reported before any other mistake. If receipts/ can't be read, `preview`, `close` and `history` exit with 2. If it's a file, there are no receipts, and none can be saved.
 - An amount or a total has to fit in 64 bits of cents. A formula can nest about 200 deep, and chain about 1,000 operations.

@@ -48,13 +48,22 @@ Ann                                         saving   match
 | Command | What it does |
 |-|-|
 | `payroll preview acme` | Prints the next pay run, and saves nothing. |
-| `payroll close acme 2026-05-31` | Closes the next run, which you name by its last day, and prints it. It refuses a run that's already closed. |
+| `payroll close acme 2026-05-31` | Closes the next run, which you name by its last day, prints it, and saves what it printed as a receipt. It refuses a run that's already closed. |
 | `payroll show acme 2026-02-28` | Prints a closed run, just as it was. |
 | `payroll history acme Ann` | Prints each period's original amounts, adjustments and total. |
 
-It exits with 1 if it refuses the request or what's in a file, with 2 for a wrong command line or a file that can't be read or written, and with 3 if its output was lost, or 141 if that was to a closed pipe. After those last two, `close` has still closed the run, and `show` prints it.
+It exits with 1 if it refuses the request or what's in a file, with 2 for a wrong command line or a file that can't be read or written, with 3 if its output was lost or a receipt couldn't be saved, and with 141 if the output went to a closed pipe. After those last two, `close` has still closed the run, and `show` prints it.
 
-Each closed run is a file in the folder closed/. **Back that folder up.** It's the only record of what was paid, and if its latest file is lost, that run looks as if it were still open.
+## If a closed run is lost
+Each closed run is a file such as closed/2026-05-31.json, and its receipt is receipts/2026-05-31.txt. **Back the payroll's folder up after each close.** If a receipt's run isn't in closed/, then `preview`, `close` and `history` are refused, and name the missing file, or the earliest of several.
+
+To recover, put that file back from a backup. Don't delete the receipt, since that lets the run be paid twice. If there's no backup of the file, make it again:
+1. Copy the payroll's folder. In the copy, delete that run's receipt, and any later runs and receipts.
+2. Put the copy's plan.txt and facts.csv back as they were when the run was closed.
+3. Close the run in the copy, and check that it prints just what the real receipt says. **Don't pay it again.**
+4. Move the new file from the copy's closed/ to the real one, and delete the copy.
+
+**Restoring the whole folder from an older backup can't be noticed,** because the later receipts go with their runs. Those runs then look open, so check what was last paid before you close another. The same goes for a lost last run that has no receipt, because an earlier version closed it, or because `close` was stopped or failed before saving one.
 
 ## The facts
 facts.csv has the columns `employee`, `date`, `fact` and `value`, and may have `note`, which is quoted in explanations. It holds all that you now believe to be true, in any order. To correct the past, add, change or delete rows. When someone leaves, add a salary of 0 and **keep their rows**, since deleting those reverses their contributions.
@@ -121,7 +130,8 @@ The proofs begin with a plan and facts that have been read, and cover every run 
 
 | Rule | Proved | Where the proof stops |
 |-|-|-|
-| Closed runs are never rewritten | No file is ever replaced, changed or removed, and only `close` saves one. It saves a single file, for the day that you named, which reads back as the run prepared from that folder's plan, facts and closed runs. | It relies on the standard library to write a file only if its name is free. Spelling and recognizing the name closed/DATE.json are only tested. |
+| Closed runs are never rewritten | No file is ever replaced, changed or removed, and only `close` saves one. Apart from the receipt, it saves a single file, for the day that you named, which reads back as the run prepared from that folder's plan, facts and closed runs. | It relies on the standard library to write a file only if its name is free. Spelling and recognizing the name closed/DATE.json are only tested. |
+| A run isn't paid twice | No run is closed if its receipt was there when `close` looked. `preview`, `close` and `history` only go on if every receipt's run is in closed/, and receipts that can't be listed aren't taken for none. A receipt is only saved after its run, and holds that run's report. | Spelling and recognizing the name receipts/DATE.txt, which missing file is named, and the exit codes are only tested. |
 | Originals plus adjustments are right | With each new run they equal, to the cent, the amount worked out from the start with today's plan and facts. That holds for every employee who has a row, every period so far and every contribution in the plan, and anything else that was paid is reversed. No closed run that's listed in the folder is passed over. | That a formula's value is what the formula means is only tested. |
 | No news, no adjustment | Adding a period leaves the earlier periods' amounts as they were. So after a close, the same plan and facts give a run that pays only its own period. | That sorting or rewording the files changes nothing is only tested. |
 | Adjustments are explained | An amount that's wrong gets one adjustment, with a note for its employee and period. An amount that's right gets none. | What the note says is only tested. |
@@ -133,7 +143,7 @@ Also only tested:
 - Reading plan.txt and facts.csv, proration, and which facts a formula sees. Random histories of corrections are compared with a separate day-by-day model. It has one set of formulas, which uses every function and every kind of cap, and it varies the facts, the rates, the limits, the pay frequency and the start of the year.
 - That a mistake in a file is refused, with a message that says where it is, and that `history` is refused if an earlier run is missing.
 - That the printed figures are the saved ones, and that a closed run records the plan and the facts that it came from.
-- That a close happens whole or not at all through a kill, a power loss or a failing disk, and only once if two people try together.
+- That a close happens whole or not at all through a kill, a power loss or a failing disk, and only once if two people try together. Its receipt is then whole or absent.
 
 Checked on every `preview` and `close`: that the closed runs are the plan's periods with no gaps, and that each original plus its adjustments follows from the plan and the facts that were saved with the last run. It's proved that no run is prepared unless both hold.
 

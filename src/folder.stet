@@ -1,5 +1,6 @@
 // A payroll's files, which are all in one folder. Each closed run is a file of its own in closed/,
-// named for its period's last day.
+// named for its period's last day. What was printed for it is in receipts/, so that the loss of
+// that file is noticed.
 import io
 import json
 import time { Date }
@@ -30,7 +31,7 @@ pub fn read_runs(folder: Path) -> List<Run> {
   claim if succeeds {
     every io.list_names(_) returned names {
       every name in names {
-        if day_in(name) is some(day) {
+        if day_in(name, ".json") is some(day) {
           any run in result { run.period.last == day }
         }
       }
@@ -49,12 +50,12 @@ pub fn read_runs(folder: Path) -> List<Run> {
   var runs = List<Run>()
   for done, name in names {
     invariant every seen in names[..done] {
-      if day_in(seen) is some(day) {
+      if day_in(seen, ".json") is some(day) {
         any run in runs { run.period.last == day }
       }
     }
 
-    if day_in(name) is some(period_end) { runs.push(read_run(folder, period_end)) }
+    if day_in(name, ".json") is some(period_end) { runs.push(read_run(folder, period_end)) }
   }
 
   runs
@@ -64,7 +65,7 @@ fn check_exists(folder: Path) {
   if not io.exists(folder) { fail io.error(folder, :missing) }
 }
 
-fn day_in(file_name: Str) -> Date? { Date.parse(try file_name.strip_suffix(".json")) }
+fn day_in(file_name: Str, ending: Str) -> Date? { Date.parse(try file_name.strip_suffix(ending)) }
 
 fn runs_folder(folder: Path) -> Path { "{folder}/closed" }
 
@@ -114,4 +115,65 @@ pub fn save_run(folder: Path, run: Run) {
 
 pub fn already_closed(period_end: Date) -> Problem {
   Problem("the run ending {period_end} is already closed, and `show` prints it")
+}
+
+fn receipts_folder(folder: Path) -> Path { "{folder}/receipts" }
+
+fn receipt_file(folder: Path, period_end: Date) -> Path {
+  "{receipts_folder(folder)}/{period_end}.txt"
+}
+
+// Returns the last days of the runs that have receipts, or fails if one of those runs is lost. A
+// run is saved before its receipt, so one that's being closed meanwhile can't seem to be lost.
+pub fn check_receipts(folder: Path) -> List<Date> {
+  // There are taken to be no receipts only if there's no such folder, and not if it can't be read.
+  claim if succeeds {
+    io.list_names(receipts_folder(folder)) returned _
+      or io.list_names(receipts_folder(folder)) failed io.Error {
+        reason: :missing | :not_folder,
+        ..,
+      }
+  }
+
+  // No receipt that's listed is passed over, and each one's run is there.
+  claim if succeeds {
+    every io.list_names(_) returned names {
+      every name in names {
+        if day_in(name, ".txt") is some(day) { result.has(day) }
+      }
+    }
+  }
+
+  claim if succeeds {
+    every day in result { io.exists(run_file(folder, day)) returned true }
+  }
+
+  names = io.list_names(receipts_folder(folder)) catch io.Error {
+    reason: :missing | :not_folder,
+    ..,
+  } {
+    return []
+  }
+
+  days = names.filter_map(name => day_in(name, ".txt"))
+  for day in days {
+    if not io.exists(run_file(folder, day)) {
+      fail Problem(
+        "a closed run is missing: closed/{day}.json has a receipt, so restore it from a backup"
+      )
+    }
+  }
+
+  days
+}
+
+pub fn save_receipt(folder: Path, period_end: Date, printed: Str) {
+  claim before io.save_new(path, contents, _) {
+    path == receipt_file(folder, period_end) and contents == printed.bytes
+  }
+
+  claim if succeeds { io.save_new returned _ }
+
+  io.make_folders(receipts_folder(folder))
+  io.save_new(receipt_file(folder, period_end), printed)
 }

@@ -16,3 +16,10 @@ test "the second to save a run is refused, and the first one's stays" {
     and message == "the run ending 2026-01-31 is already closed, and `show` prints it"
   expect read_runs("acme") == [january(100)]
 }
+
+test "a receipt isn't replaced" {
+  last_day = january(100).period.last
+  save_receipt("acme", last_day, "first")
+  expect save_receipt("acme", last_day, "second") fails io.Error { reason: :exists, .. }
+  expect io.read_text("acme/receipts/2026-01-31.txt") == "first"
+}

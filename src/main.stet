@@ -7,11 +7,26 @@ import ./payrun
 import ./problem { Problem }
 import ./report
 
-// No file is ever replaced, changed or removed, so a closed run is never rewritten.
+// No file is ever replaced, changed or removed, so a closed run or a receipt is never rewritten.
 claim never uses files except [files.read, io.make_folders, io.save_new]
 
-// Nothing but a run is ever written.
-claim never uses files except [files.read, folder.save_run]
+// Nothing but a run or a receipt is ever written.
+claim never uses files except [files.read, folder.save_run, folder.save_receipt]
+
+// A run that has a receipt is never closed a second time.
+claim before folder.save_run(place, saved) {
+  last folder.check_receipts(place) returned days and not days.has(saved.period.last)
+}
+
+// Nothing is worked out from the closed runs while one that has a receipt is lost.
+claim before folder.read_runs(place) { last folder.check_receipts(place) returned _ }
+
+// A receipt is only saved once its run has been, and it holds that run's report.
+claim before folder.save_receipt(place, last_day, printed) {
+  any folder.save_run(to, saved) returned _ {
+    to == place and saved.period.last == last_day and report.of_run(saved, :closed) returned printed
+  }
+}
 
 // What's saved is a run that was prepared from the plan, the facts and the closed runs that had
 // just been read from that same folder.
@@ -32,42 +47,58 @@ type Command =
 
 Command is cli.Cli
 
-// Returns what to print.
-fn perform(command: Command) -> Text {
+// What to print, and why a closed run has no receipt, if it hasn't.
+data Outcome { output: Text, receipt_error: io.Error? = none }
+
+fn perform(command: Command) -> Outcome {
   claim if command is not :close(_, _) { folder.save_run never called }
 
-  match command {
+  output = match command {
     :preview(place) => preview(place.path())
-    :close(place, last_day) => close(place.path(), last_day)
+    :close(place, last_day) => return close(place.path(), last_day)
     :show(place, last_day) => report.of_run(folder.read_run(place.path(), last_day), :closed)
     :history(place, employee) => history(place.path(), employee)
   }
+
+  Outcome { output }
 }
 
 fn preview(place: Path) -> Text {
+  _ = folder.check_receipts(place)
   report.of_run(payrun.prepare(folder.read_inputs(place), folder.read_runs(place)), :preview)
 }
 
 fn history(place: Path, employee: Str) -> Text {
+  _ = folder.check_receipts(place)
   closed = folder.read_runs(place)
   payrun.check_none_missing(closed)
   report.of_history(closed, employee)
 }
 
 // The clerk names the run, so that repeating the command can't close the following one.
-fn close(place: Path, last_day: Date) -> Text {
+fn close(place: Path, last_day: Date) -> Outcome {
   claim before folder.save_run(to, saved) { to == place and saved.period.last == last_day }
 
   // A run is only printed as closed once it's been saved, and it's the saved one that's printed.
   claim if succeeds {
-    any folder.save_run(_, saved) returned _ { report.of_run(saved, :closed) returned result }
+    any folder.save_run(_, saved) returned _ {
+      report.of_run(saved, :closed) returned result.output
+    }
+  }
+
+  // It has a receipt, unless the outcome says why not.
+  claim if succeeds {
+    (result.receipt_error is none) == (folder.save_receipt returned _)
   }
 
   // Every refusal comes before the run is saved.
   claim if fails { folder.save_run never returned _ }
 
+  receipts = folder.check_receipts(place)
   closed = folder.read_runs(place)
-  if closed.any(run => run.period.last == last_day) { fail folder.already_closed(last_day) }
+  if receipts.has(last_day) or closed.any(run => run.period.last == last_day) {
+    fail folder.already_closed(last_day)
+  }
 
   run = payrun.prepare(folder.read_inputs(place), closed)
   if run.period.last != last_day {
@@ -77,21 +108,32 @@ fn close(place: Path, last_day: Date) -> Text {
   // This comes first, so that a run is never closed unless it can be printed.
   output = report.of_run(run, :closed)
   folder.save_run(place, run)
-  output
+  folder.save_receipt(place, last_day, output) catch e {
+    return Outcome { output, receipt_error: e }
+  }
+
+  Outcome { output }
 }
 
 fn main() -> u8 {
   command = cli.read<Command>("payroll") catch e { return cli.report(e) }
-  output = perform(command) catch e {
+  outcome = perform(command) catch e {
     return match e {
       Problem(problem) => io.report(1, "payroll: {system.unquoted_line(problem.message)}")
       io.Error(error) => io.report(2, "payroll: {error}")
     }
   }
 
-  io.with_stdout(add => add(output)) catch e {
+  // This comes before the output, since a closed pipe ends the program.
+  exit_code: u8 = if outcome.receipt_error is some(error) {
+    io.report(3, "payroll: the run is closed, but its receipt couldn't be saved: {error}")
+  } else {
+    0
+  }
+
+  io.with_stdout(add => add(outcome.output)) catch e {
     return io.report(3, "payroll: the output is incomplete: {e}")
   }
 
-  0
+  exit_code
 }

@@ -159,16 +159,20 @@ test "a history isn't added up without a run that's missing" with scenarios {
   })
 }
 
-// The last run stays, since nothing can tell that it's gone.
+// The last run stays, since without receipts nothing can tell that it's gone.
 test "whichever earlier runs are lost, no command adds up the rest, and they can still be shown"
     with scenarios {
   command =
     each("preview acme", "close acme 2026-04-30", "history acme Ann", "show acme 2026-03-31")
   lost: List<Text> = each(["2026-01-31"], ["2026-02-28"], ["2026-01-31", "2026-02-28"])
+  has_receipts = each(true, false)
   with_example(() => {
     close_runs(["2026-01-31", "2026-02-28", "2026-03-31"])
     before = run_command("show acme 2026-03-31")
-    for last_day in lost { remove_file("acme/closed/{last_day}.json") }
+    for last_day in lost {
+      remove_file("acme/closed/{last_day}.json")
+      if not has_receipts { remove_file("acme/receipts/{last_day}.txt") }
+    }
 
     result = run_command(command)
     if command.starts_with("show") {
@@ -247,6 +251,71 @@ test "however runs are lost and restored, each is paid once, and the next can th
   })
 }
 
+test "a receipt holds what was printed, whatever comes later" with scenarios {
+  with_example(() => {
+    printed = run_command("close acme 2026-01-31").stdout
+    expect read_file("acme/receipts/2026-01-31.txt") == printed
+
+    write_file("acme/facts.csv", example_facts.replace("180000", "190000"))
+    expect run_command("close acme 2026-01-31").exit_code == 1
+    expect run_command("close acme 2026-02-28").stdout == read_file("acme/receipts/2026-02-28.txt")
+    expect read_file("acme/receipts/2026-01-31.txt") == printed
+  })
+}
+
+test "only a receipt's name counts, and it's checked before any other file" with scenarios {
+  command = each("preview acme", "close acme 2026-01-31", "history acme Ann")
+  with_example(() => {
+    write_file("acme/receipts/2026-03-01.txt", "")
+    write_file("acme/receipts/2026-02-15.txt", "")
+    lost = refusal(
+      "a closed run is missing: closed/2026-02-15.json has a receipt, so restore it from a backup"
+    )
+    expect run_command(command) == lost
+
+    write_file("acme/closed/2026-01-31.json", "damaged")
+    remove_file("acme/plan.txt")
+    expect run_command(command) == lost
+    expect run_command("show acme 2026-02-15")
+      == refusal("there's no closed run for a period ending 2026-02-15")
+  })
+}
+
+test "a file with any other name isn't a receipt" with scenarios {
+  with_example(() => {
+    for name in [
+      "about.txt", "2026-01-31", "2026-01-31.txt.bak", "2026-1-31.txt", "2026-02-30.txt",
+    ] {
+      write_file("acme/receipts/{name}", "")
+    }
+
+    close_runs(["2026-01-31"])
+  })
+}
+
+test "a run whose receipt can't be saved is still closed and printed" with scenarios {
+  with_example(() => {
+    write_file("acme/receipts", "a file that's in the folder's way")
+    result = run_command("close acme 2026-01-31")
+    expect result.exit_code == 3
+    expect result.stdout == january.replace("preview, not closed", "closed")
+    expect result.stderr.starts_with(
+      "payroll: the run is closed, but its receipt couldn't be saved"
+    )
+    expect run_command("show acme 2026-01-31") == CommandResult { stdout: result.stdout }
+    expect run_command("preview acme").stdout.starts_with("Pay run for 2026-02-01")
+  })
+}
+
+test "receipts that can't be listed aren't taken for none" with scenarios {
+  with_example(() => {
+    close_runs(["2026-01-31"])
+    remove_file("acme/closed/2026-01-31.json")
+    main_host().edit_disk(disk => { disk.denied = ["acme/receipts"] })
+    expect run_command("close acme 2026-01-31") is CommandResult { exit_code: 2, stdout: "", .. }
+  })
+}
+
 table Concurrent | arguments: Str {
   close_january  | "close acme 2026-01-31"
   close_february | "close acme 2026-02-28"
@@ -261,7 +330,24 @@ test "two commands at once act as if one ran after the other" with scenarios {
 
 test "whatever fails, a run is closed whole or not at all" with scenarios {
   with_example(() => {
-    check_all_or_nothing("close acme 2026-01-31", reads: ["preview acme", "show acme 2026-01-31"])
+    check_all_or_nothing(
+      "close acme 2026-01-31",
+      reads: ["preview acme", "show acme 2026-01-31"],
+      ignored_files: ["acme/receipts/2026-01-31.txt"],  // A closed run needs no receipt.
+    )
+  })
+}
+
+test "whatever fails, a receipt is whole and has its run, and only a failure leaves none"
+    with scenarios {
+  with_example(() => {
+    result = simulate(() => run_command("close acme 2026-01-31"))
+    if read_file("acme/receipts/2026-01-31.txt") is some(receipt) {
+      expect receipt == january.replace("preview, not closed", "closed")
+      expect run_command("show acme 2026-01-31") == CommandResult { stdout: receipt }
+    } else {
+      expect result.exit_code != 0
+    }
   })
 }
 

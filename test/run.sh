@@ -30,6 +30,19 @@ expect_exit 1 "$PROGRAM" close acme 2026-01-31
 expect_text err 'already closed'
 expect_exit 0 "$PROGRAM" show acme 2026-01-31
 diff closed out
+diff closed acme/receipts/2026-01-31.txt
+
+mv acme/closed/2026-01-31.json backup
+expect_exit 1 "$PROGRAM" close acme 2026-01-31
+expect_text err closed/2026-01-31.json
+mv backup acme/closed/2026-01-31.json
+
+# A file is in the way of the receipts' folder.
+mv acme/receipts receipts
+touch acme/receipts
+expect_exit 3 "$PROGRAM" close acme 2026-02-28
+expect_text out 'Pay run for 2026-02-01 to 2026-02-28 (closed)'
+expect_text err "receipt couldn't be saved"
 
 expect_exit 2 "$PROGRAM" preview missing
 expect_text err 'no such file or folder'
