@@ -1,3 +1,5 @@
+import ./helpers { parse_inputs }
+
 const preamble = """
   periods monthly from 2026-11-01
   fact salary
@@ -69,6 +71,16 @@ test "a fact has its default until its first row" {
 test "events are added up over their own period" {
   rows = ["2026-11-30,bonus,1", "2026-12-01,bonus,20", "2026-12-31,bonus,300", "9999-01-01,bonus,5"]
   expect amounts("contribution x = bonus", rows) == "1.00 320.00 0.00 0.00"
+}
+
+test "hours that were worked before a raise are paid at the old wage" {
+  cy = parse_inputs(
+    "periods biweekly from 2026-01-05 fact wage event hours contribution x = sum_days(wage * hours)",
+    "Cy,2026-01-05,wage,20,\nCy,2026-01-06,hours,40,\nCy,2026-01-12,wage,30,",
+  )
+
+  sheets = calculate(cy.plan, cy.facts.employee("Cy"), cy.plan.calendar.periods(1))
+  expect sheets[0].amounts["x"] == 800
 }
 
 test "nothing is due before the period of an employee's first row" {
