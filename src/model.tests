@@ -55,7 +55,7 @@ fn Schedule.day_of(self, slot: Slot) -> Int {
 }
 
 type Person = ann | ben
-type Kind = salary | share | bonus
+type Kind = salary | share | bonus | hours
 type Level = Int where 0 <= it <= 9
 
 type Step =
@@ -83,6 +83,7 @@ fn World.take_step(edit self, step: Step) {
       :salary => level * 17_777
       :share => level * 3
       :bonus => level * 333 - 999
+      :hours => level
     }
     :forget(which) => if not @rows.is_empty() {
       _ = @rows.swap_remove(@rows.keys()[which % @rows.size])
@@ -108,6 +109,7 @@ fn World.next_run(self, closed: [Run]) -> Run {
     fact salary
     fact share default 4
     event bonus
+    event hours
     rate match_rate {match_rate.join(" ")}
     rate limit {limit.join(" ")}
     let wage = salary / 26
@@ -121,6 +123,11 @@ fn World.next_run(self, closed: [Run]) -> Run {
     contribution top_up = max(prorate(saved_wage) - at_start(saved_wage), earlier_ever(covered) / 900)
     contribution allowance = if bonus <> 0 or covered < gross and at_end(salary) >= 88_885
       then min(period_days, 30, previous(allowance) + 8) else -0.005
+    let earned = salary / 2080 * hours
+    let overtime = salary / 4160 * max(0, hours - 5)
+    contribution hourly = sum_days((earned + overtime) * match_rate)
+    contribution nested = sum_days(earned + at_end(earned) / period_days) - prorate(earned)
+      + at_start(sum_days(hours * share + (gross - previous(gross)) / 100))
     """
   rows = @rows.map(((person, kind, from), value) => {
     "{person.name},{@schedule.date(from)},{kind.name},{value},"
@@ -143,6 +150,7 @@ type Today {
   salary: Int = 0,
   share: Int = 4,
   bonus: Int = 0,
+  hours: Int = 0,
   match_percent: Int = 0,
   limit: Int = 0,
 }
@@ -156,6 +164,7 @@ fn World.diary(self, person: Person, last_day: Int) -> List<Today> {
       salary: @rows.get((person, :salary, day)) else today.salary,
       share: @rows.get((person, :share, day)) else today.share,
       bonus: @rows.get((person, :bonus, day)) else 0,
+      hours: @rows.get((person, :hours, day)) else 0,
       match_percent: @match_percents.get(day) else today.match_percent,
       limit: @limits.get(day) else today.limit,
     }
@@ -176,6 +185,24 @@ fn room(limit: Int, used: Int) -> Int { max(limit - used, 0) }
 
 fn pay(days: [Today], bonus: Int) -> Int {
   rounded(100 * days.sum(it => it.salary) + bonus * 26 * days.size, 26 * days.size)
+}
+
+// Each day's hours are paid at that day's salary and rate, and at time and a half after five.
+fn hourly(days: [Today]) -> Int {
+  rounded(
+    days.sum(it => it.salary * (2 * it.hours + max(it.hours - 5, 0)) * it.match_percent),
+    4160,
+  )
+}
+
+// Reads the hours both by the day and as the period's total.
+fn nested(days: [Today], rise_in_gross: Int) -> Int {
+  all_hours = days.sum(it => it.hours)
+  by_day = days.sum(it => it.salary * it.hours)
+  at_end = days[days.size - 1].salary * all_hours
+  earned = days.size * (by_day + at_end) - days.sum(it => it.salary * all_hours)
+  rest = days.sum(it => 10_000 * it.hours * it.share + rise_in_gross)
+  rounded(10_000 * earned + 2080 * days.size * rest, 100 * 2080 * days.size)
 }
 
 fn amounts_for(days: [Today], previous: Amounts, this_year: Amounts, ever: Amounts) -> Amounts {
@@ -202,11 +229,16 @@ fn amounts_for(days: [Today], previous: Amounts, this_year: Amounts, ever: Amoun
     ("pension", min(rounded(covered * first.share, 700), room(pension_limit, of(ever, "pension")))),
     ("top_up", max(rounded(rise, 26 * days.size), rounded(of(ever, "covered"), 900))),
     ("allowance", if has_allowance { allowance } else { -1 }),
+    ("hourly", hourly(days)),
+    ("nested", nested(days, gross - of(previous, "gross"))),
   ])
 }
 
 const unpaid_amounts: List<Text> = ["gross", "covered"]
-const contributions: List<Text> = ["saving", "match", "loyalty", "pension", "top_up", "allowance"]
+
+const contributions: List<Text> = [
+  "saving", "match", "loyalty", "pension", "top_up", "allowance", "hourly", "nested",
+]
 
 // Cents that aren't zero, by employee, the last day of the period, and contribution.
 type Cents = Map<(Text, Date, Text), Int>
@@ -316,4 +348,12 @@ test "a cap that's lowered partway through a year stops what's next, and takes n
     :close,
     :set_limit(24, 9),
   ])
+}
+
+test "hours are paid at their own day's wage, whichever of the two is entered late" {
+  // The raise is in the middle of the second period, and the hours are on each side of it.
+  raise = Step.set(:ann, :salary, 7, 9)
+  worked = Step.set(:ann, :hours, each(5, 6, 7, 9), 8)
+  (first, second) = each((raise, worked), (worked, raise))
+  play(each(Schedule.all), [first, :close, second])
 }
