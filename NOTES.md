@@ -6,7 +6,6 @@
 - **Which year's cap does a late adjustment count toward?** Here it's the year of the period that it corrects, since the total has to be what the correct facts would have given from the start. Some tax rules go by the day of payment.
 - **Is an edit to a formula or a rate a correction too?** It is here, so it reaches back to every closed period that it changes.
 - **Should there be a list of employees?** Here anyone with a row is one. A backdated raise for "Anne", meant for Ann, pays a new employee under caps of her own, and only the preview shows it. With a list, such a row would be refused.
-- **Should an event be paid at the rate on its own day?** Here a period's events are added up first. So `prorate(wage * hours)` pays all the hours at the period's average wage, even those worked before a raise.
 - **Can an employer change its pay frequency?** Not here, once a run is closed. It has to start a new folder, where the totals and the caps start from zero.
 - **Should a plan's work be limited?** Here its author is trusted. A `prorate` nested directly in 30 others, or a `let` that's squared over and over, runs until it's stopped or out of memory.
 
@@ -19,6 +18,8 @@
 6. Arithmetic is exact, and an amount is rounded once, to the nearest cent.
 7. If the plan, the facts or the closed runs don't make sense, nothing is closed, and I'm told where to look.
 8. A run that has a receipt is never closed a second time, and a receipt is never replaced or removed.
+9. With `sum_days(wage * hours)`, every hour is paid at the wage of its own day, however late I enter either.
+10. Every plan that worked before gives the same amounts.
 
 ## Other rules
 - Nothing is due for an employee before the period that holds their earliest row. After that the formulas decide, so a flat contribution needs a condition such as `if at_end(salary) > 0` to stop when they leave.
@@ -29,6 +30,7 @@
 - Extra columns in facts.csv are ignored, and so are empty lines and rows of blank cells. Any line that isn't empty needs a cell for each column.
 - Only a line feed ends a comment. A plan is refused if a comment goes on past another kind of line break.
 - Reading a rate before its first date, or dividing by zero, stops the whole run. The side of an `if`, `and` or `or` that isn't needed isn't worked out.
+- `sum_days` is the function only if a `(` follows it, so a plan can also have a name called that. It works its formula out on days with no rows too, so dividing by an event there needs an `if`.
 - A cap applies after rounding, and its limit is rounded down to the cent. A negative amount passes through it, and makes room. A cap that's lowered from a later date takes nothing back.
 - Later formulas and running totals see an amount as it is after rounding and caps. Totals use the corrected amounts, not what was paid at the time.
 - Monthly periods begin by the 28th, and semimonthly ones on the 1st or the 16th. The periods can't be changed once a run is closed.

@@ -96,7 +96,7 @@ contribution match = min(saving, gross * 6%) * prorate(match_rate)
 | Definition | What it means |
 |-|-|
 | `fact share default 3%` | An employee's value, which holds from its row's date until the next row. Before the first it's the default, or 0 if there's none. |
-| `event bonus` | An employee's one-off values, such as a bonus or hours worked, added up over the period. |
+| `event bonus` | An employee's one-off values, such as a bonus or hours worked, added up over the period. Inside `sum_days`, it's just that day's. |
 | `rate limit 100 from 2026-01-01 120 from 2027-01-01` | A dated value that's the same for everyone. |
 | `let wage = salary / 12` | A name for a formula. It isn't rounded. |
 | `amount gross = …` | Money, worked out once a period. It's rounded to the nearest cent, and half a cent away from zero. |
@@ -109,6 +109,7 @@ A formula has numbers such as `0.5`, `24_500` and `6%`, names that are defined a
 |-|-|
 | `prorate(x)` | The average of x over the period's days, so a change partway through counts in proportion. |
 | `prorate_weekdays(x)` | The same, counting only Monday to Friday. |
+| `sum_days(x)` | x for each of the period's days, added up and not rounded. |
 | `at_start(x)`, `at_end(x)` | x on the period's first or last day. |
 | `previous(name)` | An amount or a contribution in the period before. It can be the one being defined, or one further down. |
 | `earlier_this_year(name)`, `earlier_ever(name)` | Its running total, which leaves out this period. |
@@ -116,7 +117,18 @@ A formula has numbers such as `0.5`, `24_500` and `6%`, names that are defined a
 | `min(a, b, …)`, `max(a, b, …)` | The least or the greatest. |
 | `if a > b then x else y` | A choice. Compare with `<`, `<=`, `=`, `<>`, `>=` or `>`, and join comparisons with `and` or `or`. Put it in parentheses to use it in a sum. |
 
-Facts and rates can change during a period, so an amount has to read them through `prorate`, `prorate_weekdays`, `at_start` or `at_end`.
+Facts and rates can change during a period, so an amount has to read them through `prorate`, `prorate_weekdays`, `sum_days`, `at_start` or `at_end`.
+
+**To pay by the hour, use `sum_days`,** and give each day's hours a row:
+
+```text
+fact wage
+event hours
+let overtime = max(0, hours - 8)
+amount gross = sum_days(wage * (hours + overtime / 2))
+```
+
+Inside it, facts and rates have that day's value, and an event has only that day's row, or 0, even through a `let`. Amounts, running totals and `period_days` mean what they do elsewhere. Inside the other four functions an event is the period's total, so `prorate(wage * hours)` would pay all the hours at the average wage. Where they're nested, the innermost decides.
 
 Editing a formula corrects the past too. To change one only from a certain day, switch it with a rate:
 
@@ -140,7 +152,7 @@ The proofs begin with a plan and facts that have been read, and cover every run 
 | Periods | They begin on the plan's first day and follow one another with no gap or overlap. Each belongs to the plan year of its last day. | How long each frequency's periods are is only tested. |
 
 Also only tested:
-- Reading plan.txt and facts.csv, proration, and which facts a formula sees. Random histories of corrections are compared with a separate day-by-day model. It has one set of formulas, which uses every function and every kind of cap, and it varies the facts, the rates, the limits, the pay frequency and the start of the year.
+- Reading plan.txt and facts.csv, proration, that `sum_days` pays each hour at its own day's wage, and which facts a formula sees. Random histories of corrections are compared with a separate day-by-day model. It has one set of formulas, which uses every function and every kind of cap, and it varies the facts, the rates, the limits, the pay frequency and the start of the year.
 - That a mistake in a file is refused, with a message that says where it is, and that `history` is refused if an earlier run is missing.
 - That the printed figures are the saved ones, and that a closed run records the plan and the facts that it came from.
 - That a close happens whole or not at all through a kill, a power loss or a failing disk, and only once if two people try together. Its receipt is then whole or absent.

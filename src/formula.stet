@@ -28,7 +28,10 @@ pub type Operator =
   | greater
 
 // The ways to get one value for a period from something that can change from day to day.
-pub type Sampling = prorate | prorate_weekdays | at_start | at_end
+pub type Sampling = prorate | prorate_weekdays | at_start | at_end | sum_days
+
+// Plans could use `sum_days` as a name before it was a function, and they still can.
+fn Sampling.is_reserved(self) -> Bool { self is not :sum_days }
 
 // Which earlier periods a running total covers.
 pub type Scope = previous | earlier_this_year | earlier_ever
@@ -89,7 +92,7 @@ pub fn read_name(edit input: Scanner) -> Text {
   }
 
   if keywords.has(name)
-      or Sampling.from_name(name) is not none
+      or (Sampling.from_name(name) is some(sampling) and sampling.is_reserved())
       or Scope.from_name(name) is not none {
     fail input.error_at(start, "expected a name, but `{name}` is a word of the language")
   }
@@ -182,7 +185,7 @@ fn read_operand(edit input: Scanner) -> Formula {
   if eat_keyword(edit input, "max") { return read_extreme(edit input, :max) }
 
   for sampling in Sampling.all {
-    if eat_keyword(edit input, sampling.name) {
+    if sampling.is_reserved() and eat_keyword(edit input, sampling.name) {
       return :sample(sampling, read_parenthesized(edit input))
     }
   }
@@ -197,6 +200,10 @@ fn read_operand(edit input: Scanner) -> Formula {
   }
 
   name = read_name(edit input)
+  if Sampling.from_name(name) is some(sampling) and input.skip_to_token() is some('(') {
+    return :sample(sampling, read_parenthesized(edit input))
+  }
+
   if input.peek_byte() is some('(') { fail input.error("there's no function called `{name}`") }
   :name(name)
 }

@@ -23,6 +23,7 @@ test "operators group as they do on paper" {
 test "sampling and running totals are read" {
   expect parse("prorate_weekdays(a)") == :sample(:prorate_weekdays, :name("a"))
   expect parse("earlier_this_year(a)") == :total(:earlier_this_year, "a")
+  expect parse(each("sum_days(a)", "sum_days (a)")) == :sample(:sum_days, :name("a"))
   expect parse("minimum") == :name("minimum")
 }
 

@@ -74,7 +74,7 @@ fn Influences.add_formula(edit self, body: Formula, days: Period, period: Period
         none => days
         some(:at_start) => calendar.single_day(period.first)
         some(:at_end) => calendar.single_day(period.last)
-        some(:prorate | :prorate_weekdays) => period
+        some(:prorate | :prorate_weekdays | :sum_days) => period
       })
     }
   }

@@ -128,6 +128,54 @@ test "a history adds each period's adjustments to its original" with scenarios {
   })
 }
 
+test "a late raise and a late timesheet are paid by the day, and are both named" with scenarios {
+  rules = """
+    periods biweekly from 2026-01-05
+    fact wage
+    event hours
+    amount gross = sum_days(wage * hours)
+    contribution saving = gross * 5%
+    """
+  rows = """
+    employee,date,fact,value,note
+    Cy,2026-01-05,wage,20,
+    Cy,2026-01-06,hours,8,
+    Cy,2026-01-11,hours,8,
+    Cy,2026-01-12,hours,8,
+
+    """
+  late_rows = """
+    Cy,2026-01-12,wage,30,late raise
+    Cy,2026-01-18,hours,2,late timesheet
+    Cy,2026-01-19,hours,8,
+    """
+  with_example(() => {
+    write_file("shop/plan.txt", rules)
+    write_file("shop/facts.csv", rows)
+    expect run_command("close shop 2026-01-18").stdout.contains("24.00\n    - gross is 480.00\n")
+    write_file("shop/facts.csv", rows + late_rows)
+    expect run_command("close shop 2026-02-01").stdout == """
+      Pay run for 2026-01-19 to 2026-02-01 (closed)
+
+      Cy                                         saving
+        This period                               12.00
+          - gross is 240.00
+        Adjustment for period ending 2026-01-18   +7.00
+          - wage is 30, not 20, for 2026-01-12 to 2026-01-18 (late raise)
+          - hours on 2026-01-18 is 2, not 0 (late timesheet)
+          - gross is 620.00, not 480.00
+          - saving is 31.00, not 24.00
+        Due in this run                           19.00
+
+      All employees                              saving
+        This period                               12.00
+        Adjustments                               +7.00
+        Due in this run                           19.00
+
+      """
+  })
+}
+
 test "runs are closed in order" with scenarios {
   with_example(() => {
     expect run_command("close acme 2026-02-28")

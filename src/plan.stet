@@ -11,7 +11,7 @@ import ./timeline { Entry, Figure, Timeline }
 
 pub type Meaning =
   | fact(default: Figure)  // An employee's value, which holds from its date until the next.
-  | event                  // An employee's one-off values, which are added up over a period.
+  | event                  // An employee's one-off values, added up over a period or a day.
   | rate(Timeline)         // A dated value that's the same for everyone.
   | helper(Formula)        // A `let`, which is exact, and is dated if what it reads is.
   | amount(Amount)

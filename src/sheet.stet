@@ -138,12 +138,15 @@ pub fn entries_during(plan: Plan, employee: Employee, name: Str, period: Period)
   employee.entries_during(name, period)
 }
 
+// Which of an event's rows a formula sees.
+type Events = whole_period | that_day
+
 // A sheet that's being filled in.
 type Work {
   plan: read Plan,
   employee: read Employee,
   sheet: Sheet,
-  helpers: Map<(Text, Date), Fraction> = Map(),  // So that each is worked out once for a day.
+  helpers: Map<(Text, Date, Events), Fraction> = Map(),  // So that none is worked out twice.
 }
 
 fn Work.fill(edit self) {
@@ -209,10 +212,10 @@ fn Work.for_period(edit self, body: Formula) -> Fraction {
     result == value
   }
 
-  @value(body, @sheet.period.last) catch TooDeep(_) { fail plan.too_deep() }
+  @value(body, @sheet.period.last, :whole_period) catch TooDeep(_) { fail plan.too_deep() }
 }
 
-fn Work.value(edit self, body: Formula, day: Date) -> Fraction {
+fn Work.value(edit self, body: Formula, day: Date, events: Events) -> Fraction {
   max_depth 1300
   claim if succeeds and plain_value(@plan, @sheet.period, body, day) is some(value) {
     result == value
@@ -220,18 +223,24 @@ fn Work.value(edit self, body: Formula, day: Date) -> Fraction {
 
   match body {
     :number(number) => number
-    :name(name) => @look_up(name, day)
+    :name(name) => @look_up(name, day, events)
     :period_days => fraction.whole(@sheet.period.days())
-    :operation(operator, left, right) => apply(operator, @value(left, day), @value(right, day))
+    :operation(operator, left, right) => {
+      apply(operator, @value(left, day, events), @value(right, day, events))
+    }
     :choice(condition, if_true, if_false) => {
-      if @value(condition, day).is_zero() { @value(if_false, day) } else { @value(if_true, day) }
+      if @value(condition, day, events).is_zero() {
+        @value(if_false, day, events)
+      } else {
+        @value(if_true, day, events)
+      }
     }
     :sample(sampling, inner) => @sample(sampling, inner)
     :total(scope, name) => fraction.of_money(@sheet.earlier[name].over(scope))
   }
 }
 
-fn Work.look_up(edit self, name: Str, day: Date) -> Fraction {
+fn Work.look_up(edit self, name: Str, day: Date, events: Events) -> Fraction {
   claim if succeeds and rate_on(@plan, name, day) is some(value) { result == value }
 
   match @plan.definitions[name].meaning {
@@ -241,17 +250,15 @@ fn Work.look_up(edit self, name: Str, day: Date) -> Fraction {
       figure.value
     }
     :event => {
+      days = if events is :that_day { calendar.single_day(day) } else { @sheet.period }
       var sum = fraction.whole(0)
-      for event in @employee.entries_during(name, @sheet.period) {
-        sum = sum.plus(event.figure.value)
-      }
-
+      for event in @employee.entries_during(name, days) { sum = sum.plus(event.figure.value) }
       sum
     }
     :helper(body) => {
-      key = (Text(name), day)
+      key = (Text(name), day, events)
       if @helpers.get(key) is some(known) { return known }
-      value = @value(body, day)
+      value = @value(body, day, events)
       @helpers[key] = value
       value
     }
@@ -267,11 +274,21 @@ fn Work.sample(edit self, sampling: Sampling, body: Formula) -> Fraction {
   }
 
   match sampling {
-    :at_start => @value(body, @sheet.period.first)
-    :at_end => @value(body, @sheet.period.last)
+    :at_start => @value(body, @sheet.period.first, :whole_period)
+    :at_end => @value(body, @sheet.period.last, :whole_period)
     :prorate => @average(body, only_weekdays: false)
     :prorate_weekdays => @average(body, only_weekdays: true)
+    :sum_days => @sum_days(body)
   }
+}
+
+fn Work.sum_days(edit self, body: Formula) -> Fraction {
+  var sum = fraction.whole(0)
+  for day in @sheet.period.first.through(@sheet.period.last) {
+    sum = sum.plus(@value(body, day, :that_day))
+  }
+
+  sum
 }
 
 // Averages a formula over the period's days, taking each stretch in which nothing changes at once.
@@ -280,7 +297,7 @@ fn Work.average(edit self, body: Formula, only_weekdays: Bool) -> Fraction {
   for stretch in @sheet.period.cut_at(@days_of_change()) {
     days = if only_weekdays { stretch.weekdays() } else { stretch.days() }
     if days == 0 { continue }
-    sum = sum.plus(@value(body, stretch.first).times(fraction.whole(days)))
+    sum = sum.plus(@value(body, stretch.first, :whole_period).times(fraction.whole(days)))
     all_days += days
   }
 

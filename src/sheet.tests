@@ -83,6 +83,68 @@ test "hours that were worked before a raise are paid at the old wage" {
   expect sheets[0].amounts["x"] == 800
 }
 
+test "sum_days adds up every day, and rounds nothing" {
+  expect amounts("contribution x = sum_days(1 / 3) * 3") == "30.00 31.00 31.00 28.00"
+  expect amounts("contribution x = sum_days(boost)") == "30.00 41.00 62.00 56.00"
+  expect amounts("amount y = 2 contribution x = sum_days(y + period_days + previous(y))")
+    == "960.00 1085.00 1085.00 896.00"
+}
+
+test "the innermost function decides whether an event is the day's or the period's" {
+  (body, expected) = each(
+    ("sum_days(min(bonus, 4))", "7.00"),
+    ("sum_days(limited)", "7.00"),
+    ("limited + sum_days(limited) + limited", "15.00"),
+    ("sum_days(limited) + limited", "11.00"),
+    ("sum_days(at_start(bonus))", "240.00"),
+    ("sum_days(at_end(limited))", "120.00"),
+    ("sum_days(prorate(bonus))", "240.00"),
+    ("sum_days(prorate_weekdays(bonus))", "240.00"),
+    ("prorate(sum_days(limited))", "7.00"),
+    ("sum_days(sum_days(limited))", "210.00"),
+  )
+
+  rows = ["2026-11-01,bonus,3", "2026-11-30,bonus,5", "2026-12-01,bonus,100"]
+  expect amounts("let limited = min(bonus, 4) contribution x = {body}", rows).cut(' ').0 == expected
+}
+
+test "overtime is worked out for each day" {
+  cy = parse_inputs(
+    """
+      periods weekly from 2026-01-05 fact wage event hours
+      let overtime = max(0, hours - 8)
+      contribution gross = sum_days(wage * (hours + overtime / 2))
+      amount thirds = sum_days(1 / 3)
+      amount nested = sum_days(at_end(hours))
+      amount outer = prorate(sum_days(hours * at_start(wage)))
+      """,
+    """
+      Cy,2026-01-05,wage,20,
+      Cy,2026-01-08,wage,30,
+      Cy,2026-01-06,hours,10,
+      Cy,2026-01-07,hours,6,
+      Cy,2026-01-08,hours,9,
+      Cy,2026-01-12,hours,12,
+      """,
+  )
+
+  sheets = calculate(cy.plan, cy.facts.employee("Cy"), cy.plan.calendar.periods(1))
+  expect sheets[0].amounts.map((_, amount) => "{amount}") == ["625.00", "2.33", "175.00", "500.00"]
+}
+
+test "a plan that has a name called sum_days means what it did" {
+  definition = each(
+    "fact sum_days default 2",
+    "rate sum_days 2 from 2026-01-01",
+    "let sum_days = 2",
+    "amount sum_days = 2",
+    "contribution sum_days = 2 + 0 * previous(sum_days)",
+  )
+
+  expect amounts("{definition} contribution x = at_end(sum_days * (3))") == "6.00 6.00 6.00 6.00"
+  expect amounts("{definition} contribution x = sum_days(sum_days)") == "60.00 62.00 62.00 56.00"
+}
+
 test "nothing is due before the period of an employee's first row" {
   expect amounts("contribution x = 25", ["2026-12-31,salary,1"]) == "0.00 25.00 25.00 25.00"
 }
