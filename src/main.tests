@@ -410,6 +410,16 @@ test "a mistake is reported with its file and line" with scenarios {
   })
 }
 
+test "a misspelled name isn't paid as a new employee" with scenarios {
+  with_example(() => {
+    write_file("acme/employees.txt", "Ann\nBen\n")
+    close_runs(["2026-01-31", "2026-02-28"])
+    write_file("acme/facts.csv", example_facts + "Anne,2026-02-15,salary,204000,\n")
+    expect run_command("close acme 2026-03-31")
+      == refusal("facts.csv: line 6: `Anne` isn't in employees.txt")
+  })
+}
+
 test "a missing file or a wrong command line exits with 2" with scenarios {
   with_example(() => {
     expect run_command("preview other").exit_code == 2
