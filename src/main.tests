@@ -420,6 +420,50 @@ test "a misspelled name isn't paid as a new employee" with scenarios {
   })
 }
 
+table Name | text: Str {
+  ann      | "Ann"
+  anne     | "Anne"
+  shouted  | "ANN"
+  ben      | "Ben"
+}
+
+type Names = List<Name> where it.size <= 4
+
+// Returns the refusal that the first name on only one side should get.
+fn first_mismatch(rows: [Name], listed: [Name]) -> CommandResult? {
+  for at, name in rows {
+    if not listed.has(name) {
+      return refusal("facts.csv: line {at + 2}: `{name.text}` isn't in employees.txt")
+    }
+  }
+
+  at = try listed.find_where(name => not rows.has(name))
+  refusal("employees.txt: line {at + 1}: `{listed[at].text}` has no rows in facts.csv")
+}
+
+// ANN is only drawn for the rows, since on the list beside Ann it's refused as a second spelling.
+test "a run goes ahead only if the rows and the list have just the same names" (
+  rows: Names,
+  names: Names,
+) with scenarios {
+  listed = names.filter(name => name is not :shouted)
+  command = each("preview acme", "close acme 2026-01-31")
+  var facts = "employee,date,fact,value\n"
+  for at, name in rows { facts.add("{name.text},2026-01-0{at + 1},salary,60000\n") }
+  with_example(() => {
+    write_file("acme/facts.csv", facts)
+    write_file("acme/employees.txt", listed.map(name => name.text).join("\n"))
+    before = all_files()
+    result = run_command(command)
+    if first_mismatch(rows, listed) is some(refused) {
+      expect result == refused and all_files() == before
+    } else {
+      expect result.exit_code == 0
+      expect Name.all.all(name => result.stdout.contains("\n{name.text} ") == listed.has(name))
+    }
+  })
+}
+
 test "a missing file or a wrong command line exits with 2" with scenarios {
   with_example(() => {
     expect run_command("preview other").exit_code == 2
