@@ -5,7 +5,6 @@
 - **Which year does a period belong to if it straddles two?** Here it's the year of its last day. There's no separate pay date.
 - **Which year's cap does a late adjustment count toward?** Here it's the year of the period that it corrects, since the total has to be what the correct facts would have given from the start. Some tax rules go by the day of payment.
 - **Is an edit to a formula or a rate a correction too?** It is here, so it reaches back to every closed period that it changes.
-- **Should there be a list of employees?** Here anyone with a row is one. A backdated raise for "Anne", meant for Ann, pays a new employee under caps of her own, and only the preview shows it. With a list, such a row would be refused.
 - **Can an employer change its pay frequency?** Not here, once a run is closed. It has to start a new folder, where the totals and the caps start from zero.
 - **Should a plan's work be limited?** Here its author is trusted. A `prorate` nested directly in 30 others, or a `let` that's squared over and over, runs until it's stopped or out of memory.
 
@@ -25,6 +24,8 @@
 - Nothing is due for an employee before the period that holds their earliest row. After that the formulas decide, so a flat contribution needs a condition such as `if at_end(salary) > 0` to stop when they leave.
 - An employee can have one row for a fact or an event on a date. A second is refused.
 - Names that differ only in case, in invisible characters, or in the kind of space, apostrophe, dash or ligature are refused as two spellings of one employee. Renaming an employee or a contribution reverses the old name's amounts and pays them under the new one.
+- employees.txt has no quoting or comments, and may have a name twice. If it's empty, every row is refused. A CR with no LF after it is refused, as in facts.csv. Another mistake in an earlier row is reported before a name that isn't listed.
+- Closed runs aren't checked against employees.txt, so taking a name out of both files reverses its amounts.
 - An event dated before the first period is refused. A fact may be dated earlier, and either may be dated in the future.
 - A value can't have a comma or a currency sign. A note that's just three digits is refused, since it's probably the end of a number such as 60,000. So is a whole value below 1000 if the next cell, in any column, is a number below 1000, as in `6,5%`. Writing the value as 6.0 says that they're two cells.
 - Extra columns in facts.csv are ignored, and so are empty lines and rows of blank cells. Any line that isn't empty needs a cell for each column.

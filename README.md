@@ -59,7 +59,7 @@ Each closed run is a file such as closed/2026-05-31.json, and its receipt is rec
 
 To recover, put that file back from a backup. Don't delete the receipt, since that lets the run be paid twice. If there's no backup of the file, make it again:
 1. Copy the payroll's folder. In the copy, delete that run's receipt, and any later runs and receipts.
-2. Put the copy's plan.txt and facts.csv back as they were when the run was closed.
+2. Put the copy's plan.txt, facts.csv and any employees.txt back as they were when the run was closed.
 3. Close the run in the copy, and check that it prints just what the real receipt says. **Don't pay it again.**
 4. Move the new file from the copy's closed/ to the real one, and delete the copy.
 
@@ -67,6 +67,10 @@ To recover, put that file back from a backup. Don't delete the receipt, since th
 
 ## The facts
 facts.csv has the columns `employee`, `date`, `fact` and `value`, and may have `note`, which is quoted in explanations. It holds all that you now believe to be true, in any order. To correct the past, add, change or delete rows. When someone leaves, add a salary of 0 and **keep their rows**, since deleting those reverses their contributions.
+
+Write a value with no commas, as in `1234.50`. Most values with a comma are refused, but **`1234,50` can't be told from two cells.** If that leaves the row with a cell for each column, it's read as 1234, and the 50 goes to the next column.
+
+To catch a misspelled name, which would be paid as a new employee, add employees.txt with a name on each line. `preview` and `close` then refuse the first row whose name isn't spelled exactly as on the list, or else the first listed name that has no rows. Blank lines and extra spaces are ignored. Keep someone who leaves on the list, as you keep their rows.
 
 ## The plan
 ```text
@@ -146,6 +150,7 @@ The proofs begin with a plan and facts that have been read, and cover every run 
 | A run isn't paid twice | No run is closed if its receipt was there when `close` looked. `preview`, `close` and `history` only go on if every receipt's run is in closed/, and receipts that can't be listed aren't taken for none. A receipt is only saved after its run, and holds that run's report. | Spelling and recognizing the name receipts/DATE.txt, which missing file is named, and the exit codes are only tested. |
 | Originals plus adjustments are right | With each new run they equal, to the cent, the amount worked out from the start with today's plan and facts. That holds for every employee who has a row, every period so far and every contribution in the plan, and anything else that was paid is reversed. No closed run that's listed in the folder is passed over. | That a formula's value is what the formula means is only tested. |
 | No news, no adjustment | Adding a period leaves the earlier periods' amounts as they were. So after a close, the same plan and facts give a run that pays only its own period. | That sorting or rewording the files changes nothing is only tested. |
+| Only listed names are employees | If employees.txt is there, a run's employees are just the names that were read from it. A list that can't be read isn't taken for none. | Reading the names from its lines, and which mistake is reported first, are only tested. |
 | Adjustments are explained | An amount that's wrong gets one adjustment, with a note for its employee and period. An amount that's right gets none. | What the note says is only tested. |
 | Caps | Each running total is the sum of the employee's earlier amounts, in the plan's year or ever. Nothing is added that takes a total over that period's limit, a cap never makes an amount negative, and an amount is cut only if a cap has no room for another cent. A total is never over a cap that's a plain number. | A limit is proved to be the one that you wrote if it's a number, or a rate in `at_start` or `at_end`. The value of any other limit is only tested. These are the corrected amounts, so a correction can still lower one by an adjustment. |
 | Exact arithmetic | `+ - * /`, `min`, `max` and the comparisons are exact. Rounding gives the nearest cent, with half a cent going away from zero, and a limit is rounded down. | That an amount is rounded this way is proved if its formula is a number, or a rate in `at_start` or `at_end`. For other formulas that's only tested, as are reading a number from its digits, and that a formula rounds nothing along the way. |

@@ -42,7 +42,30 @@ pub type Facts {
 
 pub fn Facts.new() -> Facts { Facts {} }
 
-pub fn parse(text: Str, plan: Plan) -> Facts {
+// The names in employees.txt, each with the first line that it's on.
+pub type Roster = Map<Text, Int>
+
+pub fn parse_roster(text: Str) -> Roster {
+  var roster = Roster()
+  for at, line in text.lines() {
+    // facts.csv is refused for this too. As a space, it would join two names into one.
+    if line.has('\r') {
+      fail Problem("a CR isn't followed by an LF").at("line {at + 1}")
+    }
+
+    name = with_plain_spacing(line)
+    if not name.is_empty() and not roster.has(name) { roster[name] = at + 1 }
+  }
+
+  roster
+}
+
+pub fn parse(text: Str, plan: Plan, roster: Roster? = none) -> Facts {
+  // Nobody who isn't listed becomes an employee.
+  claim if succeeds and roster is some(listed) {
+    every _, employee in result.employees { listed.has(employee.name) }
+  }
+
   var facts = Facts.new(), spellings = Spellings()
   {
     var reader = csv.named_reader(text, ',')
@@ -52,9 +75,14 @@ pub fn parse(text: Str, plan: Plan) -> Facts {
     }
 
     while reader.next() {
+      invariant if roster is some(listed) {
+        every _, employee in facts.employees { listed.has(employee.name) }
+      }
+
       if reader.row.all(cell => cell.is_blank()) { continue }
       {
         row = read_row(reader)
+        if roster is some(listed) { check_listed(row.employee, listed) }
         facts.add(row, plan)
         check_spelling(edit spellings, row.employee, reader.line)
       } catch e {
@@ -102,9 +130,17 @@ fn check_for_comma(reader: csv.Reader) {
 
 fn is_digit_group(text: Str) -> Bool { 1 <= text.size <= 3 and text.bytes.all(b => b.is_digit()) }
 
-// Only the column of notes can be missing. Any run of spaces or line breaks becomes one space.
-fn cell(reader: csv.Reader, column: Str) -> Text {
-  unicode.trim(reader.get(column) else "").words().list().join(" ")
+// Only the column of notes can be missing.
+fn cell(reader: csv.Reader, column: Str) -> Text { with_plain_spacing(reader.get(column) else "") }
+
+// Any run of spaces or line breaks becomes one space, and there's none at either end.
+fn with_plain_spacing(text: Str) -> Text { unicode.trim(text).words().list().join(" ") }
+
+// A row with no name is left for `Facts.add` to refuse.
+fn check_listed(name: Str, roster: Roster) {
+  if not name.is_empty() and not roster.has(name) {
+    fail Problem("`{name}` isn't in employees.txt")
+  }
 }
 
 // Each employee's name and the line of their first row, by the name's `appearance`.
@@ -181,4 +217,14 @@ fn check_fact(row: Row, plan: Plan) {
 pub fn Facts.employee(self, name: Str) -> Employee {
   if @employees.get(unicode.name_key(name)) is some(known) and known.name == name { return known }
   Employee { name }
+}
+
+pub fn Facts.check_has_everyone(self, roster: Roster) {
+  claim succeeds == every name, _ in roster { @employee(name).first_day is not none }
+
+  for name, line in roster {
+    if @employee(name).first_day is none {
+      fail Problem("`{name}` has no rows in facts.csv").at("line {line}")
+    }
+  }
 }

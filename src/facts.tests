@@ -142,3 +142,12 @@ test "names that can be told apart are two employees" {
     each(("Ann", "Anne"), ("Zoe", "Zoë"), ("1-12", "11-2"), ("E1", "El"), ("Jo Ann", "Joann"))
   expect complaint_about_names(first, second) == "it was accepted"
 }
+
+test "a list is spaced as the facts are, and its blank lines are counted but ignored" {
+  expect parse_roster("\u{feff}Ben\r\n\r\n \t\u{a0}\n  Ng, \t Zoë\u{a0}\nBen\n  Ann ")
+      .entry_list()
+      .map(entry => (entry.key, entry.value))
+    == [("Ben", 1), ("Ng, Zoë", 4), ("Ann", 6)]
+  expect parse_roster(each("Ann\nBen\rCy\n", "Ann\nBen\r")) fails Problem { message }
+    and message == "line 2: a CR isn't followed by an LF"
+}

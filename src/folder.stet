@@ -4,17 +4,43 @@
 import io
 import json
 import time { Date }
-import ./facts
+import ./facts { Roster }
 import ./inputs { Inputs }
 import ./ledger { Run }
 import ./plan
 import ./problem { Problem }
 
 pub fn read_inputs(folder: Path) -> Inputs {
+  // If there's a list, the employees are just those on it.
+  claim if succeeds {
+    last read_roster(folder) returned roster
+      and (if roster is some(listed) {
+        (every _, employee in result.facts.employees { listed.has(employee.name) })
+          and every name, _ in listed { result.facts.employee(name).first_day is not none }
+      })
+  }
+
   plan_text = io.read_text("{folder}/plan.txt")
   rules = plan.parse(plan_text) catch e { fail e.at("plan.txt") }
   facts_text = io.read_text("{folder}/facts.csv")
-  Inputs { plan: rules, facts: facts.parse(facts_text, rules) catch e { fail e.at("facts.csv") } }
+  roster = read_roster(folder)
+  known = facts.parse(facts_text, rules, roster) catch e { fail e.at("facts.csv") }
+  if roster is some(listed) {
+    known.check_has_everyone(listed) catch e { fail e.at("employees.txt") }
+  }
+
+  Inputs { plan: rules, facts: known }
+}
+
+fn roster_file(folder: Path) -> Path { "{folder}/employees.txt" }
+
+fn read_roster(folder: Path) -> Roster? {
+  // A list that can't be read isn't taken for none.
+  claim if succeeds and result is none { io.exists(roster_file(folder)) returned false }
+
+  if not io.exists(roster_file(folder)) { return none }
+  text = io.read_text(roster_file(folder))
+  facts.parse_roster(text) catch e { fail e.at("employees.txt") }
 }
 
 // Returns the closed runs, oldest first.

@@ -464,6 +464,37 @@ test "a run goes ahead only if the rows and the list have just the same names" (
   })
 }
 
+test "a listed name needs rows, spelled just as it is" with scenarios {
+  with_example(() => {
+    write_file("acme/employees.txt", "Ann\n\nBen\nBEN\nCy\n")
+    expect run_command("close acme 2026-01-31")
+      == refusal("employees.txt: line 4: `BEN` has no rows in facts.csv")
+    write_file("acme/employees.txt", "Ben\r\n\r\n  Ann ")
+    expect run_command("preview acme") == CommandResult { stdout: january }
+    write_file("acme/facts.csv", example_facts + ",2026-01-01,salary,1,\n")
+    expect run_command("preview acme") == refusal("facts.csv: line 6: the employee is missing")
+  })
+}
+
+test "a name that's taken out of both files is reversed, and keeps its history" with scenarios {
+  with_example(() => {
+    close_runs(["2026-01-31"])
+    write_file("acme/employees.txt", "Ann")
+    expect run_command("preview acme") == refusal("facts.csv: line 5: `Ben` isn't in employees.txt")
+    expect run_command("history acme Ben").exit_code == 0
+
+    write_file("acme/facts.csv", example_facts.replace("Ben,2026-01-19,salary,48000,hired", ""))
+    expect run_command("close acme 2026-02-28").stdout.contains("2026-01-31  -50.32  -25.16")
+  })
+}
+
+test "a list that can't be read isn't taken for none" with scenarios {
+  with_example(() => {
+    write_file("acme/employees.txt", [0xff])
+    expect run_command("close acme 2026-01-31") is CommandResult { exit_code: 2, stdout: "", .. }
+  })
+}
+
 test "a missing file or a wrong command line exits with 2" with scenarios {
   with_example(() => {
     expect run_command("preview other").exit_code == 2
