@@ -1,12 +1,7 @@
 # Notes
 
 ## Open questions about the spec
-- **Should an overpayment be taken back all at once?** It is here. An adjustment can be negative, and so can what an employee is due in a run. Nothing is spread over later runs.
-- **Which year does a period belong to if it straddles two?** Here it's the year of its last day. There's no separate pay date.
-- **Which year's cap does a late adjustment count toward?** Here it's the year of the period that it corrects, since the total has to be what the correct facts would have given from the start. Some tax rules go by the day of payment.
-- **Is an edit to a formula or a rate a correction too?** It is here, so it reaches back to every closed period that it changes.
-- **Can an employer change its pay frequency?** Not here, once a run is closed. It has to start a new folder, where the totals and the caps start from zero.
-- **Should a plan's work be limited?** Here its author is trusted. A `prorate` nested directly in 30 others, or a `let` that's squared over and over, runs until it's stopped or out of memory.
+None.
 
 ## Rules that must always hold
 1. A closed pay run is never rewritten.
@@ -21,6 +16,12 @@
 10. Every plan that worked before gives the same amounts.
 
 ## Other rules
+- By default, an overpayment is taken back at once. An adjustment can be negative, and so can what an employee is due in a run.
+- A period belongs to the year of its last day. There's no separate pay date.
+- An adjustment counts toward the cap of the year that it corrects.
+- An edit to the plan reaches back to every closed period that it changes.
+- The pay frequency is fixed once a run is closed. Changing it takes a new folder, where the totals and the caps start from zero.
+- A plan's author is trusted, so its work isn't limited. A `prorate` nested directly in 30 others, a `sum_days` nested in several, or a `let` that's squared over and over, runs until it's stopped or out of memory.
 - Nothing is due for an employee before the period that holds their earliest row. After that the formulas decide, so a flat contribution needs a condition such as `if at_end(salary) > 0` to stop when they leave.
 - An employee can have one row for a fact or an event on a date. A second is refused.
 - Names that differ only in case, in invisible characters, or in the kind of space, apostrophe, dash or ligature are refused as two spellings of one employee. Renaming an employee or a contribution reverses the old name's amounts and pays them under the new one.
