@@ -164,4 +164,4 @@ Also only tested:
 
 Checked on every `preview` and `close`: that the closed runs are the plan's periods with no gaps, and that each original plus its adjustments follows from the plan and the facts that were saved with the last run. It's proved that no run is prepared unless both hold.
 
-Every run starts again from the first period. For 1,000 employees with five years of biweekly runs, that takes under a second and 200 MB, or 1.5 s and 280 MB if every period is adjusted.
+Every run starts again from the first period. For 1,000 employees with five years of biweekly runs, that takes under a second and 200 MB, or 1.5 s and 280 MB if every period is adjusted. A year of daily hours for 1,000 employees takes about a second and 350 MB.
