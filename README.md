@@ -150,7 +150,7 @@ The proofs begin with a plan and facts that have been read, and cover every run 
 | A run isn't paid twice | No run is closed if its receipt was there when `close` looked. `preview`, `close` and `history` only go on if every receipt's run is in closed/, and receipts that can't be listed aren't taken for none. A receipt is only saved after its run, and holds that run's report. | Spelling and recognizing the name receipts/DATE.txt, which missing file is named, and the exit codes are only tested. |
 | Originals plus adjustments are right | With each new run they equal, to the cent, the amount worked out from the start with today's plan and facts. That holds for every employee who has a row, every period so far and every contribution in the plan, and anything else that was paid is reversed. No closed run that's listed in the folder is passed over. | That a formula's value is what the formula means is only tested. |
 | No news, no adjustment | Adding a period leaves the earlier periods' amounts as they were. So after a close, the same plan and facts give a run that pays only its own period. | That sorting or rewording the files changes nothing is only tested. |
-| Only listed names are employees | If employees.txt is there, a run's employees are just the names that were read from it. A list that can't be read isn't taken for none. | Reading the names from its lines, and which mistake is reported first, are only tested. |
+| Only listed names are employees | If employees.txt is there, the employees in a run's facts are just the names that were read from it. A list that can't be read isn't taken for none. | Reading the names from its lines, and which mistake is reported first, are only tested. Someone who's no longer listed can still be in a run, to be reversed. |
 | Adjustments are explained | An amount that's wrong gets one adjustment, with a note for its employee and period. An amount that's right gets none. | What the note says is only tested. |
 | Caps | Each running total is the sum of the employee's earlier amounts, in the plan's year or ever. Nothing is added that takes a total over that period's limit, a cap never makes an amount negative, and an amount is cut only if a cap has no room for another cent. A total is never over a cap that's a plain number. | A limit is proved to be the one that you wrote if it's a number, or a rate in `at_start` or `at_end`. The value of any other limit is only tested. These are the corrected amounts, so a correction can still lower one by an adjustment. |
 | Exact arithmetic | `+ - * /`, `min`, `max` and the comparisons are exact. Rounding gives the nearest cent, with half a cent going away from zero, and a limit is rounded down. | That an amount is rounded this way is proved if its formula is a number, or a rate in `at_start` or `at_end`. For other formulas that's only tested, as are reading a number from its digits, and that a formula rounds nothing along the way. |
