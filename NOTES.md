@@ -8,23 +8,27 @@ None.
 2. For each employee, period and contribution, the original amount plus all its adjustments is, to the cent, what the correct facts would have given from the start.
 3. Running again without new facts produces no further adjustment.
 4. Each earlier period that changes gets its own adjustment, which says why.
-5. No contribution takes a total over its cap, and a cap never takes money back.
+5. No contribution takes a total over its cap, and a cap never takes money back. That goes by the corrected amounts, so what's been paid can be over a cap by what's owed.
 6. Arithmetic is exact, and an amount is rounded once, to the nearest cent.
 7. If the plan, the facts or the closed runs don't make sense, nothing is closed, and I'm told where to look.
 8. A run that has a receipt is never closed a second time, and a receipt is never replaced or removed.
 9. With `sum_days(wage * hours)`, every hour is paid at the wage of its own day, however late I enter either.
 10. Every plan that worked before gives the same amounts.
+11. For each employee and contribution, all that the runs gave as due, less what's still owed, is the corrected total, to the cent.
+12. No run takes back more than its limit, or more than the debt.
+13. Neither a late fact nor an edit changes what an earlier run took back. `recover` never causes an adjustment, or is given as its reason.
+14. A payroll that has never had `recover` prints the same runs and histories as before.
 
 ## Other rules
-- By default, an overpayment is taken back at once. An adjustment can be negative, and so can what an employee is due in a run.
+- Without `recover`, an overpayment is taken back at once. An adjustment can be negative, and so can what an employee is due in a run, even with `recover`.
 - A period belongs to the year of its last day. There's no separate pay date.
 - An adjustment counts toward the cap of the year that it corrects.
-- An edit to the plan reaches back to every closed period that it changes.
+- An edit to the plan reaches back to every closed period that it changes. An edit to `recover` only applies from the open run.
 - The pay frequency is fixed once a run is closed. Changing it takes a new folder, where the totals and the caps start from zero.
 - A plan's author is trusted, so its work isn't limited. A `prorate` nested directly in 30 others, a `sum_days` nested in several, or a `let` that's squared over and over, runs until it's stopped or out of memory.
 - Nothing is due for an employee before the period that holds their earliest row. After that the formulas decide, so a flat contribution needs a condition such as `if at_end(salary) > 0` to stop when they leave.
 - An employee can have one row for a fact or an event on a date. A second is refused.
-- Names that differ only in case, in invisible characters, or in the kind of space, apostrophe, dash or ligature are refused as two spellings of one employee. Renaming an employee or a contribution reverses the old name's amounts and pays them under the new one.
+- Names that differ only in case, in invisible characters, or in the kind of space, apostrophe, dash or ligature are refused as two spellings of one employee. Renaming an employee or a contribution reverses the old name's amounts and pays them under the new one. What the old name owed is then taken back at once.
 - employees.txt has no quoting or comments, and may have a name twice. If it's empty, every row is refused. A CR with no LF after it is refused, as in facts.csv. Another mistake in an earlier row is reported before a name that isn't listed.
 - Closed runs aren't checked against employees.txt, so taking a name out of both files reverses its amounts.
 - An event dated before the first period is refused. A fact may be dated earlier, and either may be dated in the future.
@@ -33,13 +37,17 @@ None.
 - Only a line feed ends a comment. A plan is refused if a comment goes on past another kind of line break.
 - Reading a rate before its first date, or dividing by zero, stops the whole run. The side of an `if`, `and` or `or` that isn't needed isn't worked out.
 - `sum_days` is the function only if a `(` follows it, so a plan can also have a name called that. It works its formula out on days with no rows too, so dividing by an event there needs an `if`.
+- `recover` isn't a reserved word, so a plan can also have a name called that. A cap after it is refused, and so is any span but `per period`. An explanation that quotes a contribution leaves its `recover` out.
+- A limit on recovery that can't be worked out stops the whole run, but only if there's a debt. Like a cap's, it has to fit in 64 bits of cents.
 - A cap applies after rounding, and its limit is rounded down to the cent. A negative amount passes through it, and makes room. A cap that's lowered from a later date takes nothing back.
 - Later formulas and running totals see an amount as it is after rounding and caps. Totals use the corrected amounts, not what was paid at the time.
 - Monthly periods begin by the 28th, and semimonthly ones on the 1st or the 16th. The periods can't be changed once a run is closed.
 - Runs are closed in order. The clock isn't read, so a run can be closed before its period ends.
-- A period whose contributions come out the same gets no adjustment. An employee with no amounts and no adjustments is left out of the run.
+- A period whose contributions come out the same gets no adjustment. An employee with no amounts, no adjustments and nothing owed is left out of the run. A debt that arises and is all taken back in one run gets no rows for what's owed.
 - An explanation compares with the last closed run, so in "is 960.00, not 900.00" the second figure includes earlier adjustments.
-- `show` and `history` print the closed files as they are, without reading plan.txt or facts.csv. `history` is refused if an earlier run is missing.
+- `show`, `export` and `history` print the closed files as they are, without reading plan.txt or facts.csv. `history` is refused if an earlier run is missing.
+- `export` has no row for totals, or for adjustments that cancel out when nothing else is there. It alters no name, even one that a spreadsheet would take for a formula.
+- Runs closed before `recover` existed owe nothing. If what's owed is edited in one closed run's file, `preview` and `close` refuse.
 - Only a receipt's name counts, and other files in receipts/ are ignored. A closed run needs no receipt, and one that wasn't saved isn't made up later.
 - A lost run that has a receipt is reported before any other mistake. If receipts/ can't be read, `preview`, `close` and `history` exit with 2. If it's a file, there are no receipts, and none can be saved.
 - An amount or a total has to fit in 64 bits of cents. A formula can nest about 200 deep, and chain about 1,000 operations.
