@@ -205,7 +205,7 @@ fn Plan.check_meaning(self, meaning: Meaning, is_dated: Map<Text, Bool>) -> Bool
 fn Plan.check_undated(self, body: Formula, is_dated: Map<Text, Bool>) {
   name = @check_formula(body, is_dated) else return
   fail Problem(
-    "`{name}` can change during a period, so put it inside prorate(), at_start() or at_end()"
+    "`{name}` can change during a period, so put it inside prorate(), sum_days(), at_start() or at_end()"
   )
 }
 

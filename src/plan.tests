@@ -62,10 +62,13 @@ test "a mistake in a definition is refused, with its line" {
 }
 
 test "an amount has to say which days of a dated value count" {
-  advice = "can change during a period, so put it inside prorate(), at_start() or at_end()"
+  advice =
+    "can change during a period, so put it inside prorate(), sum_days(), at_start() or at_end()"
   expect complaint_about("fact a\namount b = a") == "line 3: `a` {advice}"
   expect complaint_about("fact a\nlet b = a / 12\namount c = b") == "line 4: `b` {advice}"
   expect complaint_about("fact a\namount b = 1 cap a per year") == "line 3: `a` {advice}"
+  expect complaint_about("fact wage event hours\namount b = wage * hours")
+    == "line 3: `wage` {advice}"
   expect complaint_about("fact a\nlet b = at_end(a)\ncontribution c = b") == "it was accepted"
 }
 
