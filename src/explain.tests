@@ -92,3 +92,11 @@ test "a rate that now begins later is called unset" {
     .replace("cap at_end(limit)", "cap if at_end(salary) > 0 then 100 else at_end(limit)")
   expect why(1, hired, hired, later)[0] == "limit is unset, not 1000, for 2026-01-31"
 }
+
+test "`recover` is never given as a reason" {
+  limited = "{rules} recover bonus per period"
+  raised = "{hired}\nAnn,2026-02-15,salary,42000,promoted"
+  expect why(2, hired, raised, limited) == why(2, hired, raised)
+  expect why(1, hired, hired, limited.replace("gross *", "2 * gross *"))
+    == why(1, hired, hired, rules.replace("gross *", "2 * gross *"))
+}

@@ -21,11 +21,12 @@ pub data Amount { formula: Formula, caps: List<Cap>, is_contribution: Bool }
 
 pub data Cap { limit: Formula, span: Span }
 
-// `source` is the definition on one line, without comments.
-pub data Definition { meaning: Meaning, line: Int, source: Text }
+// `source` is the definition on one line, without comments. A contribution's limit on recovery has
+// no bearing on its amounts, so it's in neither `meaning` nor `source`, which explain adjustments.
+pub data Definition { meaning: Meaning, line: Int, source: Text, recovery: Formula? }
 
 // A Plan has been checked: each formula reads only what's defined above it, apart from running
-// totals, and no amount depends on the day.
+// totals and a limit's own contribution, and no amount depends on the day.
 pub type Plan {
   pub readonly text: Text,
   pub readonly calendar: Calendar,
@@ -88,7 +89,8 @@ fn read_plan(edit input: Scanner) -> Plan {
     }
 
     source = on_one_line(input.text_since(start))
-    definitions[name] = Definition { meaning, line: lines.line_at(start), source }
+    recovery = read_recovery(edit input, meaning)
+    definitions[name] = Definition { meaning, line: lines.line_at(start), source, recovery }
   }
 
   Plan { text: input.text, calendar, definitions }
@@ -173,11 +175,41 @@ fn read_amount(edit input: Scanner, is_contribution: Bool) -> Amount {
   amount
 }
 
+// Reads any `recover 50 per period`. No name can follow a definition, so the word isn't reserved.
+fn read_recovery(edit input: Scanner, meaning: Meaning) -> Formula? {
+  if not eat_keyword(edit input, "recover") { return none }
+  if meaning is not :amount(Amount { is_contribution: true, .. }) {
+    fail error_at_last_word(input, "only a contribution can have `recover`")
+  }
+
+  limit = formula.read(edit input)
+  expect_keyword(edit input, "per")
+  expect_keyword(edit input, "period")
+  if eat_keyword(edit input, "recover") {
+    fail error_at_last_word(input, "a contribution can have only one `recover`")
+  }
+
+  if eat_keyword(edit input, "cap") {
+    fail error_at_last_word(input, "a cap has to come before `recover`")
+  }
+
+  limit
+}
+
+fn error_at_last_word(input: Scanner, message: Str) -> scan.ParseError {
+  input.error_at(input.offset(), message)
+}
+
 fn Plan.check(self) {
   // Says of each name so far whether it can change from day to day.
   var is_dated = Map<Text, Bool>()
   for name, definition in @definitions {
-    is_dated[name] = @check_meaning(definition.meaning, is_dated) catch e {
+    {
+      is_dated[name] = @check_meaning(definition.meaning, is_dated)
+
+      // This comes second, since it may read its own contribution.
+      if definition.recovery is some(limit) { @check_undated(limit, is_dated) }
+    } catch e {
       match e {
         Problem(problem) => fail problem.at("line {definition.line}")
         TooDeep(_) => fail too_deep().at("line {definition.line}")

@@ -100,3 +100,37 @@ test "whatever ends a comment's line, what's on the next is either read or refus
 }
 
 fn meanings(text: Str) -> List<Meaning> { parse(text).definitions.map((_, it) => it.meaning) }
+
+test "`recover` can only come once, at the end of a contribution" {
+  limit = "recover 5 per period"
+  expect complaint_about("contribution a = 1 cap 2 per year\n{limit}\nfact b") == "it was accepted"
+  expect complaint_about("contribution a = 1\n{limit}\n\nrecover\n6 per period")
+    == "line 5: a contribution can have only one `recover`"
+  expect complaint_about("contribution a = 1\n{limit}\ncap\n2 per year")
+    == "line 4: a cap has to come before `recover`"
+  expect complaint_about("contribution a = 1\nrecover 5 per year") == "line 3: expected `period`"
+
+  other = each("amount b = 1", "amount b = 1 cap 2 per year", "let b = 1", "fact b")
+  expect complaint_about("contribution a = 1\n{other}\nrecover\n5 per period")
+    == "line 4: only a contribution can have `recover`"
+}
+
+test "a limit on recovery reads what a cap can, and its own contribution" {
+  expect complaint_about("contribution a = 1 recover a + previous(b) per period amount b = 1")
+    == "it was accepted"
+  expect complaint_about("contribution a = 1 cap a per period")
+    == "line 2: `a` isn't defined above this formula"
+  expect complaint_about("contribution a = 1 recover b per period amount b = 1")
+    == "line 2: `b` isn't defined above this formula"
+  expect complaint_about("fact b\ncontribution a = 1 recover b per period")
+    .starts_with("line 3: `b` can change during a period")
+}
+
+test "a plan can still have a name called `recover`" {
+  body = each(
+    "event recover contribution a = recover",
+    "contribution recover = 1 cap 2 per year contribution recovered = recover",
+    "contribution recover = 1 recover recover per period",
+  )
+  expect complaint_about(body) == "it was accepted"
+}

@@ -118,6 +118,23 @@ fn totals_after(plan: Plan, before: [Sheet], year: Int) -> Map<Text, Totals> {
   totals
 }
 
+// Returns the most of a debt that the run for the last of these periods may take back, or none if
+// there's no limit.
+pub fn recovery_limit(plan: Plan, employee: Employee, periods: [Period], name: Str) -> Money? {
+  proved require in_order(periods) and not periods.is_empty()
+
+  limit = try plan.definitions.get(name)?.recovery
+  period = periods[periods.size - 1]
+  if not employee.has_rows_by(period.last) { return none }
+
+  var work = Work { plan, employee, sheet: calculate(plan, employee, periods)[periods.size - 1] }
+  most = work.for_period(limit).cent_below() catch e {
+    fail e.at("the `recover` of {name} for {employee.name}, {period}")
+  }
+
+  max(most, 0)
+}
+
 // Returns a fact's or a rate's value on a day. That's none before a rate's first date.
 pub fn figure_on(plan: Plan, employee: Employee, name: Str, day: Date) -> read Figure? {
   match plan.definitions[name].meaning {

@@ -194,3 +194,47 @@ fn helper_chain(count: Int) -> Text {
   for n in 0..count { text.add("let h{n + 1} = max(h{n}, h{n})\n") }
   text + "contribution x = h{count}"
 }
+
+// Returns the limit on recovering Ann's `x` in December, or else what went wrong.
+fn december_limit(definitions: Str, rows: Str = "Ann,2020-01-01,salary,36000,") -> Text {
+  {
+    known = parse_inputs("{preamble}\n{definitions}", rows)
+    periods = known.plan.calendar.periods(2)
+    limit = recovery_limit(known.plan, known.facts.employee("Ann"), periods, "x")
+    if limit is some(most) { "{most}" } else { "no limit" }
+  } catch e {
+    e.message
+  }
+}
+
+test "a limit on recovery is rounded down, and is never negative" {
+  expect december_limit("contribution x = 300 recover x / 7 per period") == "42.85"
+  expect december_limit("contribution x = 300 recover 0.009 per period") == "0.00"
+  expect december_limit("contribution x = 300 recover -5 per period") == "0.00"
+}
+
+test "a limit on recovery sees its own period, and its contribution after the caps" {
+  expect december_limit("contribution x = 300 cap 500 per year recover x per period") == "200.00"
+  expect december_limit("contribution x = 3 recover earlier_ever(x) + at_end(boost) per period")
+    == "5.00"
+  expect december_limit(
+    "contribution x = 1 recover bonus per period",
+    "Ann,2026-11-30,bonus,1,\nAnn,2026-12-31,bonus,20,\nAnn,2027-01-01,bonus,300,",
+  ) == "20.00"
+}
+
+test "there's no limit without a `recover`, a contribution or a row so far" {
+  expect december_limit("contribution x = 1") == "no limit"
+  expect december_limit("contribution y = 1 recover 5 per period") == "no limit"
+
+  limited = "contribution x = 1 recover 5 per period"
+  expect december_limit(limited, each("", "Ann,2027-01-01,salary,1,")) == "no limit"
+  expect december_limit(limited, "Ann,2026-12-31,salary,1,") == "5.00"
+}
+
+test "a limit on recovery that can't be worked out says whose it is, and stops no amount" {
+  broken = "contribution x = 1 recover 1 / bonus per period"
+  expect december_limit(broken)
+    == "the `recover` of x for Ann, 2026-12-01 to 2026-12-31: the formula divides by zero"
+  expect amounts(broken) == "1.00 1.00 1.00 1.00"
+}
