@@ -16,15 +16,40 @@ pub data Posting { account: Account, amount: Money }
 // changed.
 pub data Note { employee: Text, period_end: Date, lines: List<Text> }
 
+// Each of an employee's contributions has its own debt, whichever periods were overpaid.
+pub data Debtor { employee: Text, contribution: Text }
+
+pub fn Account.debtor(self) -> Debtor {
+  Debtor { employee: @employee, contribution: @contribution }
+}
+
+// What's been overpaid, and not yet taken back. A debtor who owes nothing is left out.
+pub type Debts = Map<Debtor, Money>
+
+pub fn owed_by(debts: Debts, debtor: Debtor) -> Money { debts.get(debtor) else 0 }
+
 pub data Run {
   period: Period,
   contributions: List<Text>,  // In the plan's order.
   postings: List<Posting>,
   notes: List<Note>,
   inputs: Record,
+  owed_before: Debts = Map(),
+  owed_after: Debts = Map(),
 }
 
-pub Run is Json { is_saved = true }
+pub Run is Json {
+  is_saved = true
+  omits_defaults = true
+}
+
+pub fn Run.adjustments(self) -> List<Posting> {
+  @postings.filter(posting => posting.account.period_end != @period.last)
+}
+
+pub fn still_owed(closed: [Run]) -> Debts {
+  if closed.last() is some(latest) { latest.owed_after } else { Debts() }
+}
 
 // An account that's missing has a balance of zero.
 pub type Balances = Map<Account, Money>

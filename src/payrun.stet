@@ -11,6 +11,7 @@ import ./inputs { Inputs, Record }
 import ./ledger { Account, Balances, Note, Posting, Run, cents_in, cents_paid, cents_posted }
 import ./plan { Plan }
 import ./problem { Problem }
+import ./recovery
 import ./sheet { Sheet }
 
 // `notes` has the workings of the last period.
@@ -174,12 +175,15 @@ pub fn prepare(now: Inputs, closed: [Run]) -> Run {
   postings = ledger.settle(paid, calculation.due)
   period = periods[closed.size]
   adjustments = postings.filter(posting => posting.account.period_end != period.last)
+  owed_before = ledger.still_owed(closed)
   Run {
     period,
     contributions: now.plan.contributions(),
     postings,
     notes: calculation.notes + explain_all(adjustments, was, now, past),
     inputs: now.record(records),
+    owed_before,
+    owed_after: recovery.owed_after(now, periods, owed_before, adjustments),
   }
 }
 

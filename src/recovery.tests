@@ -1,0 +1,74 @@
+import ./helpers { parse_inputs }
+import ./ledger { Run }
+import ./payrun
+import ./problem { Problem }
+
+const unlimited =
+  "periods monthly from 2026-01-01 fact pay event repaid contribution saving = at_end(pay)"
+
+const limited = "periods monthly from 2026-01-01 fact pay event repaid contribution saving = at_end(pay) recover 30 + repaid per period"
+
+// Ann was paid 200 for January, and should have had 100.
+const mistyped = "Ann,2026-01-01,pay,200,"
+const corrected = "Ann,2026-01-01,pay,100,"
+
+// Closes January as it was mistyped, and then a run for each of these plans and sets of rows.
+// Returns what's owed after each of those.
+fn owed_through(months: [(Str, Str)]) -> Text {
+  var closed: List<Run> = [payrun.prepare(parse_inputs(unlimited, mistyped), [])]
+  for (rules, rows) in months {
+    closed.push(payrun.prepare(parse_inputs(rules, rows), closed))
+  }
+
+  closed[1..].map(run => "{run.owed_after.values().sum()}").join(" ")
+}
+
+test "an overpayment is taken back in instalments, and the last is what's left" {
+  month = (limited, corrected)
+  expect owed_through([month, month, month, month, month]) == "70.00 40.00 10.00 0.00 0.00"
+}
+
+test "back pay first pays off a debt, and a further overpayment adds to it" {
+  (february, owed) = each((120, "20.00"), (140, "0.00"), (500, "0.00"), (50, "90.00"))
+  late = "{corrected}\nAnn,2026-02-01,pay,{february},"
+  expect owed_through([(limited, corrected), (limited, late)]) == "70.00 {owed}"
+}
+
+test "a period's own amount is never put off, and doesn't pay off a debt" {
+  pay = each(-500, 500)
+  expect owed_through([(limited, "{corrected}\nAnn,2026-02-01,pay,{pay},")]) == "70.00"
+}
+
+test "a late fact or an edit doesn't change what an earlier run took back" {
+  first = (limited, corrected)
+  expect owed_through([first, (limited, "{corrected}\nAnn,2026-02-28,repaid,25,")]) == "70.00 40.00"
+  expect owed_through([first, (limited, "{corrected}\nAnn,2026-03-01,repaid,25,")]) == "70.00 15.00"
+  expect owed_through([first, (limited.replace("30", "5"), corrected)]) == "70.00 65.00"
+}
+
+test "with no limit, all that's owed is taken back" {
+  next: (Str, Str) = each(
+    (unlimited, corrected),
+    (
+      "periods monthly from 2026-01-01 fact pay contribution other = 1 recover 0 per period",
+      corrected,
+    ),
+    (
+      "periods monthly from 2026-01-01 fact pay amount saving = 1 contribution other = 1",
+      corrected,
+    ),
+    (limited, ""),
+    (limited, "Ann,2026-04-01,pay,100,"),
+    (limited, "ANN,2026-01-01,pay,100,"),
+  )
+  expect owed_through([(limited, corrected), next]) == "70.00 0.00"
+}
+
+test "a limit is only worked out when there's a debt" {
+  broken = limited.replace("30 + repaid", "1 / repaid")
+  paid_off = "{corrected}\nAnn,2026-02-01,pay,170,"
+  expect owed_through([(broken, mistyped)]) == "0.00"
+  expect owed_through([(limited, corrected), (broken, paid_off)]) == "70.00 0.00"
+  expect owed_through([(broken, "{corrected}\nAnn,2026-02-01,repaid,0.1,")]) == "90.00"
+  expect owed_through([(broken, corrected)]) fails Problem { .. }
+}
