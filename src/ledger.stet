@@ -51,6 +51,50 @@ pub fn still_owed(closed: [Run]) -> Debts {
   if closed.last() is some(latest) { latest.owed_after } else { Debts() }
 }
 
+// What a run comes to in one contribution.
+pub data Figures {
+  this_period: Money = 0,
+  adjustments: Money = 0,
+  owed_before: Money = 0,
+  owed_after: Money = 0,
+}
+
+pub fn Figures.has_debt(self) -> Bool { @owed_before != 0 or @owed_after != 0 }
+
+// What's taken back of a debt, or else the negative of any back pay that's left after it.
+pub fn Figures.taken_back(self) -> Money {
+  money.subtract(money.subtract(@owed_before, @owed_after), @adjustments)
+}
+
+pub fn Figures.due(self) -> Money { money.subtract(@this_period, @taken_back()) }
+
+pub fn Figures.plus(self, other: Figures) -> Figures {
+  Figures {
+    this_period: money.add(@this_period, other.this_period),
+    adjustments: money.add(@adjustments, other.adjustments),
+    owed_before: money.add(@owed_before, other.owed_before),
+    owed_after: money.add(@owed_after, other.owed_after),
+  }
+}
+
+// Returns the figures of everyone who has a posting or a debt.
+pub fn Run.figures(self) -> Map<Debtor, Figures> {
+  var figures = Map<Debtor, Figures>()
+  for posting in @postings {
+    edit sums = figures.get_or_insert(posting.account.debtor(), Figures {})
+    if posting.account.period_end == @period.last {
+      sums.this_period = money.add(sums.this_period, posting.amount)
+    } else {
+      sums.adjustments = money.add(sums.adjustments, posting.amount)
+    }
+  }
+
+  for debtor, owed in @owed_before { figures.get_or_insert(debtor, Figures {}).owed_before = owed }
+  for debtor, owed in @owed_after { figures.get_or_insert(debtor, Figures {}).owed_after = owed }
+
+  figures
+}
+
 // An account that's missing has a balance of zero.
 pub type Balances = Map<Account, Money>
 

@@ -2,7 +2,7 @@
 import printf
 import time { Date }
 import unicode
-import ./ledger { Note, Posting, Run }
+import ./ledger { Debtor, Figures, Note, Posting, Run }
 import ./money { Money }
 import ./problem { Problem }
 
@@ -12,12 +12,31 @@ pub type Status = preview | closed
 type Page { contributions: List<Text>, lines: List<Line> = [] }
 type Line = row(List<Text>) | text(Text)
 
+// A run's figures, in the order that they're given in.
+type Grid { employees: List<Text>, contributions: List<Text>, figures: Map<Debtor, Figures> }
+
+fn Grid.new(run: Run) -> Grid {
+  figures = run.figures()
+  var employees = Set.of(run.notes.map(note => note.employee)), contributions = run.contributions
+  for debtor, _ in figures {
+    employees.add(debtor.employee)
+
+    // A contribution that's been taken out of the plan still needs a column when it's taken back.
+    contributions.push_unique(debtor.contribution)
+  }
+
+  Grid { employees: employees.keys().sorted(), contributions, figures }
+}
+
+fn Grid.row(self, employee: Str) -> List<Figures> {
+  @contributions.map(
+    contribution => @figures.get(Debtor { employee, contribution }) else Figures {}
+  )
+}
+
 pub fn of_run(run: Run, status: Status) -> Text {
-  var page = Page { contributions: run.contributions }
-
-  // A contribution that's been taken out of the plan still needs a column when it's reversed.
-  for posting in run.postings { page.contributions.push_unique(posting.account.contribution) }
-
+  grid = Grid(run)
+  var page = Page { contributions: grid.contributions }
   page.add_text(match status {
     :preview => "Pay run for {run.period} (preview, not closed)"
     :closed => "Pay run for {run.period} (closed)"
@@ -25,22 +44,24 @@ pub fn of_run(run: Run, status: Status) -> Text {
 
   postings = run.postings.group_by(posting => posting.account.employee)
   notes = run.notes.group_by(note => note.employee)
-  for employee in Set.of(postings.keys() + notes.keys()).keys().sorted() {
+  var totals = grid.contributions.map(_ => Figures {})
+  for employee in grid.employees {
+    figures = grid.row(employee)
     page.add_employee(
       employee,
       run.period.last,
+      figures,
       postings.get(employee) else [],
       notes.get(employee) else [],
     )
+    for column, its in figures { totals[column] = totals[column].plus(its) }
   }
 
   page.add_heading("All employees")
-  page.add_sums("This period", run.postings.filter(it => it.account.period_end == run.period.last))
-  page.add_changes(
-    "Adjustments",
-    run.postings.filter(it => it.account.period_end != run.period.last),
-  )
-  page.add_sums("Due in this run", run.postings)
+  page.add_amounts("This period", totals.map(it => it.this_period))
+  page.add_changes("Adjustments", totals.map(it => it.adjustments))
+  page.add_debts(totals)
+  page.add_due(totals)
   page.text()
 }
 
@@ -75,43 +96,70 @@ pub fn of_history(closed: [Run], employee: Str) -> Text {
   }
 
   page.add_heading("All periods")
-  page.add_sums("Total", everything)
+  page.add_amounts("Total", page.sums(everything))
   page.text()
 }
 
 fn Page.add_period_history(edit self, period_end: Date, by_run: Map<Date, List<Posting>>) {
   @add_heading("Period ending {period_end}")
-  @add_sums("Original", by_run.get(period_end) else [])
+  @add_amounts("Original", @sums(by_run.get(period_end) else []))
 
   later_runs = by_run.keys().filter(run_end => run_end != period_end)
   for run_end in later_runs {
-    @add_changes("Adjusted in the run ending {run_end}", by_run[run_end])
+    @add_changes("Adjusted in the run ending {run_end}", @sums(by_run[run_end]))
   }
 
   if not later_runs.is_empty() {
-    @add_sums("Total", by_run.values().flat_map(postings => postings))
+    @add_amounts("Total", @sums(by_run.values().flat_map(postings => postings)))
   }
 }
 
-fn Page.add_employee(edit self, employee: Str, current: Date, postings: [Posting], notes: [Note]) {
+fn Page.add_employee(
+  edit self,
+  employee: Str,
+  current: Date,
+  figures: [Figures],
+  postings: [Posting],
+  notes: [Note],
+) {
   @add_heading(employee)
-  @add_sums("This period", postings.filter(posting => posting.account.period_end == current))
+  @add_amounts("This period", figures.map(it => it.this_period))
   @add_notes(notes, current)
 
   by_period = postings.group_by(posting => posting.account.period_end)
   earlier = by_period.keys().filter(period_end => period_end != current).sorted()
   for period_end in earlier {
-    @add_changes("Adjustment for period ending {period_end}", by_period[period_end])
+    @add_changes("Adjustment for period ending {period_end}", @sums(by_period[period_end]))
     @add_notes(notes, period_end)
   }
 
-  if not earlier.is_empty() { @add_sums("Due in this run", postings) }
+  @add_debts(figures)
+  for column, its in figures {
+    // Something is only left once all that the limit allows has been taken back.
+    if its.owed_after != 0 {
+      @add_note("{@contributions[column]} is recovered at up to {its.taken_back()} in this run")
+    }
+  }
+
+  if not earlier.is_empty() or figures.any(it => it.has_debt()) { @add_due(figures) }
+}
+
+fn Page.add_debts(edit self, figures: [Figures]) {
+  if not figures.any(it => it.has_debt()) { return }
+  @add_changes("Owed from earlier runs", figures.map(it => money.subtract(0, it.owed_before)))
+  @add_changes("Left for later runs", figures.map(it => it.owed_after))
+}
+
+fn Page.add_due(edit self, figures: [Figures]) {
+  @add_amounts("Due in this run", figures.map(it => it.due()))
 }
 
 fn Page.add_notes(edit self, notes: [Note], period_end: Date) {
   note = notes.first_where(it => it.period_end == period_end) else return
-  for line in note.lines { @add_text("    - {printf.replace_control_chars(line)}") }
+  for line in note.lines { @add_note(line) }
 }
+
+fn Page.add_note(edit self, line: Str) { @add_text("    - {printf.replace_control_chars(line)}") }
 
 fn Page.add_text(edit self, take text: Text) { @lines.push(:text(text)) }
 
@@ -120,14 +168,12 @@ fn Page.add_heading(edit self, title: Str) {
   @lines.push(:row([Text(title)] + @contributions))
 }
 
-fn Page.add_sums(edit self, label: Str, postings: [Posting]) {
-  @lines.push(:row(["  {label}"] + @sums(postings).map(sum => "{sum}")))
+fn Page.add_amounts(edit self, label: Str, amounts: [Money]) {
+  @lines.push(:row(["  {label}"] + amounts.map(it => "{it}")))
 }
 
-fn Page.add_changes(edit self, label: Str, postings: [Posting]) {
-  @lines.push(
-    :row(["  {label}"] + @sums(postings).map(sum => if sum > 0 { "+{sum}" } else { "{sum}" }))
-  )
+fn Page.add_changes(edit self, label: Str, amounts: [Money]) {
+  @lines.push(:row(["  {label}"] + amounts.map(it => if it > 0 { "+{it}" } else { "{it}" })))
 }
 
 fn Page.sums(self, postings: [Posting]) -> List<Money> {

@@ -71,3 +71,14 @@ test "a run with nothing due says so" {
 
     """
 }
+
+test "a debt has a column, even if its contribution has left the plan and has no posting" {
+  debts = Map.of_pairs([(Debtor { employee: "Ann", contribution: "retired" }, Money(7))])
+  expect of_run(Run { ..march([]), owed_before: debts }, :closed).contains("""
+    Ann                       saving  match  retired
+      This period               0.00   0.00     0.00
+      Owed from earlier runs    0.00   0.00    -7.00
+      Left for later runs       0.00   0.00     0.00
+      Due in this run           0.00   0.00    -7.00
+    """)
+}
