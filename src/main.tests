@@ -764,3 +764,36 @@ test "`recover` on an amount is refused" with scenarios {
       == refusal("plan.txt: line 12: only a contribution can have `recover`")
   })
 }
+
+test "a history ends with what's still owed, for as long as anything is" with scenarios {
+  with_debts(() => {
+    expect run_command("history acme Ann").stdout == """
+      Closed contributions for Ann
+
+      Period ending 2026-01-31                  saving    match
+        Original                                500.00   250.00
+        Adjusted in the run ending 2026-02-28  -200.00  -100.00
+        Total                                   300.00   150.00
+
+      Period ending 2026-02-28                  saving    match
+        Original                                300.00   150.00
+        Adjusted in the run ending 2026-03-31   +50.00   +25.00
+        Total                                   350.00   175.00
+
+      Period ending 2026-03-31                  saving    match
+        Original                                350.00   175.00
+
+      All periods                               saving    match
+        Total                                  1000.00   500.00
+        Still owed                               57.15     0.00
+        Paid so far                            1057.15   500.00
+
+      """
+
+    write_file("acme/facts.csv", corrected_facts() + late_raise + "Ann,2026-04-10,repaid,100,")
+    close_runs(["2026-04-30"])
+    expect run_command("history acme Ann").stdout.ends_with(" 1350.00   675.00\n")
+    expect not run_command("history acme Ann").stdout.contains("Still owed")
+    expect run_command("history acme Ben").stdout.ends_with(" 400.00  103.23\n")
+  })
+}

@@ -2,7 +2,7 @@
 import printf
 import time { Date }
 import unicode
-import ./ledger { Debtor, Figures, Note, Posting, Run }
+import ./ledger { Debtor, Figures, Note, Posting, Run, owed_by }
 import ./money { Money }
 import ./problem { Problem }
 
@@ -96,7 +96,19 @@ pub fn of_history(closed: [Run], employee: Str) -> Text {
   }
 
   page.add_heading("All periods")
-  page.add_amounts("Total", page.sums(everything))
+  totals = page.sums(everything)
+  page.add_amounts("Total", totals)
+
+  debts = ledger.still_owed(closed)
+  owed = page.contributions.map(contribution => owed_by(debts, Debtor { employee, contribution }))
+  if owed.any(it => it != 0) {
+    page.add_amounts("Still owed", owed)
+    page.add_amounts(
+      "Paid so far",
+      List.filled_by(owed.size, at => money.add(totals[at], owed[at])),
+    )
+  }
+
   page.text()
 }
 
