@@ -797,3 +797,27 @@ test "a history ends with what's still owed, for as long as anything is" with sc
     expect run_command("history acme Ben").stdout.ends_with(" 400.00  103.23\n")
   })
 }
+
+test "an edit to what's owed stops the next run, and says where to look" with scenarios {
+  command = each("preview acme", "close acme 2026-04-30")
+  (file, owed, complaint) = each(
+    (
+      "acme/closed/2026-02-28.json",
+      "157.15",
+      "before the run ending 2026-03-31 isn't what earlier",
+    ),
+    (
+      "acme/closed/2026-03-31.json",
+      "157.15",
+      "before the run ending 2026-03-31 isn't what earlier",
+    ),
+    ("acme/closed/2026-03-31.json", "57.15", "after the run ending 2026-03-31 doesn't follow from"),
+  )
+  with_debts(() => {
+    write_file(file, (read_file(file) else panic("it was closed")).replace(",{owed}]", ",1.00]"))
+    before = all_files()
+    result = run_command(command)
+    expect result.exit_code == 1 and result.stdout == "" and all_files() == before
+    expect result.stderr.contains("has been altered: what Ann owed {complaint}")
+  })
+}

@@ -170,6 +170,7 @@ pub fn prepare(now: Inputs, closed: [Run]) -> Run {
   records = closed.map(run => run.inputs)
   paid = ledger.paid_by(closed)
   was = if closed.is_empty() { now } else { inputs_behind(paid, records, past) }
+  recovery.check_unaltered(was, past, closed)
 
   calculation = from_the_start(now, periods)
   postings = ledger.settle(paid, calculation.due)

@@ -1,7 +1,5 @@
 import ./helpers { parse_inputs }
-import ./ledger { Run }
 import ./payrun
-import ./problem { Problem }
 
 const unlimited =
   "periods monthly from 2026-01-01 fact pay event repaid contribution saving = at_end(pay)"
@@ -71,4 +69,43 @@ test "a limit is only worked out when there's a debt" {
   expect owed_through([(limited, corrected), (broken, paid_off)]) == "70.00 0.00"
   expect owed_through([(broken, "{corrected}\nAnn,2026-02-01,repaid,0.1,")]) == "90.00"
   expect owed_through([(broken, corrected)]) fails Problem { .. }
+}
+
+type Edit = raise | lower | remove | move_to_ben | move_to_match | add_ben
+
+fn Edit.apply(self, edit debts: Debts) {
+  ann = Debtor { employee: "Ann", contribution: "saving" }
+  ben = Debtor { ..ann, employee: "Ben" }
+  owed = owed_by(debts, ann)
+  match self {
+    :raise => debts[ann] = owed + 0.01
+    :lower => debts[ann] = owed - 0.01
+    :remove => debts.clear()
+    :move_to_ben => debts = Map.of_pairs([(ben, owed)])
+    :move_to_match => debts = Map.of_pairs([(Debtor { ..ann, contribution: "match" }, owed)])
+    :add_ben => debts[ben] = 5
+  }
+}
+
+// The debt arises in the second run, and is paid off in the fifth.
+test "any edit to what's owed in one closed run is refused, whatever the plan says now" {
+  count = each(1..=6)
+  var closed: List<Run> = [payrun.prepare(parse_inputs(unlimited, mistyped), [])]
+  while closed.size < count {
+    closed.push(payrun.prepare(parse_inputs(limited, corrected), closed))
+  }
+
+  var edited = copy closed
+  at = each(0..count)
+  change = each(Edit.all)
+  (is_before, is_after) = each((true, false), (false, true), (true, true))
+  if is_before { change.apply(edit edited[at].owed_before) }
+  if is_after { change.apply(edit edited[at].owed_after) }
+
+  now = parse_inputs(each(limited, unlimited), corrected)
+  expect payrun.prepare(now, closed).owed_before == closed[count - 1].owed_after
+  if edited != closed {
+    expect payrun.prepare(now, edited) fails Problem { message }
+      and message.starts_with("a file in closed/ has been altered")
+  }
 }
