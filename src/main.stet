@@ -43,6 +43,7 @@ type Command =
   | preview(folder: cli.File)                  // print the next pay run, and save nothing
   | close(folder: cli.File, last_day: Date)    // close the next pay run for good, and print it
   | show(folder: cli.File, last_day: Date)     // print a closed pay run
+  | export(folder: cli.File, last_day: Date)   // print what's due in a closed pay run, as CSV
   | history(folder: cli.File, employee: Text)  // print an employee's originals and adjustments
 
 Command is cli.Cli
@@ -57,6 +58,7 @@ fn perform(command: Command) -> Outcome {
     :preview(place) => preview(place.path())
     :close(place, last_day) => return close(place.path(), last_day)
     :show(place, last_day) => report.of_run(folder.read_run(place.path(), last_day), :closed)
+    :export(place, last_day) => report.as_csv(folder.read_run(place.path(), last_day))
     :history(place, employee) => history(place.path(), employee)
   }
 

@@ -1,4 +1,4 @@
-// Lays out a pay run, or an employee's history, for the clerk.
+// Lays out a pay run, or an employee's history, for the clerk, and a pay run for the provider.
 import printf
 import time { Date }
 import unicode
@@ -63,6 +63,26 @@ pub fn of_run(run: Run, status: Status) -> Text {
   page.add_debts(totals)
   page.add_due(totals)
   page.text()
+}
+
+pub fn as_csv(run: Run) -> Text {
+  grid = Grid(run)
+  var text = "period_end,employee,contribution,this_period,adjustments,owed_before,owed_after,due\n"
+  for employee in grid.employees {
+    for column, it in grid.row(employee) {
+      if it == Figures {} { continue }
+      text.add("{run.period.last},{csv_cell(employee)},{csv_cell(grid.contributions[column])},")
+      text.add("{it.this_period},{it.adjustments},{it.owed_before},{it.owed_after},{it.due()}\n")
+    }
+  }
+
+  text
+}
+
+// A name has no line break. The csv library would also quote one that starts with a byte-order
+// mark.
+fn csv_cell(name: Str) -> Text {
+  if name.has(',') or name.has('"') { "\"{name.replace("\"", "\"\"")}\"" } else { name }
 }
 
 // Lists what the closed runs have paid for an employee, by the period that it was paid for.

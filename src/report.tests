@@ -1,3 +1,4 @@
+import csv
 import ./calendar { Period }
 import ./helpers { date, empty_record }
 import ./ledger { Account }
@@ -81,4 +82,34 @@ test "a debt has a column, even if its contribution has left the plan and has no
       Left for later runs       0.00   0.00     0.00
       Due in this run           0.00   0.00    -7.00
     """)
+}
+
+test "an export has the report's order, and only the rows with a figure that isn't 0" {
+  run = march([
+    posting("Zoë", "2026-03-31", "match", 1234.5),
+    posting("Ann", "2026-02-28", "retired", -1.50),
+    posting("Ann", "2026-01-31", "match", 2),
+    posting("Ann", "2026-02-28", "match", -2),
+    posting("Ann", "2026-03-31", "saving", -0.05),
+    posting("Ann", "2026-01-31", "saving", 0.05),
+  ])
+
+  expect as_csv(run).lines()[1..] == [
+    "2026-03-31,Ann,saving,-0.05,0.05,0.00,0.00,0.00",
+    "2026-03-31,Ann,retired,0.00,-1.50,0.00,0.00,-1.50",
+    "2026-03-31,Zoë,match,1234.50,0.00,0.00,0.00,1234.50",
+  ]
+  expect as_csv(march([])).lines().size == 1
+}
+
+test "an exported name is quoted only if it has a comma or a quote" {
+  (name, cell) = each(
+    ("Lee, Cy", `"Lee, Cy"`),
+    (`Cy "C" Lee`, `"Cy ""C"" Lee"`),
+    ("Cy O'Lee; Jr", "Cy O'Lee; Jr"),
+    ("\u{feff}Cy", "\u{feff}Cy"),
+  )
+  exported = as_csv(march([posting(name, "2026-03-31", "match", 1)]))
+  expect exported.ends_with("\n2026-03-31,{cell},match,1.00,0.00,0.00,0.00,1.00\n")
+  expect csv.rows(exported, ',')[1][1] == name
 }
