@@ -5,6 +5,7 @@ import time { Date }
 import ./helpers { date, parse_inputs }
 import ./ledger { Run }
 import ./payrun
+import ./report
 
 // Each crosses a new year in its first few periods, and two of them cross February 29.
 table Schedule   | frequency: Str | first_day: Str {
@@ -64,6 +65,7 @@ type Step =
   | set_match_rate(Slot, Level)
   | set_limit(Slot, Level)  // From slot 0 it's a correction, and from a later one a change.
   | set_year_start(Slot?)
+  | set_instalments(Level)  // A saving is recovered at this fraction of it, or at once for 0.
   | close
 
 // Both sides start again from the first period at each close, so a longer history is slow.
@@ -75,6 +77,7 @@ type World {
   rows: Map<(Person, Kind, Int), Int> = Map(),
   match_percents: Map<Int, Int> = Map.of_pairs([(0, 50)]),
   limits: Map<Int, Int> = Map.of_pairs([(0, 300)]),
+  instalments: Level = 7,
 }
 
 fn World.take_step(edit self, step: Step) {
@@ -95,6 +98,7 @@ fn World.take_step(edit self, step: Step) {
       start = slot.map(it => @schedule.date(@schedule.day_of(it)))
       if start is not some(Date { month: 2, day: 29, .. }) { @year_start = start }
     }
+    :set_instalments(level) => @instalments = level
     :close => {}
   }
 }
@@ -103,6 +107,12 @@ fn World.next_run(self, closed: [Run]) -> Run {
   year_line = @year_start.map(start => "year from {"{start}"[5..]}") else ""
   match_rate = @match_percents.map((from, percent) => "{percent}% from {@schedule.date(from)}")
   limit = @limits.map((from, dollars) => "{dollars} from {@schedule.date(from)}")
+  recovery = if @instalments == 0 {
+    ""
+  } else {
+    "recover saving / {@instalments} + bonus / 70 per period"
+  }
+
   rules = """
     periods {@schedule.frequency} from {@schedule.first_day}
     {year_line}
@@ -116,8 +126,9 @@ fn World.next_run(self, closed: [Run]) -> Run {
     let saved_wage = wage * share / 100
     amount gross = prorate(wage) + bonus
     amount covered = prorate_weekdays(wage) + bonus cap at_start(limit) * 20 per year
-    contribution saving = gross * at_end(share) / 100 cap at_end(limit) per year
+    contribution saving = gross * at_end(share) / 100 cap at_end(limit) per year {recovery}
     contribution match = prorate(saving * match_rate) cap 90 per period cap 250 per lifetime
+      recover prorate(limit) / 70 per period
     contribution loyalty = if previous(gross) > 0 then earlier_this_year(gross) * 1% else 1
     contribution pension = covered * at_start(share) / 700 cap prorate(limit) / 7 per lifetime
     contribution top_up = max(prorate(saved_wage) - at_start(saved_wage), earlier_ever(covered) / 900)
@@ -126,6 +137,7 @@ fn World.next_run(self, closed: [Run]) -> Run {
     let earned = salary / 2080 * hours
     let overtime = salary / 4160 * max(0, hours - 5)
     contribution hourly = sum_days((earned + overtime) * match_rate)
+      recover sum_days(hours * share) / 7 per period
     contribution nested = sum_days(earned + at_end(earned) / period_days) - prorate(earned)
       + at_start(sum_days(hours * share + (gross - previous(gross)) / 100))
     """
@@ -305,9 +317,72 @@ fn expect_explained(run: Run, expected: Cents) {
 
 type Dollars = Decimal(2)
 
+// Returns the most cents that a period's run may take back, given the period's own amount.
+fn World.recovery_limit(self, person: Person, name: Str, period: Days, amount: Int) -> Int? {
+  if not @rows.any(((who, _, from), _) => who == person and from <= period.last) { return none }
+
+  days = @diary(person, period.last)[period.first..]
+  cents = match name {
+    "saving" if @instalments != 0 => {
+      (70 * amount + 100 * days.sum(it => it.bonus) * @instalments) / (70 * @instalments)
+    }
+    "match" => 100 * days.sum(it => it.limit) / (70 * days.size)
+    "hourly" => 100 * days.sum(it => it.hours * it.share) / 7
+    else => return none
+  }
+
+  max(cents, 0)
+}
+
+// What the provider has been sent so far, in cents, by employee and contribution.
+type Sent = Map<(Text, Text), Int>
+
+fn total_of(cents: Cents, employee: Str, name: Str) -> Int {
+  cents.map(((who, _, what), it) => if who == employee and what == name { it } else { 0 }).sum()
+}
+
+// Returns the rows that the latest run's export should have. The model carries no debt: that's just
+// what was sent beyond what the earlier periods should have had.
+fn World.expected_rows(self, period_count: Int, sent: Sent, was: Cents, now: Cents) -> List<Text> {
+  period = @schedule.periods(period_count)[period_count - 1]
+  last_day = @schedule.date(period.last)
+  var rows = List<Text>()
+  for person in Person.all {
+    for name in contributions {
+      amount = now.get((Text(person.name), last_day, name)) else 0
+      earned = total_of(now, person.name, name) - amount
+      thought_earned = total_of(was, person.name, name)
+      paid = sent.get((Text(person.name), name)) else 0
+      debt = paid - earned
+      taken = min(debt, @recovery_limit(person, name, period, amount) else debt)
+      figures = [
+        amount,
+        earned - thought_earned,
+        paid - thought_earned,
+        debt - taken,
+        amount - taken,
+      ]
+      if figures.all(it => it == 0) { continue }
+      rows.push(
+        "{last_day},{person.name},{name},{figures.map(it => "{Dollars.units(it)}").join(",")}"
+      )
+    }
+  }
+
+  rows
+}
+
+fn send(edit sent: Sent, rows: [Text]) {
+  for row in rows {
+    cells = row.split(',').list()
+    due = Dollars.read(cells[7]) else panic("that's an amount")
+    sent.get_or_insert((Text(cells[1]), Text(cells[2])), 0) += due.units
+  }
+}
+
 // Ann starts with a salary, and two runs are closed before the steps, and one after.
-fn play(schedule: Schedule, steps: [Step]) {
-  var world = World { schedule }, closed = List<Run>()
+fn play(schedule: Schedule, steps: [Step]) -> List<Run> {
+  var world = World { schedule }, closed = List<Run>(), sent = Sent(), was = Cents()
   world.take_step(:set(:ann, :salary, 0, 5))
   for step in [Step.close, :close] + steps + [:close] {
     world.take_step(step)
@@ -318,28 +393,41 @@ fn play(schedule: Schedule, steps: [Step]) {
     expect added_up(closed) == expected
     expect_explained(closed[closed.size - 1], expected)
 
+    exported = report.as_csv(closed[closed.size - 1]).lines()[1..].map(row => Text(row))
+    expect exported == world.expected_rows(closed.size, sent, was, expected)
+    send(edit sent, exported)
+    was = expected
+
     again = world.next_run(closed)
     expect again.postings.all(posting => posting.account.period_end == again.period.last)
   }
+
+  closed
 }
 
 test "originals and adjustments add up to what the model gives from the start" (
   schedule: Schedule,
   steps: Steps,
 ) {
-  play(schedule, steps)
+  _ = play(schedule, steps)
 }
 
 // Random steps seldom put the year's first day just where it matters.
 test "the year can be moved to the first, a middle or the last day of a closed period" {
   slot = each(5, 7, 9, 10)
-  play(each(Schedule.all), [:close, :set_year_start(slot), :close, :close, :set_year_start(none)])
+  _ = play(each(Schedule.all), [
+    :close,
+    :set_year_start(slot),
+    :close,
+    :close,
+    :set_year_start(none),
+  ])
 }
 
 // Ann saves over 130 a period, so two periods take her past the new limit of 100.
 test "a cap that's lowered partway through a year stops what's next, and takes nothing back" {
   slot = each(10, 12, 14)
-  play(each(Schedule.all), [
+  _ = play(each(Schedule.all), [
     :set_year_start(0),
     :close,
     :set_limit(slot, 1),
@@ -355,5 +443,20 @@ test "hours are paid at their own day's wage, whichever of the two is entered la
   raise = Step.set(:ann, :salary, 7, 9)
   worked = Step.set(:ann, :hours, each(5, 6, 7, 9), 8)
   (first, second) = each((raise, worked), (worked, raise))
-  play(each(Schedule.all), [first, :close, second])
+  _ = play(each(Schedule.all), [first, :close, second])
+}
+
+test "a debt is carried through several runs, whatever happens meanwhile" {
+  meanwhile = each(
+    Step.close,
+    :set(:ann, :salary, 11, 9),  // Back pay.
+    :set(:ann, :salary, 0, 0),   // A further overpayment, and nothing to take it from.
+    :set(:ann, :bonus, 16, 0),
+    :set(:ann, :bonus, 11, 9),
+    :set_instalments(0),
+    :set_instalments(2),
+    :forget(0),
+  )
+  closed = play(each(Schedule.all), [:set(:ann, :salary, 0, 2), :close, meanwhile, :close])
+  expect not closed[2].owed_after.is_empty()
 }
