@@ -1,0 +1,51 @@
+#!/bin/sh
+# Finds in April that 1,000 employees saved too much since January, and takes it back in
+# instalments. The exports have to add up to those of a payroll that knew from the start, plus
+# what's still owed.
+set -eu
+
+# Prints the facts, in which everyone's share is $1 points too high. Every tenth leaves in June.
+facts() {
+  awk -v excess="$1" 'BEGIN {
+    print "employee,date,fact,value"
+    for (n = 1; n <= 1000; n++) {
+      printf "E%d,2026-01-01,salary,%d\n", n, 30000 + n * 237
+      printf "E%d,2026-01-01,share,%d%%\n", n, n % 5 + excess
+      if (n % 10 == 3) printf "E%d,2026-06-15,salary,0\n", n
+    }
+  }'
+}
+
+for payroll in prompt late; do
+  mkdir $payroll
+  sed 's/cap .* per year/& recover 75 per period/' "$(dirname "$0")/../example/plan.txt" \
+    > $payroll/plan.txt
+done
+facts 0 > prompt/facts.csv
+facts 3 > late/facts.csv
+
+for month_end in 01-31 02-28 03-31 04-30 05-31 06-30 07-31 08-31 09-30 10-31 11-30 12-31; do
+  if [ $month_end = 04-30 ]; then facts 0 > late/facts.csv; fi
+  for payroll in prompt late; do
+    "$PROGRAM" close $payroll "2026-$month_end" > printed
+    "$PROGRAM" export $payroll "2026-$month_end" > exported
+    tail -n +2 exported | tr -d . >> $payroll.cents
+  done
+done
+
+# Prints all that was due less what's still owed, for each employee and contribution.
+totals() {
+  awk -F , '
+    { total[$2 " " $3] += $8 - ($1 == "2026-12-31" ? $7 : 0) }
+    END { for (key in total) if (total[key]) print key, total[key] }
+  ' "$1" | sort
+}
+
+totals prompt.cents > prompt.totals
+totals late.cents > late.totals
+cmp prompt.totals late.totals
+[ "$(wc -l < late.totals)" = 1600 ]
+
+# No run took back over 75.00, so some are still in debt.
+[ "$(awk -F , '$4 - $8 > 7500' late.cents | wc -l)" = 0 ]
+[ "$(awk -F , '$1 == "2026-12-31" && $7 > 0' late.cents | wc -l)" -gt 500 ]
