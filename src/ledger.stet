@@ -44,7 +44,44 @@ pub Run is Json {
 }
 
 pub fn Run.adjustments(self) -> List<Posting> {
+  claim every debtor: Debtor {
+    cents_for(result, debtor) == cents_adjusted(@postings, @period.last, debtor)
+  }
+
   @postings.filter(posting => posting.account.period_end != @period.last)
+}
+
+pub spec fn cents_owed(debts: Debts, debtor: Debtor) -> Int {
+  if debts.get(debtor) is some(amount) { amount.units } else { 0 }
+}
+
+// What these postings come to for a debtor, over all periods.
+pub spec fn cents_for(postings: [Posting], debtor: Debtor) -> Int {
+  postings.sum(posting => if posting.is_for(debtor) { posting.amount.units } else { 0 })
+}
+
+// The same, leaving out the period that ends on a day.
+pub spec fn cents_adjusted(postings: [Posting], current: Date, debtor: Debtor) -> Int {
+  postings.sum(posting => {
+    if posting.is_for(debtor) and posting.account.period_end != current {
+      posting.amount.units
+    } else {
+      0
+    }
+  })
+}
+
+spec fn Posting.is_for(self, debtor: Debtor) -> Bool {
+  @account.employee == debtor.employee and @account.contribution == debtor.contribution
+}
+
+pub spec fn Run.cents_due(self, debtor: Debtor) -> Int {
+  cents_for(@postings, debtor) - cents_owed(@owed_before, debtor) + cents_owed(@owed_after, debtor)
+}
+
+// What's owed from earlier runs, less this run's adjustments.
+pub spec fn Run.debt(self, debtor: Debtor) -> Int {
+  cents_owed(@owed_before, debtor) - cents_adjusted(@postings, @period.last, debtor)
 }
 
 pub fn still_owed(closed: [Run]) -> Debts {
@@ -79,8 +116,23 @@ pub fn Figures.plus(self, other: Figures) -> Figures {
 
 // Returns the figures of everyone who has a posting or a debt.
 pub fn Run.figures(self) -> Map<Debtor, Figures> {
+  claim if succeeds {
+    every debtor: Debtor {
+      its = result.get(debtor) else Figures {}
+      its.add_up(@postings, @period.last, debtor)
+        and its.owed_before.units == cents_owed(@owed_before, debtor)
+        and its.owed_after.units == cents_owed(@owed_after, debtor)
+        and (if its.due() returns due { due.units == @cents_due(debtor) })
+    }
+  }
+
   var figures = Map<Debtor, Figures>()
-  for posting in @postings {
+  for done, posting in @postings {
+    invariant every debtor: Debtor {
+      its = figures.get(debtor) else Figures {}
+      its.add_up(@postings[..done], @period.last, debtor) and not its.has_debt()
+    }
+
     edit sums = figures.get_or_insert(posting.account.debtor(), Figures {})
     if posting.account.period_end == @period.last {
       sums.this_period = money.add(sums.this_period, posting.amount)
@@ -89,10 +141,36 @@ pub fn Run.figures(self) -> Map<Debtor, Figures> {
     }
   }
 
-  for debtor, owed in @owed_before { figures.get_or_insert(debtor, Figures {}).owed_before = owed }
-  for debtor, owed in @owed_after { figures.get_or_insert(debtor, Figures {}).owed_after = owed }
+  for debtor, owed in @owed_before {
+    invariant every other: Debtor {
+      its = figures.get(other) else Figures {}
+      its.add_up(@postings, @period.last, other)
+        and its.owed_before.units
+          == (if _rest.has(other) { 0 } else { cents_owed(@owed_before, other) })
+        and its.owed_after == 0
+    }
+
+    figures.get_or_insert(debtor, Figures {}).owed_before = owed
+  }
+
+  for debtor, owed in @owed_after {
+    invariant every other: Debtor {
+      its = figures.get(other) else Figures {}
+      its.add_up(@postings, @period.last, other)
+        and its.owed_before.units == cents_owed(@owed_before, other)
+        and its.owed_after.units
+          == (if _rest.has(other) { 0 } else { cents_owed(@owed_after, other) })
+    }
+
+    figures.get_or_insert(debtor, Figures {}).owed_after = owed
+  }
 
   figures
+}
+
+spec fn Figures.add_up(self, postings: [Posting], current: Date, debtor: Debtor) -> Bool {
+  @adjustments.units == cents_adjusted(postings, current, debtor)
+    and @this_period.units + @adjustments.units == cents_for(postings, debtor)
 }
 
 // An account that's missing has a balance of zero.

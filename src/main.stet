@@ -33,8 +33,10 @@ claim before folder.save_receipt(place, last_day, printed) {
 claim before folder.save_run(place, saved) {
   last folder.read_runs(place) returned closed
     and last folder.read_inputs(place) returned now
-    and last payrun.prepare(given, closed) returned saved
+    and last payrun.prepare(given, earlier) returned prepared
     and identical(given, now)
+    and identical(earlier, closed)
+    and identical(prepared, saved)
 }
 
 // Works out retirement contributions, and adjusts earlier pay periods when backdated facts arrive.

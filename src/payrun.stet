@@ -8,7 +8,10 @@ import ./calendar { Period, in_order }
 import ./explain
 import ./influence { Version }
 import ./inputs { Inputs, Record }
-import ./ledger { Account, Balances, Note, Posting, Run, cents_in, cents_paid, cents_posted }
+import ./ledger {
+  Account, Balances, Debtor, Note, Posting, Run, cents_adjusted, cents_for, cents_in, cents_owed,
+  cents_paid, cents_posted,
+}
 import ./plan { Plan }
 import ./problem { Problem }
 import ./recovery
@@ -143,6 +146,21 @@ pub fn prepare(now: Inputs, closed: [Run]) -> Run {
     }
   }
 
+  // So is what the last of them left owing.
+  claim if succeeds and planned is some(periods) and closed.last() is some(run) {
+    if last_inputs(closed.map(it => it.inputs)) returns saved {
+      saved is some(was) and every debtor: Debtor {
+        recovery.is_left_of(
+          was,
+          periods[..closed.size],
+          debtor,
+          run.debt(debtor),
+          cents_owed(run.owed_after, debtor),
+        )
+      }
+    }
+  }
+
   // With this run, every account has been paid just what it would have been from the start.
   claim if succeeds and planned is some(periods) {
     every account: Account {
@@ -165,6 +183,27 @@ pub fn prepare(now: Inputs, closed: [Run]) -> Run {
     }
   }
 
+  // Every run begins with what the one before it left, and this one adds nothing to a debt.
+  claim if succeeds { recovery.is_carried(closed + [result]) }
+  claim if succeeds {
+    every debtor: Debtor {
+      0 <= cents_owed(result.owed_after, debtor) <= max(result.debt(debtor), 0)
+    }
+  }
+
+  // This one takes back as much of each debt as its limit allows, and the rest is owed.
+  claim if succeeds and planned is some(periods) {
+    every debtor: Debtor {
+      recovery.is_left_of(
+        now,
+        periods,
+        debtor,
+        result.debt(debtor),
+        cents_owed(result.owed_after, debtor),
+      )
+    }
+  }
+
   periods = periods_so_far(now.plan, closed)
   past = periods[..closed.size]
   records = closed.map(run => run.inputs)
@@ -177,6 +216,10 @@ pub fn prepare(now: Inputs, closed: [Run]) -> Run {
   period = periods[closed.size]
   adjustments = postings.filter(posting => posting.account.period_end != period.last)
   owed_before = ledger.still_owed(closed)
+  prove every debtor: Debtor {
+    cents_for(adjustments, debtor) == cents_adjusted(postings, period.last, debtor)
+  }
+
   Run {
     period,
     contributions: now.plan.contributions(),

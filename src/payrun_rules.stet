@@ -63,3 +63,50 @@ pub proof fn no_news_no_adjustment(now: Inputs, closed: [Run]) {
     }
   }
 }
+
+// How much less than its own period's amount a run gives as due.
+spec fn cents_taken(run: Run, debtor: Debtor) -> Int {
+  cents_for(run.postings, debtor)
+    - cents_adjusted(run.postings, run.period.last, debtor)
+    - run.cents_due(debtor)
+}
+
+// No run takes back more than the debt or its limit, lends anything, or puts off back pay.
+pub proof fn no_run_takes_too_much(now: Inputs, closed: [Run], debtor: Debtor) {
+  claim if prepare(now, closed) returns run {
+    min(run.debt(debtor), 0) <= cents_taken(run, debtor) <= run.debt(debtor)
+  }
+
+  claim if prepare(now, closed) returns run
+      and planned_periods(now.plan, closed.size + 1) is some(periods)
+      and recovery.limit_for(now, periods, debtor) returns limit
+      and limit is some(most) {
+    cents_taken(run, debtor) <= most.units
+  }
+}
+
+// All that the runs gave as due, less what's still owed, is the corrected total.
+pub proof fn what_was_due_adds_up(now: Inputs, closed: [Run], debtor: Debtor) {
+  claim if prepare(now, closed) returns run
+      and planned_periods(now.plan, closed.size + 1) is some(periods) {
+    (closed + [run]).sum(it => it.cents_due(debtor)) - cents_owed(run.owed_after, debtor)
+      == periods.sum(period => cents_earned(now, periods, account_for(debtor, period)) else 0)
+  }
+
+  if prepare(now, closed) returns run
+      and planned_periods(now.plan, closed.size + 1) is some(periods) {
+    runs = closed + [run]
+    recovery.nothing_is_forgiven(runs, debtor)
+    postings = all_postings(runs)
+    all_postings_add_up(runs, debtor)
+    prove every account: Account {
+      cents_earned(now, periods, account) == cents_posted(postings, account)
+    }
+
+    add_up_by_period(postings, periods, debtor)
+  }
+}
+
+spec fn account_for(debtor: Debtor, period: Period) -> Account {
+  Account { employee: debtor.employee, period_end: period.last, contribution: debtor.contribution }
+}

@@ -122,6 +122,18 @@ fn totals_after(plan: Plan, before: [Sheet], year: Int) -> Map<Text, Totals> {
 // there's no limit.
 pub fn recovery_limit(plan: Plan, employee: Employee, periods: [Period], name: Str) -> Money? {
   proved require in_order(periods) and not periods.is_empty()
+  spec last = periods[periods.size - 1]
+  spec written = plan.definitions.get(name)?.recovery
+  claim if succeeds {
+    (result is none) == (written is none or not employee.has_rows_by(last.last))
+  }
+
+  claim if succeeds and result is some(most) { most >= 0 }
+  claim if succeeds and result is some(most) and written is some(body) {
+    if plain_value(plan, last, body, last.last) is some(value) {
+      if value.top.value() < 0 { most == 0 } else { value.rounds_down_to(most) }
+    }
+  }
 
   limit = try plan.definitions.get(name)?.recovery
   period = periods[periods.size - 1]
