@@ -50,7 +50,8 @@ Ann                                         saving   match
 | `payroll preview acme` | Prints the next pay run, and saves nothing. |
 | `payroll close acme 2026-05-31` | Closes the next run, which you name by its last day, prints it, and saves what it printed as a receipt. It refuses a run that's already closed. |
 | `payroll show acme 2026-02-28` | Prints a closed run, just as it was. |
-| `payroll history acme Ann` | Prints each period's original amounts, adjustments and total. |
+| `payroll export acme 2026-02-28` | Prints what's due in a closed run, [as CSV](#exporting-a-run). |
+| `payroll history acme Ann` | Prints each period's original amounts, adjustments and total. If anything is owed, it ends with `Still owed`, and `Paid so far`, which is the total plus that. |
 
 It exits with 1 if it refuses the request or what's in a file, with 2 for a wrong command line or a file that can't be read or written, with 3 if its output was lost or a receipt couldn't be saved, and with 141 if the output went to a closed pipe. After those last two, `close` has still closed the run, and `show` prints it.
 
@@ -106,6 +107,7 @@ contribution match = min(saving, gross * 6%) * prorate(match_rate)
 | `amount gross = …` | Money, worked out once a period. It's rounded to the nearest cent, and half a cent away from zero. |
 | `contribution saving = …` | An amount that's paid, and adjusted later if need be. |
 | `… cap 2_000 per year` | Limits the amount or contribution before it, `per period`, `per year` or `per lifetime`. The limit is a formula, and there can be several caps. |
+| `… recover gross * 2% per period` | Limits how much of an overpayment a run [takes back](#taking-an-overpayment-back-in-instalments). A contribution can have one, after any caps. |
 
 A formula has numbers such as `0.5`, `24_500` and `6%`, names that are defined above it, `+ - * /`, parentheses, and these:
 
@@ -141,6 +143,62 @@ rate new_terms  0 from 2026-01-01  1 from 2027-01-01
 contribution top_up = gross * at_end(if new_terms = 1 then 2% else 1%)
 ```
 
+## Taking an overpayment back in instalments
+An overpayment is taken back at once, unless its contribution ends with `recover`:
+
+```text
+contribution saving = gross * at_end(share)
+  cap at_end(saving_limit) per year
+  recover min(saving, gross * 2%) per period
+```
+
+The limit is a formula like a cap's, and may also read this contribution, after its caps. It's rounded down to the cent, and counts as 0 if it's negative. In each run, for each employee and contribution:
+- The debt is what's owed from earlier runs, less the sum of this run's adjustments. So back pay first pays off a debt.
+- If the debt is above 0, the run takes back as much as the limit allows, and the rest is owed. This period's own amount is never put off, even if it's negative.
+- The limit is only worked out when there's a debt, and for the run's own period. Neither a late fact nor an edit changes what an earlier run took back.
+- **There's no limit, so all that's owed is taken back at once,** if the contribution has no `recover` or has left the plan, or if the employee has no row dated in or before the period. That includes renaming either of them.
+
+Say you close four months of the example, and then find that Ann's share should have been 3%. With that limit, May's run has these rows, and the reasons for each adjustment:
+
+```text
+Ann                                          saving    match
+  This period                                450.00   225.00
+  Adjustment for period ending 2026-01-31   -450.00  -225.00
+  Adjustment for period ending 2026-02-28   -450.00  -225.00
+  Adjustment for period ending 2026-03-31   -750.00  -375.00
+  Adjustment for period ending 2026-04-30   -450.00  -125.00
+  Owed from earlier runs                       0.00     0.00
+  Left for later runs                      +1800.00     0.00
+    - saving is recovered at up to 300.00 in this run
+  Due in this run                            150.00  -725.00
+```
+
+Adjustments are still posted whole, each to its own period. Caps and running totals go by the corrected amounts, so **what's been paid can be over a cap by what's owed.**
+
+**To collect from someone who has left,** add an event to the limit. With no pay, their limit is otherwise 0, and they stay in every run, owing the same.
+
+```text
+event repaid
+contribution saving = gross * at_end(share)
+  cap at_end(saving_limit) per year
+  recover min(saving, gross * 2%) + repaid per period
+```
+
+If Ann leaves at the end of May, the row `Ann,2026-06-20,repaid,1800,paid by check` has June's run take back the 1800.00, so -1800.00 is due. **Date the row in the open period,** since one in a closed period collects nothing. Give each contribution its own event, or the same row raises each of their limits.
+
+## Exporting a run
+`payroll export acme 2026-05-31` prints that run as:
+
+```text
+period_end,employee,contribution,this_period,adjustments,owed_before,owed_after,due
+2026-05-31,Ann,saving,450.00,-2100.00,0.00,1800.00,150.00
+2026-05-31,Ann,match,225.00,-950.00,0.00,0.00,-725.00
+2026-05-31,Ben,saving,120.00,0.00,0.00,0.00,120.00
+2026-05-31,Ben,match,60.00,0.00,0.00,0.00,60.00
+```
+
+There's a row for each employee and contribution with a figure that isn't 0, in the report's order. What's owed is positive, so `due` is `this_period + adjustments - owed_before + owed_after`. A name is quoted only if it has a comma or a quote, and lines end with LF. Like `show`, it reads just that run's file, and doesn't check it against the others.
+
 ## What's proved, and what's tested
 The proofs begin with a plan and facts that have been read, and cover every run that isn't refused. That a good run isn't refused is only tested.
 
@@ -152,16 +210,19 @@ The proofs begin with a plan and facts that have been read, and cover every run 
 | No news, no adjustment | Adding a period leaves the earlier periods' amounts as they were. So after a close, the same plan and facts give a run that pays only its own period. | That sorting or rewording the files changes nothing is only tested. |
 | Only listed names are employees | If employees.txt is there, the employees in a run's facts are just the names that were read from it. A list that can't be read isn't taken for none. | Reading the names from its lines, and which mistake is reported first, are only tested. Someone who's no longer listed can still be in a run, to be reversed. |
 | Adjustments are explained | An amount that's wrong gets one adjustment, with a note for its employee and period. An amount that's right gets none. | What the note says is only tested. |
-| Caps | Each running total is the sum of the employee's earlier amounts, in the plan's year or ever. Nothing is added that takes a total over that period's limit, a cap never makes an amount negative, and an amount is cut only if a cap has no room for another cent. A total is never over a cap that's a plain number. | A limit is proved to be the one that you wrote if it's a number, or a rate in `at_start` or `at_end`. The value of any other limit is only tested. These are the corrected amounts, so a correction can still lower one by an adjustment. |
+| Caps | Each running total is the sum of the employee's earlier amounts, in the plan's year or ever. Nothing is added that takes a total over that period's limit, a cap never makes an amount negative, and an amount is cut only if a cap has no room for another cent. A total is never over a cap that's a plain number. | A limit is proved to be the one that you wrote if it's a number, or a rate in `at_start` or `at_end`. The value of any other limit is only tested. These are the corrected amounts, so a correction can still lower one by an adjustment, and what's been paid can be over a cap by what's owed. |
+| What's due adds up | For each employee and contribution, all that the runs gave as due, less what's still owed, is the corrected total, to the cent. Each run begins with what the one before it left. | This is about each employee's figures. Putting them in the report and the export is only tested, as are `All employees`, `Still owed` and `Paid so far`. |
+| Recovery | A new run takes back as much of a debt as its limit allows, and never more than the limit or the debt. With no debt, nothing is owed. A limit is never negative, and there's none just if there's no `recover` or no row so far. | A limit is proved to be the one that you wrote, rounded down, if it's a number, or a rate in `at_start` or `at_end`. The value of any other limit is only tested, as are looking it up for the right employee, and working it out only when there's a debt. |
 | Exact arithmetic | `+ - * /`, `min`, `max` and the comparisons are exact. Rounding gives the nearest cent, with half a cent going away from zero, and a limit is rounded down. | That an amount is rounded this way is proved if its formula is a number, or a rate in `at_start` or `at_end`. For other formulas that's only tested, as are reading a number from its digits, and that a formula rounds nothing along the way. |
 | Periods | They begin on the plan's first day and follow one another with no gap or overlap. Each belongs to the plan year of its last day. | How long each frequency's periods are is only tested. |
 
 Also only tested:
-- Reading plan.txt and facts.csv, proration, that `sum_days` pays each hour at its own day's wage, and which facts a formula sees. Random histories of corrections are compared with a separate day-by-day model. It has one set of formulas, which uses every function and every kind of cap, and it varies the facts, the rates, the limits, the pay frequency and the start of the year.
+- Reading plan.txt and facts.csv, proration, that `sum_days` pays each hour at its own day's wage, and which facts a formula sees. Random histories of corrections are compared with a separate day-by-day model. It has one set of formulas, which uses every function and every kind of cap and has three limits on recovery, and it varies the facts, the rates, the limits, the pay frequency and the start of the year.
 - That a mistake in a file is refused, with a message that says where it is, and that `history` is refused if an earlier run is missing.
+- That `recover` is never given as a reason, and that a payroll without it prints what it did before.
 - That the printed figures are the saved ones, and that a closed run records the plan and the facts that it came from.
 - That a close happens whole or not at all through a kill, a power loss or a failing disk, and only once if two people try together. Its receipt is then whole or absent.
 
-Checked on every `preview` and `close`: that the closed runs are the plan's periods with no gaps, and that each original plus its adjustments follows from the plan and the facts that were saved with the last run. It's proved that no run is prepared unless both hold.
+Checked on every `preview` and `close`: that the closed runs are the plan's periods with no gaps, that each began owing what the one before it left, and that each original plus its adjustments, and what's still owed, follow from the plan and the facts that were saved with the last run. It's proved that no run is prepared unless all of those hold. So an edit to what's owed in one closed run's file is refused, though matching edits to several may not be.
 
-Every run starts again from the first period. For 1,000 employees with five years of biweekly runs, that takes under a second and 200 MB, or 1.5 s and 280 MB if every period is adjusted. A year of daily hours for 1,000 employees takes about a second and 350 MB.
+Every run starts again from the first period. For 1,000 employees with five years of biweekly runs, that takes under a second and 200 MB, or 1.5 s and 280 MB if every period is adjusted. If they all have debts in two contributions, it takes about 2.5 s. A year of daily hours for 1,000 employees takes about a second and 350 MB.
