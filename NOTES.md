@@ -1,7 +1,8 @@
 # Notes
 
 ## Open questions about the spec
-None.
+- Should a row that's taken out of names.csv be refused? You said that you'd keep it for good. For now its two names are two employees again, so that a wrong row can be undone, and the next run adjusts each of them.
+- If someone was paid under two names at once, as two employees, joining them can change their amounts. Rules 2 and 4 then call for an adjustment, whose reason is that they were paid as more than one employee. I took that to be more than a change of name alone (rule 15). Is it?
 
 ## Rules that must always hold
 1. A closed pay run is never rewritten.
@@ -18,6 +19,8 @@ None.
 12. No run takes back more than its limit, or more than the debt.
 13. Neither a late fact nor an edit changes what an earlier run took back. `recover` never causes an adjustment, or is given as its reason.
 14. A payroll that has never had `recover` prints the same runs and histories as before.
+15. A change of name alone causes no adjustment, and is never given as a reason for one. In all these rules, the names that names.csv joins are one employee.
+16. A payroll that has never had names.csv prints the same as before.
 
 ## Other rules
 - Without `recover`, an overpayment is taken back at once. An adjustment can be negative, and so can what an employee is due in a run, even with `recover`.
@@ -28,7 +31,11 @@ None.
 - A plan's author is trusted, so its work isn't limited. A `prorate` nested directly in 30 others, a `sum_days` nested in several, or a `let` that's squared over and over, runs until it's stopped or out of memory.
 - Nothing is due for an employee before the period that holds their earliest row. After that the formulas decide, so a flat contribution needs a condition such as `if at_end(salary) > 0` to stop when they leave.
 - An employee can have one row for a fact or an event on a date. A second is refused.
-- Names that differ only in case, in invisible characters, or in the kind of space, apostrophe, dash or ligature are refused as two spellings of one employee. Renaming an employee or a contribution reverses the old name's amounts and pays them under the new one. What the old name owed is then taken back at once.
+- Names that differ only in case, in invisible characters, or in the kind of space, apostrophe, dash or ligature are refused as two spellings of one employee, in facts.csv and names.csv together, unless names.csv joins them. Renaming a contribution, or an employee with no row in names.csv, reverses the old name's amounts and pays them under the new one. What the old name owed is then taken back at once.
+- What's owed, the caps and the running totals follow an employee to their new name. Two rows for one fact and date are refused, even if they have different names of theirs.
+- names.csv needs its first row, even if it has no others. Its names needn't be in facts.csv or in a closed run. A mistake in it is reported before one in the rows of facts.csv.
+- `history` goes by the names that the last run was closed with. If an earlier run reversed one name and paid the other, it shows that as an adjustment of 0.00. `show` and `export` keep the names that their own run had.
+- If a row is taken out of names.csv, each name is left with what the runs gave under it. So what's owed from earlier runs can be negative, for a name that paid off the other's debt.
 - employees.txt has no quoting or comments, and may have a name twice. If it's empty, every row is refused. A CR with no LF after it is refused, as in facts.csv. Another mistake in an earlier row is reported before a name that isn't listed.
 - Closed runs aren't checked against employees.txt, so taking a name out of both files reverses its amounts.
 - An event dated before the first period is refused. A fact may be dated earlier, and either may be dated in the future.
