@@ -5,6 +5,7 @@ import unicode
 import ./calendar { Period }
 import ./plan { Plan }
 import ./problem { Problem }
+import ./spreadsheet { cell, with_plain_spacing }
 import ./timeline { Entry, Figure, Timeline }
 
 pub data Row { employee: Text, date: Date, fact: Text, value: Text, note: Text }
@@ -67,30 +68,20 @@ pub fn parse(text: Str, plan: Plan, roster: Roster? = none) -> Facts {
   }
 
   var facts = Facts.new(), spellings = Spellings()
-  {
-    var reader = csv.named_reader(text, ',')
-    reader.rename_columns(name => name.trim().lower_ascii())
-    if not ["employee", "date", "fact", "value"].all(name => reader.names.has(name)) {
-      fail Problem("the first row has to name the columns employee, date, fact and value")
+  var reader = spreadsheet.reader(text, ["employee", "date", "fact", "value"])
+  while spreadsheet.next_row(edit reader) {
+    invariant if roster is some(listed) {
+      every _, employee in facts.employees { listed.has(employee.name) }
     }
 
-    while reader.next() {
-      invariant if roster is some(listed) {
-        every _, employee in facts.employees { listed.has(employee.name) }
-      }
-
-      if reader.row.all(cell => cell.is_blank()) { continue }
-      {
-        row = read_row(reader)
-        if roster is some(listed) { check_listed(row.employee, listed) }
-        facts.add(row, plan)
-        check_spelling(edit spellings, row.employee, reader.line)
-      } catch e {
-        fail e.at("line {reader.line}")
-      }
+    {
+      row = read_row(reader)
+      if roster is some(listed) { check_listed(row.employee, listed) }
+      facts.add(row, plan)
+      check_spelling(edit spellings, row.employee, reader.line)
+    } catch e {
+      fail e.at("line {reader.line}")
     }
-  } catch csv.ParseError(error) {
-    fail Problem("{error.kind.message()}").at("line {error.line}")
   }
 
   facts
@@ -129,12 +120,6 @@ fn check_for_comma(reader: csv.Reader) {
 }
 
 fn is_digit_group(text: Str) -> Bool { 1 <= text.size <= 3 and text.bytes.all(b => b.is_digit()) }
-
-// Only the column of notes can be missing.
-fn cell(reader: csv.Reader, column: Str) -> Text { with_plain_spacing(reader.get(column) else "") }
-
-// Any run of spaces or line breaks becomes one space, and there's none at either end.
-fn with_plain_spacing(text: Str) -> Text { unicode.trim(text).words().list().join(" ") }
 
 // A row with no name is left for `Facts.add` to refuse.
 fn check_listed(name: Str, roster: Roster) {

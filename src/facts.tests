@@ -46,7 +46,8 @@ test "a row that's pasted twice, or under another spelling, is refused" {
 }
 
 // Taking an empty file for "no employees" would reverse every contribution.
-expect read(each("", "Ann,2026-01-01,salary,1")) fails Problem { .. }
+expect read(each("", "Ann,2026-01-01,salary,1")) fails Problem { message }
+  and message == "the first row has to name the columns employee, date, fact and value"
 
 test "the end of 60,000 isn't taken for a note" {
   value = each("60,000", "60,000.50")
