@@ -3,6 +3,7 @@ import csv
 import time { Date }
 import unicode
 import ./calendar { Period }
+import ./names { Names }
 import ./plan { Plan }
 import ./problem { Problem }
 import ./spreadsheet { cell, with_plain_spacing }
@@ -67,7 +68,7 @@ pub fn parse(text: Str, plan: Plan, roster: Roster? = none) -> Facts {
     every _, employee in result.employees { listed.has(employee.name) }
   }
 
-  var facts = Facts.new(), spellings = Spellings()
+  var facts = Facts.new(), spellings = Names.new().spellings()
   var reader = spreadsheet.reader(text, ["employee", "date", "fact", "value"])
   while spreadsheet.next_row(edit reader) {
     invariant if roster is some(listed) {
@@ -78,7 +79,10 @@ pub fn parse(text: Str, plan: Plan, roster: Roster? = none) -> Facts {
       row = read_row(reader)
       if roster is some(listed) { check_listed(row.employee, listed) }
       facts.add(row, plan)
-      check_spelling(edit spellings, row.employee, reader.line)
+
+      // This isn't in `Facts.add`, because a closed run may hold two such spellings, and has to be
+      // read for one of them to be reversed.
+      spellings.add(row.employee, row.employee, reader.line)
     } catch e {
       fail e.at("line {reader.line}")
     }
@@ -126,36 +130,6 @@ fn check_listed(name: Str, roster: Roster) {
   if not name.is_empty() and not roster.has(name) {
     fail Problem("`{name}` isn't in employees.txt")
   }
-}
-
-// Each employee's name and the line of their first row, by the name's `appearance`.
-type Spellings = Map<Text, (Text, Int)>
-
-// This isn't in `Facts.add`, because a closed run may hold two such spellings, and has to be read
-// for one of them to be reversed.
-fn check_spelling(edit spellings: Spellings, name: Str, line: Int) {
-  (first, first_line) = spellings.get_or_insert(appearance(name), (Text(name), line))
-  if first != name {
-    fail Problem(
-      "`{name}` looks like the name on line {first_line} but is typed differently, so copy it from there"
-    )
-  }
-}
-
-// Leaves out of a name what a reader wouldn't notice.
-fn appearance(name: Str) -> Text {
-  var plain = ""
-  for c in name.chars {
-    if "`´ʼ‘’".chars.has(c) {
-      plain.add("'")
-    } else if unicode.category(c) is :dash_punctuation {
-      plain.add("-")
-    } else if not unicode.is_default_ignorable(c) {
-      plain.push_char(c)
-    }
-  }
-
-  unicode.name_key(unicode.words(unicode.nfkc(plain)).join(" "))
 }
 
 // A row that would be ignored or counted twice is refused, since either would misstate someone's

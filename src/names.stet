@@ -1,0 +1,91 @@
+// Which names are one employee: those that names.csv joins, and never two that only look alike.
+import unicode
+import ./problem { Problem }
+import ./spreadsheet { cell }
+
+// Today's name for each former one.
+pub type Names { pub readonly by_former: Map<Text, Text> = Map() }
+  claim every _, name in @by_former { not @by_former.has(name) }
+
+pub fn Names.new() -> Names { Names {} }
+
+// Returns what someone is called today, given any name of theirs.
+pub fn Names.today(self, name: Str) -> Str {
+  claim not @by_former.has(result)
+
+  @by_former.get(name) else name
+}
+
+pub fn parse(text: Str) -> Names {
+  var by_former = Map<Text, Text>(), first_lines = Map<Text, Int>(), spellings = Spellings {}
+  var reader = spreadsheet.reader(text, ["employee", "formerly"])
+  while spreadsheet.next_row(edit reader) {
+    invariant every former, name in by_former {
+      first_lines.has(former) and first_lines.has(name) and not by_former.has(name)
+    }
+
+    name = cell(reader, "employee")
+    former = cell(reader, "formerly")
+    {
+      if name.is_empty() { fail Problem("the employee is missing") }
+      if former.is_empty() { fail Problem("the former name is missing") }
+      if by_former.has(name) { fail repeated(name, first_lines[name]) }
+      if not first_lines.has(name) { first_lines[name] = reader.line }
+      if first_lines.get(former) is some(line) { fail repeated(former, line) }
+      first_lines[former] = reader.line
+      spellings.add(name, name, reader.line)
+      spellings.add(former, name, reader.line)
+    } catch e {
+      fail e.at("line {reader.line}")
+    }
+
+    by_former[former] = name
+  }
+
+  Names { by_former }
+}
+
+fn repeated(former: Str, first_line: Int) -> Problem {
+  Problem("`{former}` is already on line {first_line}, and a former name can appear only once")
+}
+
+// The names that have been read so far, by their `appearance`.
+pub type Spellings { seen: Map<Text, Spelling> = Map() }
+
+// Whose name it is, and its first line in the file that's being read, unless it's from names.csv.
+type Spelling { employee: Text, line: Int? }
+
+pub fn Names.spellings(self) -> Spellings {
+  var seen = Map<Text, Spelling>()
+  for former, employee in @by_former {
+    seen[appearance(former)] = Spelling { employee, line: none }
+    seen[appearance(employee)] = Spelling { employee, line: none }
+  }
+
+  Spellings { seen }
+}
+
+// Refuses a name that looks like someone else's. `employee` is what its owner is called today.
+pub fn Spellings.add(edit self, name: Str, employee: Str, line: Int) {
+  first = @seen.get_or_insert(appearance(name), Spelling { employee, line })
+  if first.employee != employee {
+    other = if first.line is some(it) { "the name on line {it}" } else { "a name in names.csv" }
+    fail Problem("`{name}` looks like {other} but is typed differently, so copy it from there")
+  }
+}
+
+// Leaves out of a name what a reader wouldn't notice.
+fn appearance(name: Str) -> Text {
+  var plain = ""
+  for c in name.chars {
+    if "`´ʼ‘’".chars.has(c) {
+      plain.add("'")
+    } else if unicode.category(c) is :dash_punctuation {
+      plain.add("-")
+    } else if not unicode.is_default_ignorable(c) {
+      plain.push_char(c)
+    }
+  }
+
+  unicode.name_key(unicode.words(unicode.nfkc(plain)).join(" "))
+}
