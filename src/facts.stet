@@ -28,12 +28,17 @@ pub fn Employee.entries_during(self, fact: Str, period: Period) -> [Entry] {
   if @timelines.get(fact) is some(timeline) { timeline.during(period) } else { [] }
 }
 
+// Each row and employee is kept under today's name.
 pub type Facts {
+  pub readonly names: Names,
   pub readonly rows: List<Row> = [],
   pub readonly employees: Map<Text, Employee> = Map(),  // By `unicode.name_key`.
 }
   // No employee is there twice.
   claim every key, employee in @employees { key == unicode.name_key(employee.name) }
+
+  // Nor is anyone there by a former name.
+  claim every _, employee in @employees { @names.today(employee.name) == employee.name }
 
   // Everyone who has a row is there, and is on the payroll from that row's date.
   claim every row in @rows {
@@ -42,7 +47,7 @@ pub type Facts {
       and employee.has_rows_by(row.date)
   }
 
-pub fn Facts.new() -> Facts { Facts {} }
+pub fn Facts.new(take names: Names) -> Facts { Facts { names } }
 
 // The names in employees.txt, each with the first line that it's on.
 pub type Roster = Map<Text, Int>
@@ -62,13 +67,13 @@ pub fn parse_roster(text: Str) -> Roster {
   roster
 }
 
-pub fn parse(text: Str, plan: Plan, roster: Roster? = none) -> Facts {
+pub fn parse(text: Str, plan: Plan, roster: Roster? = none, names: Names = Map()) -> Facts {
   // Nobody who isn't listed becomes an employee.
   claim if succeeds and roster is some(listed) {
     every _, employee in result.employees { listed.has(employee.name) }
   }
 
-  var facts = Facts.new(), spellings = Names.new().spellings()
+  var facts = Facts.new(names), spellings = names.spellings()
   var reader = spreadsheet.reader(text, ["employee", "date", "fact", "value"])
   while spreadsheet.next_row(edit reader) {
     invariant if roster is some(listed) {
@@ -77,12 +82,13 @@ pub fn parse(text: Str, plan: Plan, roster: Roster? = none) -> Facts {
 
     {
       row = read_row(reader)
-      if roster is some(listed) { check_listed(row.employee, listed) }
+      name = names.today(row.employee)
+      if roster is some(listed) { check_listed(name, listed) }
       facts.add(row, plan)
 
       // This isn't in `Facts.add`, because a closed run may hold two such spellings, and has to be
       // read for one of them to be reversed.
-      spellings.add(row.employee, row.employee, reader.line)
+      spellings.add(row.employee, name, reader.line)
     } catch e {
       fail e.at("line {reader.line}")
     }
@@ -134,9 +140,12 @@ fn check_listed(name: Str, roster: Roster) {
 
 // A row that would be ignored or counted twice is refused, since either would misstate someone's
 // pay.
-pub fn Facts.add(edit self, row: Row, plan: Plan) {
-  claim if succeeds { @rows == old @rows + [row] }
+pub fn Facts.add(edit self, written: Row, plan: Plan) {
+  claim if succeeds {
+    @rows == old @rows + [Row { ..written, employee: @names.today(written.employee) }]
+  }
 
+  row = Row { ..written, employee: @names.today(written.employee) }
   if row.employee.is_empty() { fail Problem("the employee is missing") }
   check_fact(row, plan)
   figure = Figure.parse(row.value)
@@ -183,7 +192,9 @@ pub fn Facts.check_has_everyone(self, roster: Roster) {
 
   for name, line in roster {
     if @employee(name).first_day is none {
-      fail Problem("`{name}` has no rows in facts.csv").at("line {line}")
+      today = @names.today(name)
+      why = if today == name { "" } else { ", since names.csv gives them to `{today}`" }
+      fail Problem("`{name}` has no rows in facts.csv{why}").at("line {line}")
     }
   }
 }

@@ -152,3 +152,40 @@ test "a list is spaced as the facts are, and its blank lines are counted but ign
   expect parse_roster(each("Ann\nBen\rCy\n", "Ann\nBen\r")) fails Problem { message }
     and message == "line 2: a CR isn't followed by an LF"
 }
+
+// These rows begin on line 2.
+fn read_renamed(name_rows: Str, rows: Str, roster: Roster? = none) -> Facts {
+  rules = plan.parse("periods monthly from 2026-01-01 fact salary contribution saving = 1")
+  renamed = names.parse("employee,formerly\n{name_rows}")
+  parse("employee,date,fact,value\n{rows}", rules, roster, renamed)
+}
+
+test "rows under any of someone's names are theirs, under today's" {
+  (today, former) = each(("Ann Lee", "Ann"), ("McCoy", "Mccoy"))
+  rows = "{each(today, former)},2026-01-01,salary,1\n{each(today, former)},2026-02-01,salary,2"
+  facts = read_renamed("{today},{former}", rows)
+  expect facts.employees.map((_, employee) => employee.name) == [today]
+  expect facts.employee(today).timelines["salary"].entries.size == 2
+}
+
+test "a row isn't counted twice for being under two names" {
+  rows = "Ann Lee,2026-01-01,salary,1\nAnn,2026-01-01,salary,1"
+  expect read_renamed("Ann Lee,Ann", rows) fails Problem { message }
+    and message == "line 3: Ann Lee already has a row for salary on 2026-01-01, so change that one"
+}
+
+test "a name that only looks like one in names.csv isn't a new employee" {
+  name = each("ANN", "Ann\u{200b}", "ann lee", "Ann\u{a0}Lee")
+  expect read_renamed("Ann Lee,Ann", "{name},2026-01-01,salary,1") fails Problem { message }
+    and message.starts_with("line 2: `{name}` looks like a name in names.csv")
+}
+
+test "a list has today's name alone, whichever the rows have" {
+  rows = "{each("Ann", "Ann Lee")},2026-01-01,salary,1"
+  facts = read_renamed("Ann Lee,Ann", rows, parse_roster("Ann Lee"))
+  facts.check_has_everyone(parse_roster("Ann Lee"))
+  expect read_renamed("Ann Lee,Ann", rows, parse_roster("Ann")) fails Problem { message }
+    and message == "line 2: `Ann Lee` isn't in employees.txt"
+  expect facts.check_has_everyone(parse_roster("Ann Lee\nAnn")) fails Problem { message }
+    and message == "line 2: `Ann` has no rows in facts.csv, since names.csv gives them to `Ann Lee`"
+}

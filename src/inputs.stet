@@ -1,12 +1,16 @@
 // The plan and the facts that a run is worked out from. Each closed run records them, so that a
 // later one can tell what has changed since.
+import json { Json }
 import ./facts { Facts, Row }
+import ./names { Names }
 import ./plan { Plan }
 
 pub data Inputs { plan: Plan, facts: Facts }
 
 // Most rows stay the same from one run to the next, so only the changes to those are kept.
-pub data Record { plan: Text, rows_removed: List<Row>, rows_added: List<Row> }
+pub data Record { plan: Text, rows_removed: List<Row>, rows_added: List<Row>, names: Names = Map() }
+
+pub Record is Json { omits_defaults = true }
 
 pub fn Inputs.record(self, earlier: [Record]) -> Record {
   before = rows_after(earlier)
@@ -15,6 +19,7 @@ pub fn Inputs.record(self, earlier: [Record]) -> Record {
     plan: @plan.text,
     rows_removed: before.difference(now).keys(),
     rows_added: @facts.rows.filter(row => not before.has(row)),
+    names: @facts.names,
   }
 }
 
@@ -22,11 +27,8 @@ pub fn Inputs.record(self, earlier: [Record]) -> Record {
 pub fn replay(records: [Record]) -> Inputs {
   require not records.is_empty()
 
-  var replayed = Inputs {
-    plan: plan.parse_saved(records[records.size - 1].plan),
-    facts: Facts.new(),
-  }
-
+  latest = records[records.size - 1]
+  var replayed = Inputs { plan: plan.parse_saved(latest.plan), facts: Facts.new(latest.names) }
   for row in rows_after(records) { replayed.facts.add(row, replayed.plan) }
   replayed
 }

@@ -16,3 +16,12 @@ test "the records give back the latest plan and facts" (versions: List<Map<Bool,
       == Record { plan: latest.plan.text, rows_removed: [], rows_added: [] }
   }
 }
+
+test "the records give back the latest names, and the rows under those" {
+  var records = List<Record>()
+  for name_rows in ["", "Ann Lee,Ann", "Ann,Ann Lee", "Cole,Ann\nCole,Ann Lee", ""] {
+    latest = parse_inputs(rules, "Ann,2026-01-01,salary,1,", name_rows)
+    records.push(latest.record(records))
+    expect replay(records).facts == latest.facts
+  }
+}

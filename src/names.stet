@@ -4,26 +4,19 @@ import ./problem { Problem }
 import ./spreadsheet { cell }
 
 // Today's name for each former one.
-pub type Names { pub readonly by_former: Map<Text, Text> = Map() }
-  claim every _, name in @by_former { not @by_former.has(name) }
-
-pub fn Names.new() -> Names { Names {} }
+pub type Names = Map<Text, Text> where it.all((_, name) => not it.has(name))
 
 // Returns what someone is called today, given any name of theirs.
 pub fn Names.today(self, name: Str) -> Str {
-  claim not @by_former.has(result)
+  claim not @has(result)
 
-  @by_former.get(name) else name
+  @get(name) else name
 }
 
 pub fn parse(text: Str) -> Names {
   var by_former = Map<Text, Text>(), first_lines = Map<Text, Int>(), spellings = Spellings {}
   var reader = spreadsheet.reader(text, ["employee", "formerly"])
   while spreadsheet.next_row(edit reader) {
-    invariant every former, name in by_former {
-      first_lines.has(former) and first_lines.has(name) and not by_former.has(name)
-    }
-
     name = cell(reader, "employee")
     former = cell(reader, "formerly")
     {
@@ -42,7 +35,7 @@ pub fn parse(text: Str) -> Names {
     by_former[former] = name
   }
 
-  Names { by_former }
+  by_former
 }
 
 fn repeated(former: Str, first_line: Int) -> Problem {
@@ -57,7 +50,7 @@ type Spelling { employee: Text, line: Int? }
 
 pub fn Names.spellings(self) -> Spellings {
   var seen = Map<Text, Spelling>()
-  for former, employee in @by_former {
+  for former, employee in self {
     seen[appearance(former)] = Spelling { employee, line: none }
     seen[appearance(employee)] = Spelling { employee, line: none }
   }

@@ -13,12 +13,12 @@ test "a spreadsheet's export is read as facts.csv is" {
       + ",Ann,\" Cole, Ann\"\r\n"
   )
 
-  expect names.by_former.size == 2
+  expect names.size == 2
   expect names.today(each("Ann", "Ann Lee", "Cole, Ann")) == "Cole, Ann"
   expect names.today("Ben") == "Ben"
 }
 
-expect parse("employee,formerly\n") == Names.new()
+expect parse("employee,formerly\n").is_empty()
 
 expect parse(each("", "Ann Lee,Ann", "employee,former\n")) fails Problem { message }
   and message == "the first row has to name the columns employee and formerly"
