@@ -187,6 +187,22 @@ pub fn Facts.employee(self, name: Str) -> Employee {
   Employee { name }
 }
 
+// Returns one employee with the rows of all these names, for facts from before names.csv joined
+// them. If two names have a row for the same fact and date, the first name's is kept.
+pub fn Facts.joined(self, name: Str, formers: [Text]) -> Employee {
+  var joined = @employee(name)
+  for former in formers {
+    for fact, timeline in @employee(former).timelines {
+      for entry in timeline.entries {
+        _ = joined.timelines.get_or_insert(fact, Timeline.new()).add(entry)
+        if not joined.has_rows_by(entry.date) { joined.first_day = entry.date }
+      }
+    }
+  }
+
+  joined
+}
+
 pub fn Facts.check_has_everyone(self, roster: Roster) {
   claim succeeds == every name, _ in roster { @employee(name).first_day is not none }
 

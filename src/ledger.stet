@@ -4,9 +4,15 @@ import time { Date }
 import ./calendar { Period }
 import ./inputs { Record }
 import ./money { Money }
+import ./names { Names }
 
 // One employee's contribution for the period that ends on a day.
 pub data Account { employee: Text, period_end: Date, contribution: Text }
+
+// A closed run keeps the names that it had, and they're translated whenever it's added up.
+pub fn Account.under(self, names: Names) -> Account {
+  Account { ..self, employee: names.today(@employee) }
+}
 
 // In the run for the account's own period this is the original amount, and in a later one it's an
 // adjustment.
@@ -186,37 +192,49 @@ pub spec fn cents_posted(postings: [Posting], account: Account) -> Int {
   postings.sum(posting => if posting.account == account { posting.amount.units } else { 0 })
 }
 
-// The original amount plus all of its adjustments.
-pub spec fn cents_paid(runs: [Run], account: Account) -> Int {
-  runs.sum(run => cents_posted(run.postings, account))
+// The same, under any of the employee's names.
+pub spec fn cents_credited(postings: [Posting], names: Names, account: Account) -> Int {
+  postings.sum(posting => if posting.account.under(names) == account {
+    posting.amount.units
+  } else {
+    0
+  })
 }
 
-pub fn paid_by(runs: [Run]) -> Balances {
+// The original amount plus all of its adjustments.
+pub spec fn cents_paid(runs: [Run], names: Names, account: Account) -> Int {
+  runs.sum(run => cents_credited(run.postings, names, account))
+}
+
+pub fn paid_by(runs: [Run], names: Names) -> Balances {
   claim if succeeds {
-    every account: Account { cents_in(result, account) == cents_paid(runs, account) }
+    every account: Account {
+      cents_in(result, account) == cents_paid(runs, names, account)
+    }
   }
 
   var paid = Balances()
-  for run in runs { post(edit paid, run.postings) }
+  for run in runs { post(edit paid, run.postings, names) }
 
   paid
 }
 
-fn post(edit balances: Balances, postings: [Posting]) {
+fn post(edit balances: Balances, postings: [Posting], names: Names) {
   claim if succeeds {
     every account: Account {
       cents_in(balances, account)
-        == cents_in(old balances, account) + cents_posted(postings, account)
+        == cents_in(old balances, account) + cents_credited(postings, names, account)
     }
   }
 
   for at, posting in postings {
     invariant every account: Account {
       cents_in(balances, account)
-        == cents_in(old balances, account) + cents_posted(postings[..at], account)
+        == cents_in(old balances, account) + cents_credited(postings[..at], names, account)
     }
 
-    balances[posting.account] = money.add(balance(balances, posting.account), posting.amount)
+    edit sum = balances.get_or_insert(posting.account.under(names), 0)
+    sum = money.add(sum, posting.amount)
   }
 }
 

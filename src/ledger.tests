@@ -29,7 +29,7 @@ test "once a run is closed, the same amounts need no further posting" (
   var runs = List<Run>()
   for amounts in history {
     due = savings(amounts.map((who, cents) => ("{who}", Money.units(cents))))
-    runs.push(run_of(settle(paid_by(runs), due)))
-    expect settle(paid_by(runs), due) == []
+    runs.push(run_of(settle(paid_by(runs, Map()), due)))
+    expect settle(paid_by(runs, Map()), due) == []
   }
 }

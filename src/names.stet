@@ -13,6 +13,10 @@ pub fn Names.today(self, name: Str) -> Str {
   @get(name) else name
 }
 
+pub fn Names.formers_of(self, name: Str) -> List<Text> {
+  @filter_map((former, today) => if today == name { some(former) } else { none })
+}
+
 pub fn parse(text: Str) -> Names {
   var by_former = Map<Text, Text>(), first_lines = Map<Text, Int>(), spellings = Spellings {}
   var reader = spreadsheet.reader(text, ["employee", "formerly"])

@@ -9,9 +9,10 @@ import ./explain
 import ./influence { Version }
 import ./inputs { Inputs, Record }
 import ./ledger {
-  Account, Balances, Debtor, Note, Posting, Run, cents_adjusted, cents_for, cents_in, cents_owed,
-  cents_paid, cents_posted,
+  Account, Balances, Debtor, Note, Posting, Run, cents_adjusted, cents_credited, cents_for,
+  cents_in, cents_owed, cents_paid, cents_posted,
 }
+import ./names { Names }
 import ./plan { Plan }
 import ./problem { Problem }
 import ./recovery
@@ -141,7 +142,8 @@ pub fn prepare(now: Inputs, closed: [Run]) -> Run {
   claim if succeeds and planned is some(periods) and not closed.is_empty() {
     if last_inputs(closed.map(run => run.inputs)) returns saved {
       saved is some(was) and every account: Account {
-        cents_earned(was, periods[..closed.size], account) == cents_paid(closed, account)
+        cents_earned(was, periods[..closed.size], account)
+          == cents_paid(closed, was.facts.names, account)
       }
     }
   }
@@ -165,7 +167,7 @@ pub fn prepare(now: Inputs, closed: [Run]) -> Run {
   claim if succeeds and planned is some(periods) {
     every account: Account {
       cents_earned(now, periods, account)
-        == cents_paid(closed, account) + cents_posted(result.postings, account)
+        == cents_paid(closed, now.facts.names, account) + cents_posted(result.postings, account)
     }
   }
 
@@ -207,8 +209,13 @@ pub fn prepare(now: Inputs, closed: [Run]) -> Run {
   periods = periods_so_far(now.plan, closed)
   past = periods[..closed.size]
   records = closed.map(run => run.inputs)
-  paid = ledger.paid_by(closed)
-  was = if closed.is_empty() { now } else { inputs_behind(paid, records, past) }
+  paid = ledger.paid_by(closed, now.facts.names)
+  was = match records.last() {
+    none => now
+    some(latest) if latest.names == now.facts.names => inputs_behind(paid, records, past)
+    some(latest) => inputs_behind(ledger.paid_by(closed, latest.names), records, past)
+  }
+
   recovery.check_unaltered(was, past, closed)
 
   calculation = from_the_start(now, periods)
@@ -269,7 +276,7 @@ fn explain_all(adjustments: [Posting], was: Inputs, now: Inputs, periods: [Perio
     }
 
     spec earlier_notes = notes
-    old_employee = was.facts.employee(name)
+    old_employee = was.facts.joined(name, now.facts.names.formers_of(name))
     new_employee = now.facts.employee(name)
     old_sheets = sheet.calculate(was.plan, old_employee, periods)
     new_sheets = sheet.calculate(now.plan, new_employee, periods)

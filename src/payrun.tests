@@ -169,3 +169,51 @@ test "damaged input is worked out or refused, and never panics" (position: u16, 
   _ = next_run(damage(example_plan, position, new_byte), rows, closed) catch Problem(_) {}
   _ = next_run(example_plan, damage(rows, position, new_byte), closed) catch Problem(_) {}
 }
+
+fn renamed_run(name_rows: Str, rows: Str, closed: [Run]) -> Run {
+  prepare(parse_inputs(rules, rows, name_rows), closed)
+}
+
+test "a change of name needs no adjustment, and the cap still counts what was paid" {
+  rows = each(hired, hired.replace("Ann", "Ann Lee"))
+  var closed = closed_runs(2)
+  closed.push(renamed_run("Ann Lee,Ann", rows, closed))
+  expect closed[2].summary() == "3:300.00" and closed[2].postings[0].account.employee == "Ann Lee"
+
+  (name_rows, name) = each(
+    ("Ann Lee,Ann", "Ann Lee"),
+    ("Ann Cole,Ann\nAnn Cole,Ann Lee", "Ann Cole"),
+    ("Ann,Ann Lee", "Ann"),
+  )
+  closed.push(renamed_run(name_rows, rows, closed))
+  expect closed[3].summary() == "4:100.00" and closed[3].postings[0].account.employee == name
+  expect renamed_run(name_rows, rows, closed).summary() == ""
+}
+
+test "a late fact that comes with a change of name is the only reason given" {
+  run = renamed_run("Ann Lee,Ann", "Ann Lee,2026-01-01,salary,48000,", closed_runs(1))
+  expect run.summary() == "1:100.00 2:400.00"
+  expect run.notes.map(note => (note.employee, note.lines))
+    == [("Ann Lee", ["salary is 48000, not 36000", "saving is 400.00, not 300.00"])]
+}
+
+test "a name can still be changed after a run has reversed it and paid the new one" {
+  rows = hired.replace("Ann", "Ann Lee")
+  var closed = closed_runs(2)
+  closed.push(next_run(rules, rows, closed))
+  expect closed[2].summary() == "1:-300.00 1:300.00 2:-300.00 2:300.00 3:300.00"
+  expect renamed_run("Ann Lee,Ann", rows, closed).summary() == "4:100.00"
+}
+
+test "a change of name doesn't hide an edit to a closed run" {
+  var closed = closed_runs(1)
+  closed.push(renamed_run("Ann Lee,Ann", hired, closed))
+  match each("amount", "employee", "names") {
+    "amount" => closed[0].postings[0].amount = 200
+    "employee" => closed[0].postings[0].account.employee = "Ann Cole"
+    else => closed[1].inputs.names = Map()
+  }
+
+  expect renamed_run("Ann,Ann Lee\nAnn,Ann Cole", hired, closed) fails Problem { message }
+    and message.starts_with("a file in closed/ has been altered")
+}

@@ -51,13 +51,13 @@ pub proof fn no_news_no_adjustment(now: Inputs, closed: [Run]) {
     prove every posting in next.postings { posting.account.period_end == next.period.last } by {
       account = posting.account
       prove cents_posted(run.postings, account) == cents_posted(latest.postings, account)
-      prove cents_paid(closed, account)
-        == cents_paid(before, account) + cents_posted(latest.postings, account)
-      prove cents_earned(now, periods, account) == cents_paid(closed, account)
+      prove cents_paid(closed, now.facts.names, account)
+        == cents_paid(before, now.facts.names, account) + cents_posted(latest.postings, account)
+      prove cents_earned(now, periods, account) == cents_paid(closed, now.facts.names, account)
       prove cents_earned(now, more, account) is not none
       prove cents_posted(next.postings, account) != 0
       prove cents_earned(now, more, account)
-        == cents_paid(closed, account) + cents_posted(next.postings, account)
+        == cents_paid(closed, now.facts.names, account) + cents_posted(next.postings, account)
       prove next.period == more[periods.size]
       only_the_new_period_earns(now, periods, more, account)
     }
@@ -97,8 +97,8 @@ pub proof fn what_was_due_adds_up(now: Inputs, closed: [Run], debtor: Debtor) {
       and planned_periods(now.plan, closed.size + 1) is some(periods) {
     runs = closed + [run]
     recovery.nothing_is_forgiven(runs, debtor)
-    postings = all_postings(runs)
-    all_postings_add_up(runs, debtor)
+    postings = all_postings(runs, now.facts.names)
+    all_postings_add_up(runs, now.facts.names, debtor)
     prove every account: Account {
       cents_earned(now, periods, account) == cents_posted(postings, account)
     }

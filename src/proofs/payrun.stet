@@ -40,20 +40,25 @@ proof fn only_the_new_period_earns(
   }
 }
 
-spec fn all_postings(runs: [Run]) -> [Posting] {
-  latest = runs.last() else return []
-  all_postings(runs[..runs.size - 1]) + latest.postings
+spec fn renamed(postings: [Posting], names: Names) -> [Posting] {
+  postings.map(posting => Posting { ..posting, account: posting.account.under(names) })
 }
 
-proof fn all_postings_add_up(runs: [Run], debtor: Debtor) {
-  claim cents_for(all_postings(runs), debtor) == runs.sum(run => cents_for(run.postings, debtor))
+spec fn all_postings(runs: [Run], names: Names) -> [Posting] {
+  latest = runs.last() else return []
+  all_postings(runs[..runs.size - 1], names) + renamed(latest.postings, names)
+}
+
+proof fn all_postings_add_up(runs: [Run], names: Names, debtor: Debtor) {
+  claim cents_for(all_postings(runs, names), debtor)
+    == runs.sum(run => cents_for(renamed(run.postings, names), debtor))
   claim every account: Account {
-    cents_posted(all_postings(runs), account) == cents_paid(runs, account)
+    cents_posted(all_postings(runs, names), account) == cents_paid(runs, names, account)
   }
 
   decreases runs.size
 
-  if not runs.is_empty() { all_postings_add_up(runs[..runs.size - 1], debtor) }
+  if not runs.is_empty() { all_postings_add_up(runs[..runs.size - 1], names, debtor) }
 }
 
 spec fn without(postings: [Posting], left_out: Account) -> [Posting] {
