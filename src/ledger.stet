@@ -29,6 +29,10 @@ pub fn Account.debtor(self) -> Debtor {
   Debtor { employee: @employee, contribution: @contribution }
 }
 
+pub fn Debtor.under(self, names: Names) -> Debtor {
+  Debtor { ..self, employee: names.today(@employee) }
+}
+
 // What's been overpaid, and not yet taken back. A debtor who owes nothing is left out.
 pub type Debts = Map<Debtor, Money>
 
@@ -59,6 +63,11 @@ pub fn Run.adjustments(self) -> List<Posting> {
 
 pub spec fn cents_owed(debts: Debts, debtor: Debtor) -> Int {
   if debts.get(debtor) is some(amount) { amount.units } else { 0 }
+}
+
+// The same, under any of the employee's names.
+pub spec fn cents_owed_under(debts: Debts, names: Names, debtor: Debtor) -> Int {
+  debts.entry_list().sum(it => if it.key.under(names) == debtor { it.value.units } else { 0 })
 }
 
 // What these postings come to for a debtor, over all periods.

@@ -10,7 +10,7 @@ import ./influence { Version }
 import ./inputs { Inputs, Record }
 import ./ledger {
   Account, Balances, Debtor, Note, Posting, Run, cents_adjusted, cents_credited, cents_for,
-  cents_in, cents_owed, cents_paid, cents_posted,
+  cents_in, cents_owed, cents_owed_under, cents_paid, cents_posted,
 }
 import ./names { Names }
 import ./plan { Plan }
@@ -185,7 +185,7 @@ pub fn prepare(now: Inputs, closed: [Run]) -> Run {
     }
   }
 
-  // Every run begins with what the one before it left, and this one adds nothing to a debt.
+  // Every run begins with what the ones before it left, and this one adds nothing to a debt.
   claim if succeeds { recovery.is_carried(closed + [result]) }
   claim if succeeds {
     every debtor: Debtor {
@@ -216,13 +216,13 @@ pub fn prepare(now: Inputs, closed: [Run]) -> Run {
     some(latest) => inputs_behind(ledger.paid_by(closed, latest.names), records, past)
   }
 
+  owed_before = recovery.carried(closed, now.facts.names)
   recovery.check_unaltered(was, past, closed)
 
   calculation = from_the_start(now, periods)
   postings = ledger.settle(paid, calculation.due)
   period = periods[closed.size]
   adjustments = postings.filter(posting => posting.account.period_end != period.last)
-  owed_before = ledger.still_owed(closed)
   prove every debtor: Debtor {
     cents_for(adjustments, debtor) == cents_adjusted(postings, period.last, debtor)
   }

@@ -85,18 +85,25 @@ pub proof fn no_run_takes_too_much(now: Inputs, closed: [Run], debtor: Debtor) {
   }
 }
 
+// What a run gave as due, under any of the employee's names.
+spec fn cents_due_under(run: Run, names: Names, debtor: Debtor) -> Int {
+  cents_for(renamed(run.postings, names), debtor)
+    - cents_owed_under(run.owed_before, names, debtor)
+    + cents_owed_under(run.owed_after, names, debtor)
+}
+
 // All that the runs gave as due, less what's still owed, is the corrected total.
 pub proof fn what_was_due_adds_up(now: Inputs, closed: [Run], debtor: Debtor) {
   claim if prepare(now, closed) returns run
       and planned_periods(now.plan, closed.size + 1) is some(periods) {
-    (closed + [run]).sum(it => it.cents_due(debtor)) - cents_owed(run.owed_after, debtor)
+    (closed + [run]).sum(it => cents_due_under(it, now.facts.names, debtor))
+        - cents_owed(run.owed_after, debtor)
       == periods.sum(period => cents_earned(now, periods, account_for(debtor, period)) else 0)
   }
 
   if prepare(now, closed) returns run
       and planned_periods(now.plan, closed.size + 1) is some(periods) {
     runs = closed + [run]
-    recovery.nothing_is_forgiven(runs, debtor)
     postings = all_postings(runs, now.facts.names)
     all_postings_add_up(runs, now.facts.names, debtor)
     prove every account: Account {

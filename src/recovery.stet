@@ -2,8 +2,9 @@
 // postings don't depend on any of this, so a limit can't cause an adjustment.
 import ./calendar { Period, in_order }
 import ./inputs { Inputs }
-import ./ledger { Debtor, Debts, Posting, Run, cents_for, cents_owed, owed_by }
+import ./ledger { Debtor, Debts, Posting, Run, cents_for, cents_owed, cents_owed_under, owed_by }
 import ./money { Money }
+import ./names { Names }
 import ./problem { Problem }
 import ./sheet
 
@@ -75,20 +76,66 @@ pub fn limit_for(now: Inputs, periods: [Period], debtor: Debtor) -> Money? {
   sheet.recovery_limit(now.plan, now.facts.employee(debtor.employee), periods, debtor.contribution)
 }
 
-// Refuses an edit to what's owed in any one closed run. Each has to begin with what the one before
-// it left, so only the last has to be worked out again, from `was`, its own plan and facts.
-pub fn check_unaltered(was: Inputs, periods: [Period], closed: [Run]) {
-  proved require in_order(periods) and periods.size == closed.size
+// Returns what a run with these names begins owing, and refuses a closed run that didn't begin with
+// what the ones before it left.
+pub fn carried(closed: [Run], names: Names) -> Debts {
   claim if succeeds { is_carried(closed) }
-  claim if succeeds and closed.last() is some(run) {
+  claim if succeeds {
     every debtor: Debtor {
-      is_left_of(was, periods, debtor, run.debt(debtor), cents_owed(run.owed_after, debtor))
+      cents_owed(result, debtor) == cents_left(closed, names, debtor)
     }
   }
 
-  for at, run in closed {
-    if first_difference(run.owed_before, ledger.still_owed(closed[..at])) is some(debtor) {
+  // What the runs have put off less what they've taken back, under the names that they had. The
+  // last run's debts wouldn't do, since they can't be split if a row has left names.csv.
+  var put_off = Debts()
+  for run in closed {
+    if first_difference(run.owed_before, under(put_off, run.inputs.names)) is some(debtor) {
       fail altered(debtor, "before the run ending {run.period.last} isn't what earlier runs left")
+    }
+
+    for debtor, owed in run.owed_after {
+      if owed == 0 {
+        fail altered(debtor, "after the run ending {run.period.last} is listed as 0")
+      }
+
+      put_off[debtor] = money.add(owed_by(put_off, debtor), owed)
+    }
+
+    for debtor, owed in run.owed_before {
+      put_off[debtor] = money.subtract(owed_by(put_off, debtor), owed)
+    }
+
+    put_off.retain((_, owed) => owed != 0)
+  }
+
+  under(put_off, names)
+}
+
+fn under(debts: Debts, names: Names) -> Debts {
+  claim if succeeds {
+    every debtor: Debtor {
+      cents_owed(result, debtor) == cents_owed_under(debts, names, debtor)
+    }
+  }
+
+  var sums = Debts()
+  for debtor, owed in debts {
+    edit sum = sums.get_or_insert(debtor.under(names), 0)
+    sum = money.add(sum, owed)
+  }
+
+  sums.retain((_, owed) => owed != 0)
+  sums
+}
+
+// With `carried`, this refuses an edit to what's owed in any one closed run. Only the last has to
+// be worked out again, from `was`, its own plan and facts.
+pub fn check_unaltered(was: Inputs, periods: [Period], closed: [Run]) {
+  proved require in_order(periods) and periods.size == closed.size
+  claim if succeeds and closed.last() is some(run) {
+    every debtor: Debtor {
+      is_left_of(was, periods, debtor, run.debt(debtor), cents_owed(run.owed_after, debtor))
     }
   }
 
@@ -118,25 +165,19 @@ fn altered(debtor: Debtor, how: Str) -> Problem {
   Problem("a file in closed/ has been altered: what {debtor.employee} owed {how}")
 }
 
-// Whether each run begins with what the one before it left, and the first with nothing.
+// Whether each run begins with what the ones before it left, and the first with nothing.
 pub spec fn is_carried(runs: [Run]) -> Bool {
   every at, run in runs {
     every debtor: Debtor {
-      cents_owed(run.owed_before, debtor) == cents_left(runs[..at], debtor)
+      cents_owed(run.owed_before, debtor) == cents_left(runs[..at], run.inputs.names, debtor)
     }
   }
 }
 
-pub spec fn cents_left(runs: [Run], debtor: Debtor) -> Int {
-  if runs.last() is some(latest) { cents_owed(latest.owed_after, debtor) } else { 0 }
-}
-
-// Whatever one run puts off is taken back by a later one, or is still owed.
-pub proof fn nothing_is_forgiven(runs: [Run], debtor: Debtor) {
-  require is_carried(runs)
-  claim runs.sum(run => run.cents_due(debtor)) - cents_left(runs, debtor)
-    == runs.sum(run => cents_for(run.postings, debtor))
-  decreases runs.size
-
-  if not runs.is_empty() { nothing_is_forgiven(runs[..runs.size - 1], debtor) }
+// What these runs have put off and not taken back, under any of the employee's names.
+pub spec fn cents_left(runs: [Run], names: Names, debtor: Debtor) -> Int {
+  runs.sum(run => {
+    cents_owed_under(run.owed_after, names, debtor)
+      - cents_owed_under(run.owed_before, names, debtor)
+  })
 }

@@ -109,3 +109,44 @@ test "any edit to what's owed in one closed run is refused, whatever the plan sa
       and message.starts_with("a file in closed/ has been altered")
   }
 }
+
+// Closes January as it was mistyped, February with 70 left owing, and then a run for each of these
+// sets of names.
+fn renamed_runs(months: [Str]) -> List<Run> {
+  var closed: List<Run> = [payrun.prepare(parse_inputs(unlimited, mistyped), [])]
+  closed.push(payrun.prepare(parse_inputs(limited, corrected), closed))
+  for name_rows in months {
+    closed.push(payrun.prepare(parse_inputs(limited, corrected, name_rows), closed))
+  }
+
+  closed
+}
+
+fn listed(debts: Debts) -> Text {
+  debts.map((debtor, owed) => "{debtor.employee} {owed}").join(", ")
+}
+
+test "a debt follows its employee through each change of name, at the same limit" {
+  closed = renamed_runs(["Lee,Ann", "Cole,Ann\nCole,Lee", "Ann,Lee\nAnn,Cole", "Ann,Lee\nAnn,Cole"])
+  expect closed[2..].map(run => "{listed(run.owed_before)} to {listed(run.owed_after)}")
+    == ["Lee 70.00 to Lee 40.00", "Cole 40.00 to Cole 10.00", "Ann 10.00 to ", " to "]
+}
+
+test "if a row is taken out, each name is left with what the runs gave under it" {
+  expect listed(renamed_runs(["Lee,Ann", ""])[3].owed_before) == "Ann 70.00, Lee -30.00"
+}
+
+test "an edit to what's owed is refused on either side of a change of name" {
+  var closed = renamed_runs(["Lee,Ann", "Lee,Ann"])
+  edit run = closed[each(1..4)]
+  edit debts = if each(true, false) and not run.owed_before.is_empty() {
+    run.owed_before
+  } else {
+    run.owed_after
+  }
+
+  debts.value_at(0) += 0.01
+  expect payrun.prepare(parse_inputs(limited, corrected, "Ann,Lee"), closed) fails Problem {
+    message,
+  } and message.starts_with("a file in closed/ has been altered")
+}
