@@ -2,7 +2,8 @@
 import time { Date }
 import ./calendar { Period }
 import ./formula { Scope }
-import ./influence { Version }
+import ./influence { Influences, Version }
+import ./money { Money }
 import ./plan { Plan }
 import ./sheet { Cut, Sheet }
 import ./timeline { Entry, Figure }
@@ -25,11 +26,52 @@ fn held_by(cut: Cut) -> Text {
   " (its cap of {cut.limit.most} per {cut.limit.span.name} cuts it from {cut.wanted})"
 }
 
-// Gives what has changed in the plan and the facts, then the running totals that have moved, and
-// then the amounts that follow from those.
+// Gives the causes of an adjustment, and then the amounts that follow from those.
 pub fn adjustment(was: Version, now: Version) -> List<Text> {
   influences = influence.trace(was, now)
-  names = now.plan.definitions.keys().filter(name => influences.values.has(name))
+  causes(was, now, influences) + names_in(now.plan, influences)
+    .filter_map(name => amount_change(was.sheet(), now.sheet(), name))
+}
+
+// The same, where names.csv has joined or split what was paid, so that the old facts may not give
+// it. `changes` has the adjustment to each contribution that has one.
+pub fn regrouped(
+  was: Version,
+  now: Version,
+  changes: Map<Text, Money>,
+  is_joined: Bool,
+) -> List<Text> {
+  contributions = was.plan.contributions() + now.plan.contributions() + changes.keys()
+  is_as_paid = contributions.all(name => {
+    money.subtract(now.contribution(name), changes.get(name) else 0) == was.contribution(name)
+  })
+
+  if is_as_paid { return adjustment(was, now) }
+
+  var lines: List<Text> = [
+    if is_joined {
+      "{now.employee.name} was paid as more than one employee"
+    } else {
+      "names.csv no longer joins two names that the last run counted as one employee"
+    },
+  ]
+
+  lines += causes(was, now, influence.trace(was, now))
+  for name, change in changes {
+    amount = now.contribution(name)
+    cap = now.sheet().cuts.get(name).map(cut => held_by(cut)) else ""
+    lines.push("{name} is {amount}, not {money.subtract(amount, change)}{cap}")
+  }
+
+  lines
+}
+
+fn names_in(plan: Plan, influences: Influences) -> List<Text> {
+  plan.definitions.keys().filter(name => influences.values.has(name))
+}
+
+// Gives what has changed in the plan and the facts, and then the running totals that have moved.
+fn causes(was: Version, now: Version, influences: Influences) -> List<Text> {
   var lines = List<Text>()
   if was.sheet().is_on_payroll != now.sheet().is_on_payroll {
     verb = if now.sheet().is_on_payroll { "now has" } else { "no longer has any" }
@@ -42,12 +84,12 @@ pub fn adjustment(was: Version, now: Version) -> List<Text> {
     }
   }
 
-  for name in names {
+  for name in names_in(now.plan, influences) {
     lines += input_changes(was, now, name, influences.values[name])
   }
 
   for (name, scope) in influences.totals { lines += total_changes(was, now, name, scope) }
-  lines + names.filter_map(name => amount_change(was.sheet(), now.sheet(), name))
+  lines
 }
 
 fn input_changes(was: Version, now: Version, name: Str, days_read: [Period]) -> List<Text> {

@@ -276,12 +276,16 @@ fn explain_all(adjustments: [Posting], was: Inputs, now: Inputs, periods: [Perio
     }
 
     spec earlier_notes = notes
-    old_employee = was.facts.joined(name, now.facts.names.formers_of(name))
+    formers = now.facts.names.formers_of(name)
     new_employee = now.facts.employee(name)
-    old_sheets = sheet.calculate(was.plan, old_employee, periods)
     new_sheets = sheet.calculate(now.plan, new_employee, periods)
+
+    // Rows that were two employees' may not make sense as one's, and then nothing is compared.
+    joined = was.facts.joined(name, formers)
+    joined_sheets = sheet.calculate(was.plan, joined, periods) catch _ { none }
+    is_joined = (formers + [name]).count(it => was.facts.employee(it).first_day is not none) > 1
     by_period = postings.group_by(posting => posting.account.period_end)
-    for period_end, _ in by_period {
+    for period_end, changed in by_period {
       invariant earlier_notes.is_prefix_of(notes)
       invariant every posting in postings {
         _rest.has(posting.account.period_end) or has_note(notes, posting.account)
@@ -289,9 +293,16 @@ fn explain_all(adjustments: [Posting], was: Inputs, now: Inputs, periods: [Perio
 
       at = periods.find_where(period => period.last == period_end)
         else panic("only the plan's periods are paid or due")
-      before = Version { plan: was.plan, employee: old_employee, sheets: old_sheets[..at + 1] }
       after = Version { plan: now.plan, employee: new_employee, sheets: new_sheets[..at + 1] }
-      notes.push(Note { employee: name, period_end, lines: explain.adjustment(before, after) })
+      before = if joined_sheets is some(sheets) {
+        Version { plan: was.plan, employee: joined, sheets: sheets[..at + 1] }
+      } else {
+        after
+      }
+
+      changes = Map.of(changed, posting => (posting.account.contribution, posting.amount))
+      lines = explain.regrouped(before, after, changes, is_joined)
+      notes.push(Note { employee: name, period_end, lines })
     }
   }
 

@@ -217,3 +217,49 @@ test "a change of name doesn't hide an edit to a closed run" {
   expect renamed_run("Ann,Ann Lee\nAnn,Ann Cole", hired, closed) fails Problem { message }
     and message.starts_with("a file in closed/ has been altered")
 }
+
+// Closes January with these rows and no names, and returns the reasons that February's run gives.
+fn reasons_once_joined(plan_text: Str, old_rows: Str, new_rows: Str) -> List<Text> {
+  closed = [next_run(plan_text, old_rows, [])]
+  run = prepare(parse_inputs(plan_text, new_rows, "Ann Lee,Ann"), closed)
+  run.notes.filter(note => note.period_end != run.period.last).flat_map(note => note.lines)
+}
+
+const paid_twice = "Ann Lee was paid as more than one employee"
+
+test "someone who was paid as two employees is told so, along with any late fact" {
+  twice = "{hired}\nAnn Lee,2026-01-01,salary,36000,"
+  expect reasons_once_joined(rules, twice, hired) == [paid_twice, "saving is 300.00, not 600.00"]
+  expect reasons_once_joined(rules, twice, "Ann,2026-01-01,salary,240000,") == [
+    paid_twice,
+    "salary is 240000, not 36000",
+    "saving is 1000.00, not 600.00 (its cap of 1000.00 per year cuts it from 2000.00)",
+  ]
+}
+
+test "two names aren't given as a reason if joining them changes nothing" {
+  with_bonus = "periods monthly from 2026-01-01 fact salary event bonus contribution saving = prorate(salary) + bonus"
+  (other, paid) = each(("Ann Lee,2026-01-09,bonus,5,", 5), ("Ann Lee,2026-02-01,salary,7,", 0))
+  rows = "{hired}\n{other}"
+  expect reasons_once_joined(with_bonus, rows, rows) == []
+  expect reasons_once_joined(with_bonus, rows, rows.replace("36000", "48000"))
+    == ["salary is 48000, not 36000", "saving is {48000 + paid}.00, not {36000 + paid}.00"]
+}
+
+test "old rows that make no sense as one employee's don't stop the run" {
+  by_parts = "periods monthly from 2026-01-01 event a contribution saving = 6 / a"
+  rows = "Ann,2026-01-01,a,2,\nAnn Lee,2026-01-02,a,-2,"
+  february = "Ann,2026-02-01,a,1,"
+  expect reasons_once_joined(by_parts, rows, "Ann,2026-01-01,a,2,\n{february}")
+    == [paid_twice, "saving is 3.00, not 0.00"]
+}
+
+test "a row that's taken out of names.csv makes two employees again, and says so" {
+  ben = "Ben,2026-01-02,salary,0,"
+  var closed: List<Run> = [next_run(rules, "{hired}\n{ben}", [])]
+  closed.push(renamed_run("Ben,Ann", "{hired}\n{ben}", closed))
+  closed.push(next_run(rules, "{hired}\n{ben}", closed))
+  expect ledger.paid_by(closed, Map()).filter((_, paid) => paid != 0)
+    == ledger.paid_by(closed_runs(3), Map())
+  expect closed[2].notes.any(note => note.lines[0].starts_with("names.csv no longer joins"))
+}
