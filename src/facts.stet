@@ -68,6 +68,8 @@ pub fn parse_roster(text: Str) -> Roster {
 }
 
 pub fn parse(text: Str, plan: Plan, roster: Roster? = none, names: Names = Map()) -> Facts {
+  claim if succeeds { result.names == names }
+
   // Nobody who isn't listed becomes an employee.
   claim if succeeds and roster is some(listed) {
     every _, employee in result.employees { listed.has(employee.name) }

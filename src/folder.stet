@@ -7,6 +7,7 @@ import time { Date }
 import ./facts { Roster }
 import ./inputs { Inputs }
 import ./ledger { Run }
+import ./names { Names }
 import ./plan
 import ./problem { Problem }
 
@@ -20,11 +21,17 @@ pub fn read_inputs(folder: Path) -> Inputs {
       })
   }
 
+  // The facts go by the names that were read.
+  claim if succeeds {
+    last read_names(folder) returned it and it == result.facts.names
+  }
+
   plan_text = io.read_text("{folder}/plan.txt")
   rules = plan.parse(plan_text) catch e { fail e.at("plan.txt") }
   facts_text = io.read_text("{folder}/facts.csv")
   roster = read_roster(folder)
-  known = facts.parse(facts_text, rules, roster) catch e { fail e.at("facts.csv") }
+  renamed = read_names(folder)
+  known = facts.parse(facts_text, rules, roster, renamed) catch e { fail e.at("facts.csv") }
   if roster is some(listed) {
     known.check_has_everyone(listed) catch e { fail e.at("employees.txt") }
   }
@@ -41,6 +48,19 @@ fn read_roster(folder: Path) -> Roster? {
   if not io.exists(roster_file(folder)) { return none }
   text = io.read_text(roster_file(folder))
   facts.parse_roster(text) catch e { fail e.at("employees.txt") }
+}
+
+fn names_file(folder: Path) -> Path { "{folder}/names.csv" }
+
+fn read_names(folder: Path) -> Names {
+  // Names that can't be read aren't taken for none.
+  claim if succeeds {
+    names.parse(_) returned result or io.exists(names_file(folder)) returned false
+  }
+
+  if not io.exists(names_file(folder)) { return Map() }
+  text = io.read_text(names_file(folder))
+  names.parse(text) catch e { fail e.at("names.csv") }
 }
 
 // Returns the closed runs, oldest first.
