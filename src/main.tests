@@ -1036,3 +1036,77 @@ test "names that can't be read aren't taken for none" with scenarios {
     expect run_command("close acme 2026-02-28") is CommandResult { exit_code: 2, stdout: "", .. }
   })
 }
+
+test "a history takes either name, and has every period under the new one" with scenarios {
+  name = each("Ann", "Ann Lee")
+  with_late_raise(() => {
+    remove_file("acme/names.csv")
+    expect run_command("history acme '{name}'").stdout == """
+      Closed contributions for Ann Lee
+
+      Period ending 2026-01-31                 saving
+        Original                               250.00
+        Adjusted in the run ending 2026-03-31  +24.19
+        Total                                  274.19
+
+      Period ending 2026-02-28                 saving
+        Original                               250.00
+        Adjusted in the run ending 2026-03-31  +50.00
+        Total                                  300.00
+
+      Period ending 2026-03-31                 saving
+        Original                               300.00
+
+      All periods                              saving
+        Total                                  874.19
+
+      """
+  })
+}
+
+test "a history only has the new name once a run has been closed with it" with scenarios {
+  with_marriage(() => {
+    expect run_command("history acme Ann").stdout.starts_with("Closed contributions for Ann\n")
+    expect run_command("history acme 'Ann Lee'")
+      == refusal("no closed run has a contribution for `Ann Lee`")
+  })
+}
+
+test "what's owed moves to the new name, in the export and the history" with scenarios {
+  with_debts(() => {
+    before = run_command("history acme Ben").stdout
+    write_file("acme/names.csv", "employee,formerly\nZed,Ben\n")
+    close_runs(["2026-04-30"])
+    expect run_command("export acme 2026-04-30").stdout
+      .ends_with("\n2026-04-30,Zed,saving,0.00,0.00,193.55,193.55,0.00\n")
+    expect before.contains("Still owed")
+    expect run_command("history acme Ben").stdout == before.replace("Ben", "Zed")
+  })
+}
+
+test "a history cancels a run that reversed the old name and paid the new" with scenarios {
+  with_marriage(() => {
+    remove_file("acme/names.csv")
+    close_runs(["2026-02-28"])
+    write_file("acme/names.csv", "employee,formerly\nAnn Lee,Ann\n")
+    close_runs(["2026-03-31"])
+    expect run_command("history acme Ann").stdout == """
+      Closed contributions for Ann Lee
+
+      Period ending 2026-01-31                 saving
+        Original                               250.00
+        Adjusted in the run ending 2026-02-28    0.00
+        Total                                  250.00
+
+      Period ending 2026-02-28                 saving
+        Original                               250.00
+
+      Period ending 2026-03-31                 saving
+        Original                               250.00
+
+      All periods                              saving
+        Total                                  750.00
+
+      """
+  })
+}

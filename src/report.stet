@@ -4,6 +4,7 @@ import time { Date }
 import unicode
 import ./ledger { Debtor, Figures, Note, Posting, Run, owed_by }
 import ./money { Money }
+import ./names { Names }
 import ./problem { Problem }
 
 pub type Status = preview | closed
@@ -85,8 +86,11 @@ fn csv_cell(name: Str) -> Text {
   if name.has(',') or name.has('"') { "\"{name.replace("\"", "\"\"")}\"" } else { name }
 }
 
-// Lists what the closed runs have paid for an employee, by the period that it was paid for.
-pub fn of_history(closed: [Run], employee: Str) -> Text {
+// Lists what the closed runs have paid for an employee, by the period that it was paid for. It
+// goes by the names that the last of them was closed with.
+pub fn of_history(closed: [Run], any_name: Str) -> Text {
+  names: Names = closed.last()?.inputs.names else Map()
+  employee = names.today(any_name)
   var page = Page { contributions: [] }
 
   // By the period that was paid for, and then by the run that paid.
@@ -94,7 +98,7 @@ pub fn of_history(closed: [Run], employee: Str) -> Text {
   for run in closed {
     for contribution in run.contributions { page.contributions.push_unique(contribution) }
     for posting in run.postings {
-      if posting.account.employee != employee { continue }
+      if names.today(posting.account.employee) != employee { continue }
       page.contributions.push_unique(posting.account.contribution)
       paid
         .get_or_insert(posting.account.period_end, Map())
@@ -104,7 +108,7 @@ pub fn of_history(closed: [Run], employee: Str) -> Text {
   }
 
   if paid.is_empty() {
-    fail Problem("no closed run has a contribution for `{employee}`")
+    fail Problem("no closed run has a contribution for `{any_name}`")
   }
 
   page.add_text("Closed contributions for {printf.replace_control_chars(employee)}")
