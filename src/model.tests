@@ -1,6 +1,6 @@
-// Plays a clerk who changes facts, rates and the plan's year at random between runs, and checks the
-// closed runs against a slow model of one set of formulas, on every kind of calendar. The model
-// goes day by day in whole numbers, and calls none of the program's code.
+// Plays a clerk who changes facts, rates, names and the plan's year at random between runs, and
+// checks the closed runs against a slow model of one set of formulas, on every kind of calendar.
+// The model goes day by day in whole numbers, and calls none of the program's code.
 import time { Date }
 import ./helpers { date, parse_inputs }
 import ./ledger { Run }
@@ -56,6 +56,17 @@ fn Schedule.day_of(self, slot: Slot) -> Int {
 }
 
 type Person = ann | ben
+
+// What goes before a person's first name, so that they can be sorted either way.
+table Title | prefix: Str {
+  plain     | ""
+  abbot     | "abbot "
+  doctor    | "doctor "
+}
+
+// The model knows people only by their first names.
+fn first_name(name: Str) -> Text { name.cut(' ').1 else name }
+
 type Kind = salary | share | bonus | hours
 type Level = Int where 0 <= it <= 9
 
@@ -66,6 +77,7 @@ type Step =
   | set_limit(Slot, Level)  // From slot 0 it's a correction, and from a later one a change.
   | set_year_start(Slot?)
   | set_instalments(Level)  // A saving is recovered at this fraction of it, or at once for 0.
+  | rename(Person, Title)
   | close
 
 // Both sides start again from the first period at each close, so a longer history is slow.
@@ -78,7 +90,16 @@ type World {
   match_percents: Map<Int, Int> = Map.of_pairs([(0, 50)]),
   limits: Map<Int, Int> = Map.of_pairs([(0, 300)]),
   instalments: Level = 7,
+  titles: List<(Person, Title)> = [],  // Each change of name, oldest first.
 }
+
+// Returns every name that someone has had, and ends with today's.
+fn World.names_of(self, person: Person) -> List<Text> {
+  titles = [Title.plain] + @titles.filter(it => it.0 == person).map(it => it.1)
+  titles.map(title => "{title.prefix}{person.name}")
+}
+
+fn World.name_of(self, person: Person) -> Text { @names_of(person).last() else panic("has a name") }
 
 fn World.take_step(edit self, step: Step) {
   match step {
@@ -99,6 +120,7 @@ fn World.take_step(edit self, step: Step) {
       if start is not some(Date { month: 2, day: 29, .. }) { @year_start = start }
     }
     :set_instalments(level) => @instalments = level
+    :rename(person, title) => @titles.push((person, title))
     :close => {}
   }
 }
@@ -142,10 +164,16 @@ fn World.next_run(self, closed: [Run]) -> Run {
       + at_start(sum_days(hours * share + (gross - previous(gross)) / 100))
     """
   rows = @rows.map(((person, kind, from), value) => {
-    "{person.name},{@schedule.date(from)},{kind.name},{value},"
+    names = @names_of(person)
+    "{names[(from + closed.size) % names.size]},{@schedule.date(from)},{kind.name},{value},"
   })
 
-  payrun.prepare(parse_inputs(rules, rows.join("\n")), closed)
+  name_rows = Person.all.flat_map(person => {
+    today = @name_of(person)
+    Set.of(@names_of(person)).keys().filter(it => it != today).map(former => "{today},{former}")
+  })
+
+  payrun.prepare(parse_inputs(rules, rows.join("\n"), name_rows.join("\n")), closed)
 }
 
 fn rounded(top: Int, bottom: Int) -> Int { top.sign() * ((2 * top.abs() + bottom) / (2 * bottom)) }
@@ -288,7 +316,7 @@ fn added_up(closed: [Run]) -> Cents {
   for run in closed {
     for it in run.postings {
       cents.get_or_insert(
-        (it.account.employee, it.account.period_end, it.account.contribution),
+        (first_name(it.account.employee), it.account.period_end, it.account.contribution),
         0,
       ) += it.amount.units
     }
@@ -308,7 +336,8 @@ fn expect_explained(run: Run, expected: Cents) {
     expect notes.size == 1
     expect not (unpaid_amounts + contributions).any(it => notes[0].lines[0].starts_with("{it} is"))
 
-    cents = expected.get((account.employee, account.period_end, account.contribution)) else 0
+    cents =
+      expected.get((first_name(account.employee), account.period_end, account.contribution)) else 0
     amounts =
       "{Dollars.units(cents)}, not {Dollars.units(cents) - Dollars.units(posting.amount.units)}"
     expect notes[0].lines.any(line => line.starts_with("{account.contribution} is {amounts}"))
@@ -347,7 +376,7 @@ fn World.expected_rows(self, period_count: Int, sent: Sent, was: Cents, now: Cen
   period = @schedule.periods(period_count)[period_count - 1]
   last_day = @schedule.date(period.last)
   var rows = List<Text>()
-  for person in Person.all {
+  for person in Person.all.sorted_by(it => @name_of(it)) {
     for name in contributions {
       amount = now.get((Text(person.name), last_day, name)) else 0
       earned = total_of(now, person.name, name) - amount
@@ -364,7 +393,7 @@ fn World.expected_rows(self, period_count: Int, sent: Sent, was: Cents, now: Cen
       ]
       if figures.all(it => it == 0) { continue }
       rows.push(
-        "{last_day},{person.name},{name},{figures.map(it => "{Dollars.units(it)}").join(",")}"
+        "{last_day},{@name_of(person)},{name},{figures.map(it => "{Dollars.units(it)}").join(",")}"
       )
     }
   }
@@ -376,13 +405,22 @@ fn send(edit sent: Sent, rows: [Text]) {
   for row in rows {
     cells = row.split(',').list()
     due = Dollars.read(cells[7]) else panic("that's an amount")
-    sent.get_or_insert((Text(cells[1]), Text(cells[2])), 0) += due.units
+    sent.get_or_insert((first_name(cells[1]), Text(cells[2])), 0) += due.units
   }
+}
+
+// A run's notes, without anyone's title.
+fn reasons(run: Run) -> Set<Text> {
+  Set.of(run.notes.map(note => {
+    lines = note.lines.join("; ").replace(note.employee, first_name(note.employee))
+    "{first_name(note.employee)}, {note.period_end}: {lines}"
+  }))
 }
 
 // Ann starts with a salary, and two runs are closed before the steps, and one after.
 fn play(schedule: Schedule, steps: [Step]) -> List<Run> {
   var world = World { schedule }, closed = List<Run>(), sent = Sent(), was = Cents()
+  var never_renamed = List<Run>()
   world.take_step(:set(:ann, :salary, 0, 5))
   for step in [Step.close, :close] + steps + [:close] {
     world.take_step(step)
@@ -392,6 +430,14 @@ fn play(schedule: Schedule, steps: [Step]) -> List<Run> {
     expected = world.expected(closed.size)
     expect added_up(closed) == expected
     expect_explained(closed[closed.size - 1], expected)
+
+    // A change of name makes no difference to the reasons that are given.
+    if world.titles.is_empty() {
+      never_renamed.push(closed[closed.size - 1])
+    } else {
+      never_renamed.push(World { ..world, titles: [] }.next_run(never_renamed))
+      expect reasons(closed[closed.size - 1]) == reasons(never_renamed[closed.size - 1])
+    }
 
     exported = report.as_csv(closed[closed.size - 1]).lines()[1..].map(row => Text(row))
     expect exported == world.expected_rows(closed.size, sent, was, expected)
@@ -456,7 +502,21 @@ test "a debt is carried through several runs, whatever happens meanwhile" {
     :set_instalments(0),
     :set_instalments(2),
     :forget(0),
+    :rename(:ann, :doctor),
   )
   closed = play(each(Schedule.all), [:set(:ann, :salary, 0, 2), :close, meanwhile, :close])
   expect not closed[2].owed_after.is_empty()
+}
+
+test "a name is changed twice, or changed back, while there's a debt and a late fact" {
+  _ = play(each(Schedule.all), [
+    :set(:ben, :salary, 3, 4),
+    :set(:ann, :salary, 0, 2),
+    :close,
+    :rename(:ann, :doctor),
+    :set(:ann, :bonus, 6, 4),
+    :close,
+    :rename(:ann, each(Title.all)),
+    :forget(each(0, 2)),
+  ])
 }

@@ -263,3 +263,60 @@ test "a row that's taken out of names.csv makes two employees again, and says so
     == ledger.paid_by(closed_runs(3), Map())
   expect closed[2].notes.any(note => note.lines[0].starts_with("names.csv no longer joins"))
 }
+
+type Who = ann | ben | cy
+
+// Anyone may have either of two rows, and be called by anyone else's name.
+type Month { salaries: Map<(Who, Bool), u8>, called: Map<Who, Who> }
+type Months = List<Month> where it.size <= 6
+
+fn Month.inputs(self) -> Inputs {
+  rows = @salaries.map(((who, is_late), salary) => {
+    "{who.name},2026-0{if is_late { 2 } else { 1 }}-0{Int(who) + 1},salary,{Int(salary) * 400},"
+  })
+
+  // A row that repeats a former name would be refused.
+  name_rows = @called.filter((_, today) => not @called.has(today))
+  parse_inputs(
+    "{rules} recover 40 per period",
+    rows.join("\n"),
+    name_rows.map((former, today) => "{today.name},{former.name}").join("\n"),
+  )
+}
+
+test "however names are joined and parted, what was due adds up, and adjustments say why" (
+  months: Months,
+) {
+  var closed = List<Run>()
+  for month in months {
+    now = month.inputs()
+    run = prepare(now, closed)
+    closed.push(run)
+
+    var sent = Map<Text, Int>(), earned = Map<Text, Int>()
+    for earlier in closed {
+      for debtor, figures in earlier.figures() {
+        sent.get_or_insert(now.facts.names.today(debtor.employee), 0) += figures.due().units
+      }
+    }
+
+    for debtor, owed in run.owed_after { sent.get_or_insert(debtor.employee, 0) -= owed.units }
+    for account, amount in from_the_start(now, now.plan.calendar.periods(closed.size)).due {
+      earned.get_or_insert(account.employee, 0) += amount.units
+    }
+
+    expect sent.filter((_, cents) => cents != 0) == earned
+    expect prepare(now, closed).adjustments() == []
+    for posting in run.adjustments() {
+      account = posting.account
+      note = run.notes.first_where(
+        it => it.employee == account.employee and it.period_end == account.period_end
+      ) else panic("there's no note")
+      total = ledger.paid_by(closed, now.facts.names)[account]
+      expect note.lines.size >= 2
+      expect note.lines[note.lines.size - 1].starts_with(
+        "saving is {total}, not {total - posting.amount}"
+      )
+    }
+  }
+}
