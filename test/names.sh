@@ -1,0 +1,61 @@
+#!/bin/sh
+# Changes 1,000 employees' names twice, while they're in debt and late facts arrive. From then on,
+# everything has to be printed as in a payroll that had their last names from the start.
+set -eu
+
+# Prints the facts, in which names begin with $1, and everyone's share is $2 points too high.
+facts() {
+  awk -v prefix="$1" -v excess="$2" 'BEGIN {
+    print "employee,date,fact,value"
+    for (n = 1; n <= 1000; n++) {
+      printf "%s%d,2026-01-01,salary,%d\n", prefix, n, 30000 + n * 237
+      printf "%s%d,2026-01-01,share,%d%%\n", prefix, n, n % 5 + excess
+    }
+  }'
+}
+
+# Prints rows for names.csv, from names that begin with $2 to those that begin with $1.
+renames() { seq 1000 | sed "s/.*/$1&,$2&/"; }
+
+close_both() {
+  for month_end in "$@"; do
+    for payroll in steady renamed; do
+      "$PROGRAM" close $payroll "2026-$month_end" > $payroll.txt
+      "$PROGRAM" export $payroll "2026-$month_end" >> $payroll.txt
+    done
+  done
+}
+
+for payroll in steady renamed; do
+  mkdir $payroll
+  sed 's/cap .* per year/& recover 75 per period/' "$(dirname "$0")/../example/plan.txt" \
+    > $payroll/plan.txt
+done
+
+facts Cole 3 > steady/facts.csv
+facts Ann 3 > renamed/facts.csv
+close_both 01-31 02-28 03-31
+
+facts Cole 1 > steady/facts.csv
+facts Ann 1 > renamed/facts.csv
+close_both 04-30
+
+{ echo employee,formerly; renames Lee Ann; } > renamed/names.csv
+close_both 05-31 06-30
+
+{ echo employee,formerly; renames Cole Ann; renames Cole Lee; } > renamed/names.csv
+facts Cole 0 > steady/facts.csv
+facts Lee 0 > renamed/facts.csv
+close_both 07-31
+cmp steady.txt renamed.txt
+[ "$(grep -c 'Adjustment for' renamed.txt)" -gt 5000 ]
+[ "$(grep -c 'Owed from earlier runs  *-' renamed.txt)" -gt 500 ]
+
+close_both 08-31
+cmp steady.txt renamed.txt
+
+"$PROGRAM" history steady Cole999 > steady.txt
+for name in Ann999 Lee999 Cole999; do
+  "$PROGRAM" history renamed $name > renamed.txt
+  cmp steady.txt renamed.txt
+done
