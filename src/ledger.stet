@@ -1,4 +1,6 @@
 // What the closed runs have paid, and what the next one has to post to make that right.
+part proofs/ledger
+
 import json { Json }
 import time { Date }
 import ./calendar { Period }
@@ -67,7 +69,11 @@ pub spec fn cents_owed(debts: Debts, debtor: Debtor) -> Int {
 
 // The same, under any of the employee's names.
 pub spec fn cents_owed_under(debts: Debts, names: Names, debtor: Debtor) -> Int {
-  debts.entry_list().sum(it => if it.key.under(names) == debtor { it.value.units } else { 0 })
+  cents_listed(debts.entry_list(), names, debtor)
+}
+
+pub spec fn cents_listed(debts: [MapEntry<Debtor, Money>], names: Names, debtor: Debtor) -> Int {
+  debts.sum(it => if it.key.under(names) == debtor { it.value.units } else { 0 })
 }
 
 // What these postings come to for a debtor, over all periods.

@@ -178,6 +178,11 @@ pub fn prepare(now: Inputs, closed: [Run]) -> Run {
     }
   }
 
+  // Nothing is posted or owed under a former name, and the names are saved with the run.
+  claim if succeeds {
+    has_no_former(result, now.facts.names) and identical(result.inputs.names, now.facts.names)
+  }
+
   // Each adjustment has a note for its employee and period.
   claim if succeeds {
     every posting in result.postings {
@@ -210,10 +215,10 @@ pub fn prepare(now: Inputs, closed: [Run]) -> Run {
   past = periods[..closed.size]
   records = closed.map(run => run.inputs)
   paid = ledger.paid_by(closed, now.facts.names)
-  was = match records.last() {
-    none => now
-    some(latest) if latest.names == now.facts.names => inputs_behind(paid, records, past)
-    some(latest) => inputs_behind(ledger.paid_by(closed, latest.names), records, past)
+  was = if closed.is_empty() {
+    now
+  } else {
+    inputs_behind(closed, records, past, now.facts.names, paid)
   }
 
   owed_before = recovery.carried(closed, now.facts.names)
@@ -225,6 +230,19 @@ pub fn prepare(now: Inputs, closed: [Run]) -> Run {
   adjustments = postings.filter(posting => posting.account.period_end != period.last)
   prove every debtor: Debtor {
     cents_for(adjustments, debtor) == cents_adjusted(postings, period.last, debtor)
+  }
+
+  prove every posting in postings { not now.facts.names.has(posting.account.employee) } by {
+    if now.facts.names.has(posting.account.employee) {
+      ledger.former_name_is_paid_nothing(closed, now.facts.names, posting.account)
+      prove cents_earned(now, periods, posting.account) == 0
+    }
+  }
+
+  prove every debtor: Debtor {
+    if now.facts.names.has(debtor.employee) {
+      cents_owed(owed_before, debtor) == 0 and cents_for(adjustments, debtor) == 0
+    }
   }
 
   Run {
@@ -240,21 +258,44 @@ pub fn prepare(now: Inputs, closed: [Run]) -> Run {
 
 // Returns the last closed run's plan and facts, if they give just what was paid. Otherwise an edit
 // to a closed run's file would be "corrected" with real money, or would pass for a payment.
-fn inputs_behind(paid: Balances, records: [Record], periods: [Period]) -> Inputs {
+// `paid` is what those runs paid under today's `names`.
+fn inputs_behind(
+  closed: [Run],
+  records: [Record],
+  periods: [Period],
+  names: Names,
+  paid: Balances,
+) -> Inputs {
   proved require in_order(periods) and not records.is_empty()
+  proved require every account: Account {
+    cents_in(paid, account) == cents_paid(closed, names, account)
+  }
+
   claim if succeeds and last_inputs(records) returns saved {
     saved is some(was) and identical(was, result)
   }
 
   claim if succeeds {
     every account: Account {
-      cents_earned(result, periods, account) == cents_in(paid, account)
+      cents_earned(result, periods, account) == cents_paid(closed, result.facts.names, account)
     }
   }
 
   was = inputs.replay(records) catch e { fail e.at(damaged_inputs) }
   calculation = from_the_start(was, periods) catch e { fail e.at(damaged_inputs) }
-  if ledger.settle(paid, calculation.due).first() is some(difference) {
+  differences = if was.facts.names == names {
+    prove every account: Account {
+      cents_paid(closed, names, account) == cents_paid(closed, was.facts.names, account)
+    } by {
+      ledger.equal_names_pay_alike(closed, names, was.facts.names, account)
+    }
+
+    ledger.settle(paid, calculation.due)
+  } else {
+    ledger.settle(ledger.paid_by(closed, was.facts.names), calculation.due)
+  }
+
+  if differences.first() is some(difference) {
     fail altered(difference.account.employee, difference.account.period_end)
   }
 

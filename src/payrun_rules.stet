@@ -25,6 +25,14 @@ pub spec fn cents_earned(now: Inputs, periods: [Period], account: Account) -> In
   (try sheet.calculated(now.plan, employee, periods))[at].cents(account.contribution)
 }
 
+spec fn has_no_former(run: Run, names: Names) -> Bool {
+  (every posting in run.postings { not names.has(posting.account.employee) })
+    and every debtor: Debtor {
+      not names.has(debtor.employee)
+        or (cents_owed(run.owed_before, debtor) == 0 and cents_owed(run.owed_after, debtor) == 0)
+    }
+}
+
 spec fn has_note(notes: [Note], account: Account) -> Bool {
   any note in notes {
     note.employee == account.employee and note.period_end == account.period_end
@@ -50,6 +58,7 @@ pub proof fn no_news_no_adjustment(now: Inputs, closed: [Run]) {
     prove periods == more[..periods.size]
     prove every posting in next.postings { posting.account.period_end == next.period.last } by {
       account = posting.account
+      ledger.postings_need_no_renaming(latest.postings, now.facts.names, account)
       prove cents_posted(run.postings, account) == cents_posted(latest.postings, account)
       prove cents_paid(closed, now.facts.names, account)
         == cents_paid(before, now.facts.names, account) + cents_posted(latest.postings, account)
@@ -108,7 +117,14 @@ pub proof fn what_was_due_adds_up(now: Inputs, closed: [Run], debtor: Debtor) {
     all_postings_add_up(runs, now.facts.names, debtor)
     prove every account: Account {
       cents_earned(now, periods, account) == cents_posted(postings, account)
+    } by {
+      ledger.postings_need_no_renaming(run.postings, now.facts.names, account)
     }
+
+    ledger.debts_need_no_renaming(run.owed_before, now.facts.names, debtor)
+    ledger.debts_need_no_renaming(run.owed_after, now.facts.names, debtor)
+    prove recovery.cents_left(runs, now.facts.names, debtor) == cents_owed(run.owed_after, debtor)
+    due_adds_up(runs, now.facts.names, debtor)
 
     add_up_by_period(postings, periods, debtor)
   }

@@ -86,10 +86,21 @@ pub fn carried(closed: [Run], names: Names) -> Debts {
     }
   }
 
+  claim if succeeds {
+    every debtor: Debtor {
+      not names.has(debtor.employee) or cents_owed(result, debtor) == 0
+    }
+  }
+
   // What the runs have put off less what they've taken back, under the names that they had. The
   // last run's debts wouldn't do, since they can't be split if a row has left names.csv.
   var put_off = Debts()
-  for run in closed {
+  for done, run in closed {
+    invariant is_carried(closed[..done])
+    invariant every other: Names, debtor: Debtor {
+      cents_owed_under(put_off, other, debtor) == cents_left(closed[..done], other, debtor)
+    }
+
     if first_difference(run.owed_before, under(put_off, run.inputs.names)) is some(debtor) {
       fail altered(debtor, "before the run ending {run.period.last} isn't what earlier runs left")
     }
@@ -98,18 +109,38 @@ pub fn carried(closed: [Run], names: Names) -> Debts {
       if owed == 0 {
         fail altered(debtor, "after the run ending {run.period.last} is listed as 0")
       }
-
-      put_off[debtor] = money.add(owed_by(put_off, debtor), owed)
     }
 
-    for debtor, owed in run.owed_before {
-      put_off[debtor] = money.subtract(owed_by(put_off, debtor), owed)
-    }
-
+    add_all(edit put_off, run.owed_after, :plus)
+    add_all(edit put_off, run.owed_before, :minus)
     put_off.retain((_, owed) => owed != 0)
   }
 
   under(put_off, names)
+}
+
+type Sign = plus | minus
+
+fn add_all(edit sums: Debts, debts: Debts, sign: Sign) {
+  claim if succeeds {
+    every names: Names, debtor: Debtor {
+      added = cents_owed_under(debts, names, debtor)
+      cents_owed_under(sums, names, debtor)
+        == cents_owed_under(old sums, names, debtor) + if sign is :plus { added } else { -added }
+    }
+  }
+
+  for debtor, owed in debts {
+    invariant every names: Names, other: Debtor {
+      added = cents_owed_under(debts, names, other)
+        - ledger.cents_listed(_rest.entry_list(), names, other)
+      cents_owed_under(sums, names, other)
+        == cents_owed_under(old sums, names, other) + if sign is :plus { added } else { -added }
+    }
+
+    sum = owed_by(sums, debtor)
+    sums[debtor] = if sign is :plus { money.add(sum, owed) } else { money.subtract(sum, owed) }
+  }
 }
 
 fn under(debts: Debts, names: Names) -> Debts {
@@ -180,4 +211,29 @@ pub spec fn cents_left(runs: [Run], names: Names, debtor: Debtor) -> Int {
     cents_owed_under(run.owed_after, names, debtor)
       - cents_owed_under(run.owed_before, names, debtor)
   })
+}
+
+// Where no name has been changed, each run begins with just what the one before it left.
+pub proof fn last_run_leaves_all(runs: [Run], names: Names, debtor: Debtor) {
+  require is_carried(runs), names.is_empty(), every run in runs { run.inputs.names.is_empty() }
+  claim cents_left(runs, names, debtor) == cents_owed(ledger.still_owed(runs), debtor)
+
+  if runs.last() is some(latest) {
+    earlier = runs[..runs.size - 1]
+    ledger.debts_need_no_renaming(latest.owed_before, names, debtor)
+    ledger.debts_need_no_renaming(latest.owed_after, names, debtor)
+    prove every run in earlier {
+      cents_owed_under(run.owed_after, names, debtor)
+          - cents_owed_under(run.owed_before, names, debtor)
+        == cents_owed_under(run.owed_after, latest.inputs.names, debtor)
+          - cents_owed_under(run.owed_before, latest.inputs.names, debtor)
+    } by {
+      ledger.debts_need_no_renaming(run.owed_before, names, debtor)
+      ledger.debts_need_no_renaming(run.owed_after, names, debtor)
+      ledger.debts_need_no_renaming(run.owed_before, latest.inputs.names, debtor)
+      ledger.debts_need_no_renaming(run.owed_after, latest.inputs.names, debtor)
+    }
+
+    prove cents_left(earlier, names, debtor) == cents_left(earlier, latest.inputs.names, debtor)
+  }
 }

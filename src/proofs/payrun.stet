@@ -61,6 +61,15 @@ proof fn all_postings_add_up(runs: [Run], names: Names, debtor: Debtor) {
   if not runs.is_empty() { all_postings_add_up(runs[..runs.size - 1], names, debtor) }
 }
 
+proof fn due_adds_up(runs: [Run], names: Names, debtor: Debtor) {
+  claim runs.sum(run => cents_due_under(run, names, debtor))
+      - recovery.cents_left(runs, names, debtor)
+    == runs.sum(run => cents_for(renamed(run.postings, names), debtor))
+  decreases runs.size
+
+  if not runs.is_empty() { due_adds_up(runs[..runs.size - 1], names, debtor) }
+}
+
 spec fn without(postings: [Posting], left_out: Account) -> [Posting] {
   claim result.size <= postings.size
   claim if postings.last() is some(latest) and latest.account == left_out {
