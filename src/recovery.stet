@@ -221,18 +221,6 @@ pub proof fn last_run_leaves_all(runs: [Run], names: Names, debtor: Debtor) {
   if runs.last() is some(latest) {
     earlier = runs[..runs.size - 1]
     ledger.debts_need_no_renaming(latest.owed_before, names, debtor)
-    ledger.debts_need_no_renaming(latest.owed_after, names, debtor)
-    prove every run in earlier {
-      cents_owed_under(run.owed_after, names, debtor)
-          - cents_owed_under(run.owed_before, names, debtor)
-        == cents_owed_under(run.owed_after, latest.inputs.names, debtor)
-          - cents_owed_under(run.owed_before, latest.inputs.names, debtor)
-    } by {
-      ledger.debts_need_no_renaming(run.owed_before, names, debtor)
-      ledger.debts_need_no_renaming(run.owed_after, names, debtor)
-      ledger.debts_need_no_renaming(run.owed_before, latest.inputs.names, debtor)
-      ledger.debts_need_no_renaming(run.owed_after, latest.inputs.names, debtor)
-    }
 
     prove cents_left(earlier, names, debtor) == cents_left(earlier, latest.inputs.names, debtor)
   }

@@ -6,16 +6,11 @@ pub proof fn equal_names_pay_alike(runs: [Run], a: Names, b: Names, account: Acc
   claim cents_paid(runs, a, account) == cents_paid(runs, b, account)
 
   prove every other: Account { other.under(a) == other.under(b) }
-  prove every run in runs {
-    cents_credited(run.postings, a, account) == cents_credited(run.postings, b, account)
-  }
 }
 
 pub proof fn former_name_is_paid_nothing(runs: [Run], names: Names, account: Account) {
   require names.has(account.employee)
   claim cents_paid(runs, names, account) == 0
-
-  prove every run in runs { cents_credited(run.postings, names, account) == 0 }
 }
 
 pub proof fn postings_need_no_renaming(postings: [Posting], names: Names, account: Account) {
@@ -31,7 +26,6 @@ pub proof fn debts_need_no_renaming(debts: Debts, names: Names, debtor: Debtor) 
   claim cents_owed_under(debts, names, debtor) == cents_owed(debts, debtor)
 
   entries = debts.entry_list()
-  prove every it in entries { it.value.units == cents_owed(debts, it.key) }
   prove every it in entries {
     it.key == debtor or it.key.under(names) != debtor or it.value.units == 0
   }
