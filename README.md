@@ -60,7 +60,7 @@ Each closed run is a file such as closed/2026-05-31.json, and its receipt is rec
 
 To recover, put that file back from a backup. Don't delete the receipt, since that lets the run be paid twice. If there's no backup of the file, make it again:
 1. Copy the payroll's folder. In the copy, delete that run's receipt, and any later runs and receipts.
-2. Put the copy's plan.txt, facts.csv and any employees.txt back as they were when the run was closed.
+2. Put the copy's plan.txt, facts.csv, and any employees.txt and names.csv back as they were when the run was closed.
 3. Close the run in the copy, and check that it prints just what the real receipt says. **Don't pay it again.**
 4. Move the new file from the copy's closed/ to the real one, and delete the copy.
 
@@ -72,6 +72,25 @@ facts.csv has the columns `employee`, `date`, `fact` and `value`, and may have `
 Write a value with no commas, as in `1234.50`. Most values with a comma are refused, but **`1234,50` can't be told from two cells.** If that leaves the row with a cell for each column, it's read as 1234, and the 50 goes to the next column.
 
 To catch a misspelled name, which would be paid as a new employee, add employees.txt with a name on each line. `preview` and `close` then refuse the first row whose name isn't spelled exactly as on the list, or else the first listed name that has no rows. Blank lines and extra spaces are ignored. Keep someone who leaves on the list, as you keep their rows.
+
+## Changing a name
+If Ann becomes Ann Lee, say so in names.csv, beside facts.csv. Its quoting, spacing and extra columns are treated in the same way.
+
+```text
+employee,formerly
+Ann Lee,Ann
+```
+
+- The next run calls her Ann Lee, sorts her by that name, and is exported that way. The change causes no adjustment, and her caps, running totals and anything that she owes carry on. `show` and `export` still give an earlier run as it was.
+- Her rows in facts.csv may have either name, so change them all, or just use the new name from here on. A late fact is adjusted under the new name, even for a period in which she was Ann.
+- If there's an employees.txt, list her by the new name alone.
+- Once a run has been closed with the row there, `history` takes either name, and prints all her periods under the new one.
+
+Someone with several former names has a row for each, all giving today's name. If she becomes Ann Cole, the rows are `Ann Cole,Ann` and `Ann Cole,Ann Lee`. If she goes back to Ann instead, change the row to `Ann,Ann Lee`. A name that's given as former can appear nowhere else in the file, so `preview` and `close` refuse a row that repeats one, or that lacks a name.
+
+**Keep the rows for good,** and preview the run before you close it. A former name that's missing or misspelled is another employee, so what it was paid can be reversed and paid again. If that has already happened in a closed run, adding the row causes no further adjustment. If she was paid under both names at once, adding it corrects those periods to what one employee should have had.
+
+A former name stays hers, so a new employee who's also called Ann needs another, such as `Ann Roy`.
 
 ## The plan
 ```text
@@ -156,7 +175,7 @@ The limit is a formula like a cap's, and may also read this contribution, after 
 - The debt is what's owed from earlier runs, less the sum of this run's adjustments. So back pay first pays off a debt.
 - If the debt is above 0, the run takes back as much as the limit allows, and the rest is owed. This period's own amount is never put off, even if it's negative.
 - The limit is only worked out when there's a debt, and for the run's own period. Neither a late fact nor an edit changes what an earlier run took back.
-- **There's no limit, so all that's owed is taken back at once,** if the contribution has no `recover` or has left the plan, or if the employee has no row dated in or before the period. That includes renaming either of them.
+- **There's no limit, so all that's owed is taken back at once,** if the contribution has no `recover` or has left the plan, or if the employee has no row dated in or before the period. That includes renaming the contribution, or renaming the employee without [names.csv](#changing-a-name).
 
 Say you close four months of the example, and then find that Ann's share should have been 3%. With that limit, May's run has these rows, and the reasons for each adjustment:
 
@@ -200,7 +219,7 @@ period_end,employee,contribution,this_period,adjustments,owed_before,owed_after,
 There's a row for each employee and contribution with a figure that isn't 0, in the report's order. What's owed is positive, so `due` is `this_period + adjustments - owed_before + owed_after`. A name is quoted only if it has a comma or a quote, and lines end with LF. Like `show`, it reads just that run's file, and doesn't check it against the others.
 
 ## What's proved, and what's tested
-The proofs begin with a plan and facts that have been read, and cover every run that isn't refused. That a good run isn't refused is only tested.
+The proofs begin with a plan and facts that have been read, and cover every run that isn't refused. That a good run isn't refused is only tested. An employee's amounts are those under all the names that today's names.csv gives them.
 
 | Rule | Proved | Where the proof stops |
 |-|-|-|
@@ -209,20 +228,21 @@ The proofs begin with a plan and facts that have been read, and cover every run 
 | Originals plus adjustments are right | With each new run they equal, to the cent, the amount worked out from the start with today's plan and facts. That holds for every employee who has a row, every period so far and every contribution in the plan, and anything else that was paid is reversed. No closed run that's listed in the folder is passed over. | That a formula's value is what the formula means is only tested. |
 | No news, no adjustment | Adding a period leaves the earlier periods' amounts as they were. So after a close, the same plan and facts give a run that pays only its own period. | That sorting or rewording the files changes nothing is only tested. |
 | Only listed names are employees | If employees.txt is there, the employees in a run's facts are just the names that were read from it. A list that can't be read isn't taken for none. | Reading the names from its lines, and which mistake is reported first, are only tested. Someone who's no longer listed can still be in a run, to be reversed. |
+| A change of name | What was paid or left owing under a former name counts as today's name's, so an amount that was right gets no adjustment. Nothing in a new run is posted or owed under a former name. A row of facts is kept under today's name, and a names.csv that can't be read isn't taken for none. | That the formulas give the same amounts whatever someone is called is only tested, and so, in the end, is that a change of name alone causes no adjustment. So are reading names.csv, that a change of name is never given as a reason, and `history`. |
 | Adjustments are explained | An amount that's wrong gets one adjustment, with a note for its employee and period. An amount that's right gets none. | What the note says is only tested. |
 | Caps | Each running total is the sum of the employee's earlier amounts, in the plan's year or ever. Nothing is added that takes a total over that period's limit, a cap never makes an amount negative, and an amount is cut only if a cap has no room for another cent. A total is never over a cap that's a plain number. | A limit is proved to be the one that you wrote if it's a number, or a rate in `at_start` or `at_end`. The value of any other limit is only tested. These are the corrected amounts, so a correction can still lower one by an adjustment, and what's been paid can be over a cap by what's owed. |
-| What's due adds up | For each employee and contribution, all that the runs gave as due, less what's still owed, is the corrected total, to the cent. Each run begins with what the one before it left. | This is about each employee's figures. Putting them in the report and the export is only tested, as are `All employees`, `Still owed` and `Paid so far`. |
+| What's due adds up | For each employee and contribution, all that the runs gave as due, less what's still owed, is the corrected total, to the cent. Each run begins with all that the runs before it put off and didn't take back. Where no name has been changed, that's just what the last one left. | This is about each employee's figures. Putting them in the report and the export is only tested, as are `All employees`, `Still owed` and `Paid so far`. |
 | Recovery | A new run takes back as much of a debt as its limit allows, and never more than the limit or the debt. With no debt, nothing is owed. A limit is never negative, and there's none just if there's no `recover` or no row so far. | A limit is proved to be the one that you wrote, rounded down, if it's a number, or a rate in `at_start` or `at_end`. The value of any other limit is only tested, as are looking it up for the right employee, and working it out only when there's a debt. |
 | Exact arithmetic | `+ - * /`, `min`, `max` and the comparisons are exact. Rounding gives the nearest cent, with half a cent going away from zero, and a limit is rounded down. | That an amount is rounded this way is proved if its formula is a number, or a rate in `at_start` or `at_end`. For other formulas that's only tested, as are reading a number from its digits, and that a formula rounds nothing along the way. |
 | Periods | They begin on the plan's first day and follow one another with no gap or overlap. Each belongs to the plan year of its last day. | How long each frequency's periods are is only tested. |
 
 Also only tested:
-- Reading plan.txt and facts.csv, proration, that `sum_days` pays each hour at its own day's wage, and which facts a formula sees. Random histories of corrections are compared with a separate day-by-day model. It has one set of formulas, which uses every function and every kind of cap and has three limits on recovery, and it varies the facts, the rates, the limits, the pay frequency and the start of the year.
+- Reading plan.txt and facts.csv, proration, that `sum_days` pays each hour at its own day's wage, and which facts a formula sees. Random histories of corrections are compared with a separate day-by-day model. It has one set of formulas, which uses every function and every kind of cap and has three limits on recovery, and it varies the facts, the rates, the limits, the names, the pay frequency and the start of the year.
 - That a mistake in a file is refused, with a message that says where it is, and that `history` is refused if an earlier run is missing.
-- That `recover` is never given as a reason, and that a payroll without it prints what it did before.
+- That `recover` is never given as a reason, and that a payroll without it, or without names.csv, prints what it did before.
 - That the printed figures are the saved ones, and that a closed run records the plan and the facts that it came from.
 - That a close happens whole or not at all through a kill, a power loss or a failing disk, and only once if two people try together. Its receipt is then whole or absent.
 
-Checked on every `preview` and `close`: that the closed runs are the plan's periods with no gaps, that each began owing what the one before it left, and that each original plus its adjustments, and what's still owed, follow from the plan and the facts that were saved with the last run. It's proved that no run is prepared unless all of those hold. So an edit to what's owed in one closed run's file is refused, though matching edits to several may not be.
+Checked on every `preview` and `close`: that the closed runs are the plan's periods with no gaps, that each began owing what the ones before it left, and that each original plus its adjustments, and what's still owed, follow from the plan and the facts that were saved with the last run. It's proved that no run is prepared unless all of those hold. So an edit to what's owed in one closed run's file is refused, though matching edits to several may not be.
 
 Every run starts again from the first period. For 1,000 employees with five years of biweekly runs, that takes under a second and 200 MB, or 1.5 s and 280 MB if every period is adjusted. If they all have debts in two contributions, it takes about 2.5 s. A year of daily hours for 1,000 employees takes about a second and 350 MB.
