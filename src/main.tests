@@ -1110,3 +1110,14 @@ test "a history cancels a run that reversed the old name and paid the new" with 
       """
   })
 }
+
+test "a closed run whose names make no sense is damaged" with scenarios {
+  with_late_raise(() => {
+    file = "acme/closed/2026-03-31.json"
+    saved = read_file(file) else panic("it was closed")
+    expect saved.contains(`"names":{"Ann":"Ann Lee"}`)
+    write_file(file, saved.replace(`"Ann":"Ann Lee"`, `"Ann":"Ann Lee","Ann Lee":"Ann"`))
+    expect run_command(each("preview acme", "history acme Ann")).stderr
+      .contains("03-31.json is damaged")
+  })
+}

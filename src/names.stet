@@ -8,6 +8,7 @@ pub type Names = Map<Text, Text> where it.all((_, name) => not it.has(name))
 
 // Returns what someone is called today, given any name of theirs.
 pub fn Names.today(self, name: Str) -> Str {
+  claim if @has(name) { result == self[name] } else { result == name }
   claim not @has(result)
 
   @get(name) else name
