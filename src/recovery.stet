@@ -152,6 +152,12 @@ fn under(debts: Debts, names: Names) -> Debts {
 
   var sums = Debts()
   for debtor, owed in debts {
+    // The proof is slow to find this by itself.
+    invariant every other: Debtor {
+      cents_owed(sums, other) + ledger.cents_listed(_rest.entry_list(), names, other)
+        == cents_owed_under(debts, names, other)
+    }
+
     edit sum = sums.get_or_insert(debtor.under(names), 0)
     sum = money.add(sum, owed)
   }
