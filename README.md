@@ -219,30 +219,42 @@ period_end,employee,contribution,this_period,adjustments,owed_before,owed_after,
 There's a row for each employee and contribution with a figure that isn't 0, in the report's order. What's owed is positive, so `due` is `this_period + adjustments - owed_before + owed_after`. A name is quoted only if it has a comma or a quote, and lines end with LF. Like `show`, it reads just that run's file, and doesn't check it against the others.
 
 ## What's proved, and what's tested
-The proofs begin with a plan and facts that have been read, and cover every run that isn't refused. That a good run isn't refused is only tested. An employee's amounts are those under all the names that today's names.csv gives them.
+The rules below are proved for every run that `close` saves. In all of them, the names that today's names.csv joins are one employee.
+
+They share these gaps, which are only tested:
+- **Reading your files.** The proofs begin once the plan, the facts, the names and the list of employees have been read.
+- **What a formula comes to.** That includes proration, which facts it sees, and that `sum_days` pays each hour at its own day's wage. An amount, a cap or a limit on recovery is proved to be what you wrote, correctly rounded, only if it's a number, or a rate in `at_start` or `at_end`.
+- **What's printed.** That covers the figures in a report, an export or a history, and that `preview` shows the run that `close` would save.
+- **Which runs are refused.** That a good run goes through is only tested, as are the messages and the exit codes.
 
 | Rule | Proved | Where the proof stops |
 |-|-|-|
-| Closed runs are never rewritten | No file is ever replaced, changed or removed, and only `close` saves one. Apart from the receipt, it saves a single file, for the day that you named, which reads back as the run prepared from that folder's plan, facts and closed runs. | It relies on the standard library to write a file only if its name is free. Spelling and recognizing the name closed/DATE.json are only tested. |
-| A run isn't paid twice | No run is closed if its receipt was there when `close` looked. `preview`, `close` and `history` only go on if every receipt's run is in closed/, and receipts that can't be listed aren't taken for none. A receipt is only saved after its run, and holds that run's report. | Spelling and recognizing the name receipts/DATE.txt, which missing file is named, and the exit codes are only tested. |
-| Originals plus adjustments are right | With each new run they equal, to the cent, the amount worked out from the start with today's plan and facts. That holds for every employee who has a row, every period so far and every contribution in the plan, and anything else that was paid is reversed. No closed run that's listed in the folder is passed over. | That a formula's value is what the formula means is only tested. |
-| No news, no adjustment | Adding a period leaves the earlier periods' amounts as they were. So after a close, the same plan and facts give a run that pays only its own period. | That sorting or rewording the files changes nothing is only tested. |
-| Only listed names are employees | If employees.txt is there, the employees in a run's facts are just the names that were read from it. A list that can't be read isn't taken for none. | Reading the names from its lines, and which mistake is reported first, are only tested. Someone who's no longer listed can still be in a run, to be reversed. |
-| A change of name | What was paid or left owing under a former name counts as today's name's, so an amount that was right gets no adjustment. Nothing in a new run is posted or owed under a former name. A row of facts is kept under today's name, and a names.csv that can't be read isn't taken for none. | That the formulas give the same amounts whatever someone is called is only tested, and so, in the end, is that a change of name alone causes no adjustment. So are reading names.csv, that a change of name is never given as a reason, and `history`. |
-| Adjustments are explained | An amount that's wrong gets one adjustment, with a note for its employee and period. An amount that's right gets none. | What the note says is only tested. |
-| Caps | Each running total is the sum of the employee's earlier amounts, in the plan's year or ever. Nothing is added that takes a total over that period's limit, a cap never makes an amount negative, and an amount is cut only if a cap has no room for another cent. A total is never over a cap that's a plain number. | A limit is proved to be the one that you wrote if it's a number, or a rate in `at_start` or `at_end`. The value of any other limit is only tested. These are the corrected amounts, so a correction can still lower one by an adjustment, and what's been paid can be over a cap by what's owed. |
-| What's due adds up | For each employee and contribution, all that the runs gave as due, less what's still owed, is the corrected total, to the cent. Each run begins with all that the runs before it put off and didn't take back. Where no name has been changed, that's just what the last one left. | This is about each employee's figures. Putting them in the report and the export is only tested, as are `All employees`, `Still owed` and `Paid so far`. |
-| Recovery | A new run takes back as much of a debt as its limit allows, and never more than the limit or the debt. With no debt, nothing is owed. A limit is never negative, and there's none just if there's no `recover` or no row so far. | A limit is proved to be the one that you wrote, rounded down, if it's a number, or a rate in `at_start` or `at_end`. The value of any other limit is only tested, as are looking it up for the right employee, and working it out only when there's a debt. |
-| Exact arithmetic | `+ - * /`, `min`, `max` and the comparisons are exact. Rounding gives the nearest cent, with half a cent going away from zero, and a limit is rounded down. | That an amount is rounded this way is proved if its formula is a number, or a rate in `at_start` or `at_end`. For other formulas that's only tested, as are reading a number from its digits, and that a formula rounds nothing along the way. |
+| Closed runs are never rewritten | No file is ever replaced, changed or removed. Only `close` saves any: one for the run that you named, which reads back just as it was worked out, and its receipt. | It relies on the disk to refuse a file name that's taken. Some shared folders can't, so two people shouldn't close at once there. That the files get the names closed/DATE.json and receipts/DATE.txt, and are found by them, is only tested. |
+| A run isn't paid twice | `close` refuses a run if it finds a receipt for it. `preview`, `close` and `history` stop if a receipt's run is missing from closed/, or if receipts/ can't be read. A receipt is only saved after its run, and holds that run's report. | A run that's [lost along with its receipt](#if-a-closed-run-is-lost) can be closed again. If receipts/ is missing, a file or a broken link, that counts as no receipts. Only a receipt's name is checked, so it won't catch a different version of its run. |
+| Originals plus adjustments are right | After each run they equal, to the cent, what today's plan and facts give from the start, for every employee, period and contribution. Anything else that was paid is reversed. Every run in closed/ is counted. | |
+| No news, no adjustment | After a close, the same plan, facts and names give a run with no adjustments. It can still take back an instalment of what's owed. | That sorting or rewording the files changes nothing is only tested. |
+| Only listed names are employees | If employees.txt is there, the employees in the facts are exactly those on the list. If it can't be read, the run stops. | Someone who's no longer listed can still be in a run, to have their amounts reversed. |
+| A change of name | Whatever was paid or left owing under a former name counts under today's, and so do its rows of facts. A new run has no amount or debt under a former name. If names.csv can't be read, the run stops. | That a change of name alone causes no adjustment is only tested, because it isn't proved that the formulas give the same amounts under either name. That it's never given as a reason is only tested too. |
+| Adjustments are explained | An amount that's wrong gets one adjustment, with an explanation for that employee and period. An amount that's right gets none. | What the explanation says is only tested. |
+| Caps | A running total is the sum of the employee's earlier amounts, in the plan's year or ever. Nothing is added that takes a total over its cap as it stands in that period, and a total is never over a cap that's a plain number. A cap cuts only as much as it has to, and never makes an amount negative. | Caps go by the corrected amounts. So a correction can still lower an earlier amount, and what's been paid can be over a cap by what's owed. |
+| What's due adds up | For each employee and contribution, all that the runs gave as due, less what's still owed, is the corrected total, to the cent. Each run begins owing just what the earlier runs left. | The sums in `All employees`, `Still owed` and `Paid so far` are only tested. |
+| Recovery | A run takes back as much of a debt as its limit allows, and never more than the limit or the debt. With no debt, nothing is owed. A limit is never negative. It always applies if the contribution has `recover` and the employee has a row dated in or before the period. | That the limit is the right employee's, and is only worked out when there's a debt, is only tested. |
+| Exact arithmetic | `+ - * /`, `min`, `max` and the comparisons are exact. Rounding gives the nearest cent, with half a cent going away from zero, and a limit is rounded down. | That a formula rounds nothing along the way is only tested. |
 | Periods | They begin on the plan's first day and follow one another with no gap or overlap. Each belongs to the plan year of its last day. | How long each frequency's periods are is only tested. |
 
 Also only tested:
-- Reading plan.txt and facts.csv, proration, that `sum_days` pays each hour at its own day's wage, and which facts a formula sees. Random histories of corrections are compared with a separate day-by-day model. It has one set of formulas, which uses every function and every kind of cap and has three limits on recovery, and it varies the facts, the rates, the limits, the names, the pay frequency and the start of the year.
-- That a mistake in a file is refused, with a message that says where it is, and that `history` is refused if an earlier run is missing.
+- That `history` takes any of an employee's names, and is refused if an earlier run is missing.
 - That `recover` is never given as a reason, and that a payroll without it, or without names.csv, prints what it did before.
-- That the printed figures are the saved ones, and that a closed run records the plan and the facts that it came from.
+- That a closed run records the plan and the facts that it came from.
 - That a close happens whole or not at all through a kill, a power loss or a failing disk, and only once if two people try together. Its receipt is then whole or absent.
 
-Checked on every `preview` and `close`: that the closed runs are the plan's periods with no gaps, that each began owing what the ones before it left, and that each original plus its adjustments, and what's still owed, follow from the plan and the facts that were saved with the last run. It's proved that no run is prepared unless all of those hold. So an edit to what's owed in one closed run's file is refused, though matching edits to several may not be.
+To test the formulas, random histories of corrections are compared with a separate day-by-day model. It has one set of formulas, which uses every function, every kind of cap and three limits on recovery. It varies the facts, the rates, the limits, the names, the pay frequency and the start of the year.
+
+Every `preview` and `close` also checks the closed runs, and it's proved that no run is closed unless they pass:
+- They're the plan's periods, with no gaps.
+- Each began owing what the ones before it left.
+- Each original plus its adjustments, and what's still owed, follow from the plan and the facts that were saved with the last run.
+
+So an edit to what's owed in one closed run's file is refused, though matching edits to several may not be. **`show`, `export` and `history` don't check the figures,** and print an edited file as it is.
 
 Every run starts again from the first period. For 1,000 employees with five years of biweekly runs, that takes under a second and 200 MB, or 1.5 s and 280 MB if every period is adjusted. If they all have debts in two contributions, it takes about 2.5 s. A year of daily hours for 1,000 employees takes about a second and 350 MB.
