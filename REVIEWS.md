@@ -48,3 +48,54 @@ README.md or NOTES.md allows each of these, or names the gap. Each was tried, an
 - names.csv with a byte-order mark, CRLF, quotes, line breaks in a cell, extra or swapped columns, repeats, chains, look-alikes and control characters.
 - Six closes at once (30 times), `close` killed at 80 different moments, a full output, links, files cut short or doubled, and one payroll inside another.
 - Very long and deep formulas, and ten years of weekly runs. With 50,000 employees, renaming all of them and adjusting six months took 19 s and 700 MB.
+
+## 2027-01-09, a second look (945e953)
+There are three new bugs. One pays a person as two employees, and two are in the reasons for an adjustment. No lost data or panic was found. The code hasn't changed since the review above, so all that it lists still stands.
+
+Each case begins with a copy of example/ in which January to April 2026 have been closed, unless it says otherwise.
+
+### Bugs
+**1. Some names that differ only in case, or in a ligature or an apostrophe, are paid as two employees.**
+- Input: add these rows to facts.csv, and preview.
+
+  ```text
+  Ayla Yılmaz,2026-05-01,salary,120000,
+  Ayla Yılmaz,2026-05-01,share,10%,
+  AYLA YILMAZ,2026-05-20,bonus,5000,
+  ```
+- Right answer: the third row is refused, as `ANN` would be. NOTES.md says that names which differ only in case, or in the kind of apostrophe, dash or ligature, are two spellings of one employee.
+- What it did: it exited with 0, and had two employees, each with their own caps. The bonus was saved at the default 3%, so she gets 1000.00 and 150.00, where one employee would get 1500.00.
+- These pairs got through too: `İpek Kaya` and `ipek kaya`, `Νίκος` and `ΝΙΚΟΣ`, `Lætitia` and `Laetitia`, `Lebœuf` and `Leboeuf`, `O'Neil` and `O′Neil` (U+2032), `Ka'eo` and `Kaʻeo` (U+02BB), and `Ann-Lee` and `Ann−Lee` (U+2212).
+
+**2. If a row has the new name before names.csv does, its adjustment gets a false reason.**
+- Input: add `Ann Lee,2026-05-01,share,8%,new election` to facts.csv, and close May. That run pays only Ann and Ben, and never mentions Ann Lee. Then write names.csv with the row `Ann Lee,Ann`, and close June.
+- Right answer: May's adjustment says "share is 8%, not 6% (new election)". NOTES.md's rule 4 has it say why, and its second question keeps the reason below for someone who "was paid under two names at once".
+- What it did: the amount is right, but the share is never mentioned, and the closed run says for good that she was paid as two people. Nothing had ever been paid to Ann Lee.
+
+  ```text
+    Adjustment for period ending 2026-05-31  +300.00   0.00
+      - Ann Lee was paid as more than one employee
+      - saving is 1200.00, not 900.00
+  ```
+
+**3. A late fact is left out of the reasons if the amount is capped both before and after (minor).**
+- Input: in a fresh copy of example/, replace both contributions with `contribution match = gross * 3% cap 2_000 per year`. Close January to April, change the date of Ann's bonus from 2026-03-20 to 2026-04-20, and preview.
+- Right answer: April's +300.00 names the bonus on 2026-04-20. It accounts for 200.00 of that, since April gets only +100.00 if the row is deleted instead.
+- What it did: the only cause given for April is "match earlier in the year is 1350.00, not 1650.00". The bonus in April, and April's new gross, are nowhere in the run. It does say that the cap cuts the match from 750.00, but not why that's no longer 450.00.
+
+### For the owner to decide
+Each was tried, and could hurt someone. All exit with 0 and no warning, unless it says otherwise.
+1. **Ditto marks in the notes swallow rows.** With `Ann,2026-05-05,bonus,500,"` and then `Ben,2026-05-05,bonus,5000,"`, Ben's row is part of Ann's note, as CSV has it. May closes with his saving at 120.00, not 270.00, even with employees.txt.
+2. **README.md's way to make a lost run again can pass its own check, and still leave the payroll refused.** Add `Ben,2026-07-01,salary,60000,`, close May to July, and lose May's file. Make it again from a facts.csv that lacks that row, which is easy to overlook as it had no effect in May. Step 3 prints just what the receipt says. `preview` then exits with 1, says that a file has been altered, and points to July, not May.
+3. **A `repaid` row can be ignored, in whole or in part.** In README.md's example of someone who has left, a check that's entered after June is closed leaves her owing all 1800.00. If it's entered in time, but a late bonus in that run cuts the debt to 1200.00, nothing shows that she paid 600.00 too much. If it bounces after June is closed, deleting the row doesn't bring the debt back.
+4. **Nothing bounds a value.** `Ben,2026-05-01,share,6,` with no `%` has him save 24000.00 of a gross of 4000.00. A salary of `190.000` is 190.
+5. **A decimal comma inside `min` or `max` makes two numbers.** `gross * min(4,5%, 6%)` is 5% of gross, and `gross * max(1,5%)` is all of it.
+6. **A late fact that only acts through a running total is never named.** With `previous(gross) * 5%`, a late bonus in February adjusts March, which says only that the earlier gross has changed.
+
+### What was tried
+- The words of the explanations, in 2,000 random payrolls of ten weekly runs, against a separate model. Their plans were rewritten between runs, with names changing their kind and the year moving. Every figure in about 79,000 lines was true, and each of about 26,000 adjustments had a cause.
+- Whether the causes that are given are enough to produce the adjustment. In about 1 in 100 they weren't, which led to bug 3. In 1,000 more payrolls with no caps, they always were. That check skipped any run in which a name changed its kind.
+- 400 payrolls that were begun by the first release (2e7e647), carried on by the build from before `recover` (d856c66), and finished by today's. Today's printed the same runs and histories.
+- About 55 odd formulas, including words that begin with a keyword, signs, commas and the 64-bit limits. A plan and a list with a byte-order mark and CRLF, and a facts.csv in Windows-1252.
+- Odd folder names and arguments, the program's own output as each of its CSV files or redirected into closed/ and receipts/, and 200 closes while facts.csv was being replaced.
+- 1,000 employees with 20 years of weekly runs, all adjusted (10 s and 1.7 GB), with five years of daily exchange rates (10 s), and with a year of daily hours in a spreadsheet's long decimals (5 s).
