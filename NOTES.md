@@ -1,8 +1,7 @@
 # Notes
 
 ## Open questions about the spec
-- Should a row that's taken out of names.csv be refused? You said that you'd keep it for good. For now its two names are two employees again, so that a wrong row can be undone, and the next run adjusts each of them.
-- If someone was paid under two names at once, as two employees, joining them can change their amounts. Rules 2 and 4 then call for an adjustment, whose reason is that they were paid as more than one employee. I took that to be more than a change of name alone (rule 15). Is it?
+None.
 
 ## Rules that must always hold
 1. A closed pay run is never rewritten.
@@ -35,7 +34,8 @@
 - What's owed, the caps and the running totals follow an employee to their new name. Two rows for one fact and date are refused, even if they have different names of theirs.
 - names.csv needs its first row, even if it has no others. Its names needn't be in facts.csv or in a closed run. A mistake in it is reported before one in the rows of facts.csv.
 - `history` goes by the names that the last run was closed with. If an earlier run reversed one name and paid the other, it shows that as an adjustment of 0.00. `show` and `export` keep the names that their own run had.
-- If a row is taken out of names.csv, each name is left with what the runs gave under it. So what's owed from earlier runs can be negative, for a name that paid off the other's debt.
+- Joining two names that were paid at once is more than a change of name (rule 15), and is adjusted.
+- Taking a row out of names.csv isn't refused, so that a wrong row can be undone. Each name is left with what the runs gave under it. So what's owed from earlier runs can be negative, for a name that paid off the other's debt.
 - employees.txt has no quoting or comments, and may have a name twice. If it's empty, every row is refused. A CR with no LF after it is refused, as in facts.csv. Another mistake in an earlier row is reported before a name that isn't listed.
 - Closed runs aren't checked against employees.txt, so taking a name out of both files reverses its amounts.
 - An event dated before the first period is refused. A fact may be dated earlier, and either may be dated in the future.
