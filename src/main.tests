@@ -1121,3 +1121,34 @@ test "a closed run whose names make no sense is damaged" with scenarios {
       .contains("03-31.json is damaged")
   })
 }
+
+// The example, with January to April closed.
+fn with_four_months(scene: fn()) {
+  with_example(() => {
+    close_runs(["2026-01-31", "2026-02-28", "2026-03-31", "2026-04-30"])
+    scene()
+  })
+}
+
+// Expects that May can be neither previewed nor closed, and that nothing is saved.
+fn expect_may_refused(message: Str) {
+  before = all_files()
+  expect run_command("preview acme") == refusal(message)
+  expect run_command("close acme 2026-05-31") == refusal(message)
+  expect all_files() == before
+}
+
+const ditto_complaint =
+  "a quote isn't closed on this line. If it's a ditto mark, write out what it stands for"
+
+test "ditto marks don't swallow a row" with scenarios {
+  (file, text, line) = each(
+    ("facts.csv", example_facts + "Ann,2026-05-05,bonus,500,\"\nBen,2026-05-05,bonus,5000,\"\n", 6),
+    ("facts.csv", example_facts + "\",2026-05-12,bonus,700,\n\",2026-05-19,bonus,900,\n", 6),
+    ("names.csv", "employee,formerly,note\nAnn Lee,Ann,\"\nBen Roy,Ben,\"\n", 2),
+  )
+  with_four_months(() => {
+    write_file("acme/{file}", text)
+    expect_may_refused("{file}: line {line}: {ditto_complaint}")
+  })
+}
