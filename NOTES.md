@@ -40,6 +40,7 @@ None.
 - Closed runs aren't checked against employees.txt, so taking a name out of both files reverses its amounts.
 - An event dated before the first period is refused. A fact may be dated earlier, and either may be dated in the future.
 - A value can't have a comma or a currency sign. A note that's just three digits is refused, since it's probably the end of a number such as 60,000. So is a whole value below 1000 if the next cell, in any column, is a number below 1000, as in `6,5%`. Writing the value as 6.0 says that they're two cells.
+- A quoted cell that runs over several lines can't begin with a comma or a line break, spaces aside, since that's how a ditto mark looks. A mistake in an earlier row is reported before a ditto mark.
 - Extra columns in facts.csv are ignored, and so are empty lines and rows of blank cells. Any line that isn't empty needs a cell for each column.
 - Only a line feed ends a comment. A plan is refused if a comment goes on past another kind of line break.
 - Reading a rate before its first date, or dividing by zero, stops the whole run. The side of an `if`, `and` or `or` that isn't needed isn't worked out.

@@ -71,6 +71,8 @@ facts.csv has the columns `employee`, `date`, `fact` and `value`, and may have `
 
 Write a value with no commas, as in `1234.50`. Most values with a comma are refused, but **`1234,50` can't be told from two cells.** If that leaves the row with a cell for each column, it's read as 1234, and the 50 goes to the next column.
 
+Don't use ditto marks. A `"` that's alone in its cell, spaces aside, is refused unless it's closed on that line. Any other quoted cell may run over several lines, so **a stray quote with text after it, as in `"same`, can still swallow the rows** up to the next quote. And a ditto mark that's curly, or that a spreadsheet has saved as `""""`, is read as a name or a note like any other.
+
 To catch a misspelled name, which would be paid as a new employee, add employees.txt with a name on each line. `preview` and `close` then refuse the first row whose name isn't spelled exactly as on the list, or else the first listed name that has no rows. Blank lines and extra spaces are ignored. Keep someone who leaves on the list, as you keep their rows.
 
 ## Changing a name

@@ -24,6 +24,12 @@ type Column = Int where 0 <= it < 3
 type Typed { cells: [Cell; 3], ditto: (Column, Ditto)? }
 type File = List<Typed> where it.size <= 5
 
+// The three quotes and the comma that begin a later cell close the mark on its own line, so it's
+// the rest of that cell that's refused.
+fn Typed.closes_its_ditto(self) -> Bool {
+  @ditto is some((at, _)) and @cells[at + 1..].has(:quote_first)
+}
+
 fn read_all(text: Str) -> List<List<Text>> {
   var rows = reader(text, ["a", "b"]), found = List<List<Text>>()
   while next_row(edit rows) {
@@ -53,7 +59,9 @@ test "every row is read as it was typed, or else the first ditto mark's line is 
 
   if has_last_break { text.add("\n") }
   if is_crlf { text = text.replace("\n", "\r\n") }
-  if ditto_lines.first() is some(line) {
+  if file.first_where(row => row.ditto is not none) is some(row) and row.closes_its_ditto() {
+    expect read_all(text) fails Problem { .. }
+  } else if ditto_lines.first() is some(line) {
     expect read_all(text) fails Problem { message } and message.starts_with("line {line}: ")
   } else {
     rows = file.map(row => row.cells.map(it => Text(it.meaning)))
