@@ -1152,3 +1152,42 @@ test "ditto marks don't swallow a row" with scenarios {
     expect_may_refused("{file}: line {line}: {ditto_complaint}")
   })
 }
+
+test "one person isn't paid as two for being spelled in two ways" with scenarios {
+  (first, second) = each(
+    ("Ayla Yılmaz", "AYLA YILMAZ"),
+    ("İpek Kaya", "ipek kaya"),
+    ("Νίκος", "ΝΙΚΟΣ"),
+    ("Lætitia", "Laetitia"),
+    ("Lebœuf", "Leboeuf"),
+    ("O'Neil", "O\u{2032}Neil"),
+    ("Ka'eo", "Ka\u{2bb}eo"),
+    ("Ann-Lee", "Ann\u{2212}Lee"),
+  )
+  with_four_months(() => {
+    write_file(
+      "acme/facts.csv",
+      example_facts + "{first},2026-05-01,salary,120000,\n{second},2026-05-20,bonus,5000,\n",
+    )
+    expect_may_refused(
+      "facts.csv: line 7: `{second}` looks like the name on line 6 but is typed differently, so copy it from there"
+    )
+  })
+}
+
+test "José and Jose are two employees, and a note can have two lines or a quote" with scenarios {
+  with_example(() => {
+    write_file(
+      "acme/facts.csv",
+      """
+        employee,date,fact,value,note
+        Jose,2026-01-01,salary,60000,"agreed in December,
+        see the letter"
+        José,2026-01-01,salary,48000,"\"\""
+        """,
+    )
+    close_runs(["2026-01-31"])
+    exported = run_command("export acme 2026-01-31").stdout
+    expect exported.contains(",Jose,saving,150.00,") and exported.contains(",José,saving,120.00,")
+  })
+}
