@@ -30,7 +30,7 @@ None.
 - A plan's author is trusted, so its work isn't limited. A `prorate` nested directly in 30 others, a `sum_days` nested in several, or a `let` that's squared over and over, runs until it's stopped or out of memory.
 - Nothing is due for an employee before the period that holds their earliest row. After that the formulas decide, so a flat contribution needs a condition such as `if at_end(salary) > 0` to stop when they leave.
 - An employee can have one row for a fact or an event on a date. A second is refused.
-- Names that differ only in case, in invisible characters, or in the kind of space, apostrophe, dash or ligature are refused as two spellings of one employee, in facts.csv and names.csv together, unless names.csv joins them. Renaming a contribution, or an employee with no row in names.csv, reverses the old name's amounts and pays them under the new one. What the old name owed is then taken back at once.
+- Two spellings of one name, as README.md lists them, are refused in facts.csv and names.csv together, unless names.csv joins them. Renaming a contribution, or an employee with no row in names.csv, reverses the old name's amounts and pays them under the new one. What the old name owed is then taken back at once.
 - What's owed, the caps and the running totals follow an employee to their new name. Two rows for one fact and date are refused, even if they have different names of theirs.
 - names.csv needs its first row, even if it has no others. Its names needn't be in facts.csv or in a closed run. A mistake in it is reported before one in the rows of facts.csv.
 - `history` goes by the names that the last run was closed with. If an earlier run reversed one name and paid the other, it shows that as an adjustment of 0.00. `show` and `export` keep the names that their own run had.

@@ -73,7 +73,15 @@ Write a value with no commas, as in `1234.50`. Most values with a comma are refu
 
 Don't use ditto marks. A `"` that's alone in its cell, spaces aside, is refused unless it's closed on that line. Any other quoted cell may run over several lines, so **a stray quote with text after it, as in `"same`, can still swallow the rows** up to the next quote. And a ditto mark that's curly, or that a spreadsheet has saved as `""""`, is read as a name or a note like any other.
 
-To catch a misspelled name, which would be paid as a new employee, add employees.txt with a name on each line. `preview` and `close` then refuse the first row whose name isn't spelled exactly as on the list, or else the first listed name that has no rows. Blank lines and extra spaces are ignored. Keep someone who leaves on the list, as you keep their rows.
+Two spellings of one name would be paid as two employees, so the second is refused if they differ only in:
+- Case, including the Turkish `İ` and `ı`, and the accents that Greek capitals drop. So `Yılmaz` and `Yilmaz` are one name, as are two that differ only in a Greek accent.
+- A ligature, such as `æ`, `œ` or `ﬁ`, or `ß` for `ss`.
+- The kind of apostrophe, dash or space, as in `O'Neil` and `O′Neil`.
+- Invisible characters, full-width letters, or whether an accent is typed as a character of its own.
+
+**Any other difference makes another employee.** That includes other accents, as in `José` and `Jose`, a missing apostrophe, dash or space, and a letter from another alphabet that looks the same.
+
+To catch any misspelled name, which would be paid as a new employee, add employees.txt with a name on each line. `preview` and `close` then refuse the first row whose name isn't spelled exactly as on the list, or else the first listed name that has no rows. Blank lines and extra spaces are ignored. Keep someone who leaves on the list, as you keep their rows.
 
 ## Changing a name
 If Ann becomes Ann Lee, say so in names.csv, beside facts.csv. Its quoting, spacing and extra columns are treated in the same way.

@@ -1191,3 +1191,35 @@ test "José and Jose are two employees, and a note can have two lines or a quote
     expect exported.contains(",Jose,saving,150.00,") and exported.contains(",José,saving,120.00,")
   })
 }
+
+// The last release closed this run, which paid one person as two.
+const two_spellings: Str = embed "golden/two-spellings.json"
+
+test "a payroll that paid two spellings is refused, and carries on once either file is corrected"
+    with scenarios {
+  rows = """
+    employee,date,fact,value,note
+    Ayla Yılmaz,2026-01-01,salary,120000,
+    Ayla Yılmaz,2026-01-01,share,10%,
+    AYLA YILMAZ,2026-01-20,bonus,5000,
+    """
+  (file, corrected, reason) = each(
+    ("facts.csv", rows.replace("AYLA YILMAZ", "Ayla Yılmaz"), "bonus on 2026-01-20 is 5000, not 0"),
+    (
+      "names.csv",
+      "employee,formerly\nAyla Yılmaz,AYLA YILMAZ",
+      "Ayla Yılmaz was paid as more than one employee",
+    ),
+  )
+  with_example(() => {
+    write_file("acme/facts.csv", rows)
+    write_file("acme/closed/2026-01-31.json", two_spellings)
+    expect run_command("preview acme").stderr.starts_with("payroll: facts.csv: line 4: ")
+
+    write_file("acme/{file}", corrected)
+    closed = run_command("close acme 2026-02-28").stdout
+    expect closed.contains("    - {reason}\n")
+    expect closed.lines().last() is some(due) and due.words().list()[4..] == ["1350.00", "375.00"]
+    expect run_command("export acme 2026-01-31").stdout.contains(",AYLA YILMAZ,saving,150.00,")
+  })
+}
