@@ -1223,3 +1223,17 @@ test "a payroll that paid two spellings is refused, and carries on once either f
     expect run_command("export acme 2026-01-31").stdout.contains(",AYLA YILMAZ,saving,150.00,")
   })
 }
+
+fn mistyped(line: Int, former: Str, paid: Str) -> Text {
+  "names.csv: line {line}: no closed run has `{former}`, but one paid `{paid}`, so copy it from there"
+}
+
+test "a mistyped former name doesn't reverse what was paid, whichever name the rows have"
+    with scenarios {
+  name = each("Ann Lee", "Ann")
+  with_four_months(() => {
+    write_file("acme/facts.csv", example_facts.replace("Ann", name))
+    write_file("acme/names.csv", "employee,formerly\nAnn Lee,ann\n")
+    expect_may_refused(mistyped(2, "ann", "Ann"))
+  })
+}
