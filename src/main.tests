@@ -1237,3 +1237,46 @@ test "a mistyped former name doesn't reverse what was paid, whichever name the r
     expect_may_refused(mistyped(2, "ann", "Ann"))
   })
 }
+
+// Names with the same `looks` are spellings of one another.
+table Spelling | text: Str     | looks: Int {
+  ann          | "Ann"         | 1
+  lower_ann    | "ann"         | 1
+  hidden_mark  | "Ann\u{200b}" | 1
+  anne         | "Anne"        | 2
+  ann_lee      | "Ann-Lee"     | 3
+  minus_sign   | "ANN−LEE"     | 3
+}
+
+type Spellings = List<Spelling> where 1 <= it.size <= 3
+
+// Her rows have the next of `paid` in each closed run, and then names.csv is written.
+test "a former name is refused just if it's new, and leaves out a spelling that was paid" (
+  paid: Spellings,
+  today: Spelling,
+  listed: Spellings,
+) with scenarios {
+  formers = Set.of(listed).keys().filter(it => it != today)
+  left_out = paid.filter(it => it != today and not formers.has(it))
+  with_example(() => {
+    for month, name in paid {
+      write_file("acme/facts.csv", example_facts.replace("Ann", name.text))
+      close_runs([["2026-01-31", "2026-02-28", "2026-03-31"][month]])
+    }
+
+    write_file("acme/facts.csv", example_facts.replace("Ann", today.text))
+    rows = formers.map(it => "{today.text},{it.text}\n")
+    write_file("acme/names.csv", "employee,formerly\n{rows.join("")}")
+    previewed = run_command("preview acme")
+    for at, former in formers {
+      if not paid.has(former)
+          and left_out.first_where(it => it.looks == former.looks) is some(missed) {
+        expect previewed == refusal(mistyped(at + 2, former.text, missed.text))
+        return
+      }
+    }
+
+    expect previewed.exit_code == 0
+    if left_out.is_empty() { expect not previewed.stdout.contains("Adjustment for") }
+  })
+}
