@@ -33,6 +33,7 @@ None.
 - Two spellings of one name, as README.md lists them, are refused in facts.csv and names.csv together, unless names.csv joins them. Renaming a contribution, or an employee with no row in names.csv, reverses the old name's amounts and pays them under the new one. What the old name owed is then taken back at once.
 - What's owed, the caps and the running totals follow an employee to their new name. Two rows for one fact and date are refused, even if they have different names of theirs.
 - names.csv needs its first row, even if it has no others. Its names needn't be in facts.csv or in a closed run. A mistake in it is reported before one in the rows of facts.csv.
+- A closed run has a name if it paid it, or saved a row of facts under it. Being a former name in that run's names.csv isn't enough, so a mistyped one is refused even after a run was closed with it. A name counts as paid even if it was all reversed later.
 - `history` goes by the names that the last run was closed with. If an earlier run reversed one name and paid the other, it shows that as an adjustment of 0.00. `show` and `export` keep the names that their own run had.
 - Joining two names that were paid at once is more than a change of name (rule 15), and is adjusted.
 - Taking a row out of names.csv isn't refused, so that a wrong row can be undone. Each name is left with what the runs gave under it. So what's owed from earlier runs can be negative, for a name that paid off the other's debt.

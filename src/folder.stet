@@ -11,7 +11,8 @@ import ./names { Names }
 import ./plan
 import ./problem { Problem }
 
-pub fn read_inputs(folder: Path) -> Inputs {
+// The former names in names.csv are checked against the closed runs.
+pub fn read_inputs(folder: Path, closed: [Run]) -> Inputs {
   // If there's a list, the employees are just those on it.
   claim if succeeds {
     last read_roster(folder) returned roster
@@ -23,14 +24,14 @@ pub fn read_inputs(folder: Path) -> Inputs {
 
   // The facts go by the names that were read.
   claim if succeeds {
-    last read_names(folder) returned it and it == result.facts.names
+    last read_names(folder, _) returned it and it == result.facts.names
   }
 
   plan_text = io.read_text("{folder}/plan.txt")
   rules = plan.parse(plan_text) catch e { fail e.at("plan.txt") }
   facts_text = io.read_text("{folder}/facts.csv")
   roster = read_roster(folder)
-  renamed = read_names(folder)
+  renamed = read_names(folder, closed)
   known = facts.parse(facts_text, rules, roster, renamed) catch e { fail e.at("facts.csv") }
   if roster is some(listed) {
     known.check_has_everyone(listed) catch e { fail e.at("employees.txt") }
@@ -52,15 +53,15 @@ fn read_roster(folder: Path) -> Roster? {
 
 fn names_file(folder: Path) -> Path { "{folder}/names.csv" }
 
-fn read_names(folder: Path) -> Names {
+fn read_names(folder: Path, closed: [Run]) -> Names {
   // Names that can't be read aren't taken for none.
   claim if succeeds {
-    names.parse(_) returned result or io.exists(names_file(folder)) returned false
+    names.parse(_, _) returned result or io.exists(names_file(folder)) returned false
   }
 
   if not io.exists(names_file(folder)) { return Map() }
   text = io.read_text(names_file(folder))
-  names.parse(text) catch e { fail e.at("names.csv") }
+  names.parse(text, ledger.names_in(closed)) catch e { fail e.at("names.csv") }
 }
 
 // Returns the closed runs, oldest first.

@@ -32,7 +32,7 @@ claim before folder.save_receipt(place, last_day, printed) {
 // just been read from that same folder.
 claim before folder.save_run(place, saved) {
   last folder.read_runs(place) returned closed
-    and last folder.read_inputs(place) returned now
+    and last folder.read_inputs(place, _) returned now
     and last payrun.prepare(given, earlier) returned prepared
     and identical(given, now)
     and identical(earlier, closed)
@@ -69,7 +69,12 @@ fn perform(command: Command) -> Outcome {
 
 fn preview(place: Path) -> Text {
   _ = folder.check_receipts(place)
-  report.of_run(payrun.prepare(folder.read_inputs(place), folder.read_runs(place)), :preview)
+  closed = folder.read_runs(place) catch e {
+    _ = folder.read_inputs(place, [])  // A mistake in the clerk's own files is reported first.
+    fail e
+  }
+
+  report.of_run(payrun.prepare(folder.read_inputs(place, closed), closed), :preview)
 }
 
 fn history(place: Path, employee: Str) -> Text {
@@ -104,7 +109,7 @@ fn close(place: Path, last_day: Date) -> Outcome {
     fail folder.already_closed(last_day)
   }
 
-  run = payrun.prepare(folder.read_inputs(place), closed)
+  run = payrun.prepare(folder.read_inputs(place, closed), closed)
   if run.period.last != last_day {
     fail Problem("the next run to close ends on {run.period.last}, not {last_day}")
   }

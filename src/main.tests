@@ -1280,3 +1280,40 @@ test "a former name is refused just if it's new, and leaves out a spelling that 
     if left_out.is_empty() { expect not previewed.stdout.contains("Adjustment for") }
   })
 }
+
+test "a former name that a closed run has rows for isn't taken for a mistyped one" with scenarios {
+  with_example(() => {
+    close_runs(["2026-01-31"])
+    write_file("acme/facts.csv", "employee,date,fact,value\nann,2026-01-01,share,6%\n")
+    close_runs(["2026-02-28"])
+    write_file("acme/names.csv", "employee,formerly\nAnn Lee,ann\n")
+    expect run_command("preview acme").exit_code == 0
+  })
+}
+
+test "a preview reports a mistake in the facts before a damaged run" with scenarios {
+  with_example(() => {
+    write_file("acme/closed/2026-01-31.json", "")
+    write_file("acme/facts.csv", example_facts + "Ann,2026-02-01,salry,1,\n")
+    expect run_command("preview acme").stderr.starts_with("payroll: facts.csv: line 6: ")
+  })
+}
+
+// The last release closed this run with `Ann Lee,ann`, after the example's January.
+const mistyped_name: Str = embed "golden/mistyped-name.json"
+
+test "a payroll that was closed with a mistyped name is refused, until it's corrected"
+    with scenarios {
+  with_example(() => {
+    write_file("acme/closed/2026-01-31.json", saved_january)
+    write_file("acme/closed/2026-02-28.json", mistyped_name)
+    write_file("acme/facts.csv", example_facts.replace("Ann", "Ann Lee"))
+    write_file("acme/names.csv", "employee,formerly\nAnn Lee,ann\n")
+    expect run_command("preview acme") == refusal(mistyped(2, "ann", "Ann"))
+
+    write_file("acme/names.csv", "employee,formerly\n{each("Ann Lee,Ann", "")}")
+    expect run_command("close acme 2026-03-31") is CommandResult { exit_code: 0, stdout, .. }
+      and not stdout.contains("Adjustment for")
+    expect run_command("export acme 2026-02-28").stdout.contains(",Ann,saving,0.00,-900.00,")
+  })
+}

@@ -18,7 +18,10 @@ pub fn Names.formers_of(self, name: Str) -> List<Text> {
   @filter_map((former, today) => if today == name { some(former) } else { none })
 }
 
-pub fn parse(text: Str) -> Names {
+// The names that the closed runs have paid, and those that they've saved rows of facts for.
+pub data ClosedNames { paid: Set<Text> = Set(), with_rows: Set<Text> = Set() }
+
+pub fn parse(text: Str, closed: ClosedNames = ClosedNames {}) -> Names {
   var by_former = Map<Text, Text>(), first_lines = Map<Text, Int>(), spellings = Spellings {}
   var reader = spreadsheet.reader(text, ["employee", "formerly"])
   while spreadsheet.next_row(edit reader) {
@@ -40,7 +43,22 @@ pub fn parse(text: Str) -> Names {
     by_former[former] = name
   }
 
+  check_formers(by_former, first_lines, closed)
   by_former
+}
+
+// A former name that's mistyped joins nothing, so all that was paid under the right spelling would
+// be reversed and paid again.
+fn check_formers(names: Names, lines: Map<Text, Int>, closed: ClosedNames) {
+  paid_by_appearance = closed.paid.keys().group_by(name => appearance(name))
+  for former, today in names {
+    if closed.paid.has(former) or closed.with_rows.has(former) { continue }
+    spellings = paid_by_appearance.get(appearance(former)) else continue
+    if spellings.first_where(it => names.today(it) != today) is some(paid) {
+      fail Problem("no closed run has `{former}`, but one paid `{paid}`, so copy it from there")
+        .at("line {lines[former]}")
+    }
+  }
 }
 
 fn repeated(former: Str, first_line: Int) -> Problem {
