@@ -1317,3 +1317,30 @@ test "a payroll that was closed with a mistyped name is refused, until it's corr
     expect run_command("export acme 2026-02-28").stdout.contains(",Ann,saving,0.00,-900.00,")
   })
 }
+
+// Returns the reasons that are printed under each adjustment.
+fn printed_reasons(command: Str) -> List<List<Text>> {
+  var reasons = List<List<Text>>(), is_adjustment = false
+  for line in run_command(command).stdout.lines() {
+    if line.strip_prefix("    - ") is some(reason) {
+      if is_adjustment { reasons[reasons.size - 1].push(reason) }
+    } else {
+      is_adjustment = line.starts_with("  Adjustment for")
+      if is_adjustment { reasons.push([]) }
+    }
+  }
+
+  reasons
+}
+
+const parted = "names.csv no longer joins two names that the last run counted as one employee"
+
+test "parting two names isn't blamed on a raise that never happened" with scenarios {
+  with_four_months(() => {
+    write_file("acme/names.csv", "employee,formerly\nAnn Lee,Ann\n")
+    close_runs(["2026-05-31"])
+    write_file("acme/names.csv", "employee,formerly\n{each("", "Ann Cole,Ann")}")
+    expect printed_reasons("preview acme")
+      == [[parted, "saving is 900.00, not 0.00"], [parted, "saving is 0.00, not 900.00"]]
+  })
+}
