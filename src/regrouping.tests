@@ -1,0 +1,115 @@
+import time { Date }
+import ./helpers { parse_inputs }
+import ./ledger { Run }
+import ./payrun
+
+const rules = """
+  periods monthly from 2026-01-01
+  fact salary
+  fact share default 3%
+  event bonus
+  contribution saving = (prorate(salary / 12) + bonus) * at_end(share) cap 2000 per year
+  """
+
+const parted = "names.csv no longer joins two names that the last run counted as one employee"
+
+type Who = ann | ben | cy
+type Kind = salary | share | bonus
+
+// Two people's rows never have the same date or value, so that any of them can be joined.
+type Fact { who: Who, kind: Kind, is_february: Bool }
+type Rows = Set<Fact> where it.size <= 6
+
+fn Fact.row(self, days_later: Int = 0, raise: Int = 0) -> Text {
+  month = if @is_february { 2 } else { 1 }
+  size = 4 * (1 + Int(@who)) + 2 * month + raise + 10 * Int(@who)
+  value = if @kind is :share { "{size}%" } else { "{size}000" }
+  "{@who.name},2026-0{month}-{(1 + Int(@who) + days_later).zero_pad(2)},{@kind.name},{value},"
+}
+
+// Today's name for each former one. Nobody has rows under `dee`.
+type Name = ann | ben | cy | dee
+type Called = Map<Name, Name>
+
+fn name_rows(called: Called) -> List<Text> {
+  called
+    .filter((_, today) => not called.has(today))
+    .map((former, today) => "{today.name},{former.name}")
+}
+
+fn next_run(rows: [Text], names: [Text], closed: [Run]) -> Run {
+  payrun.prepare(parse_inputs(rules, rows.join("\n"), names.join("\n")), closed)
+}
+
+// Closes a run with each of these versions of names.csv.
+fn closed_with(rows: [Text], versions: [List<Text>]) -> List<Run> {
+  var closed = List<Run>()
+  for names in versions { closed.push(next_run(rows, names, closed)) }
+  closed
+}
+
+// Each adjustment's reasons, without the last, which gives the saving.
+fn causes(run: Run) -> Map<(Text, Date), List<Text>> {
+  notes = run.notes.filter(note => note.period_end != run.period.last)
+  for note in notes {
+    expect note.lines[note.lines.size - 1].starts_with("saving is ")
+  }
+
+  Map.of(notes, note => ((note.employee, note.period_end), copy note.lines[..note.lines.size - 1]))
+}
+
+type Edit = add | correct | move | delete
+
+fn edited(facts: Rows, target: Fact, change: Edit) -> List<Text> {
+  others = facts.keys().filter(it => it != target).map(it => it.row())
+  match change {
+    :add => facts.keys().map(it => it.row()) + [target.row(days_later: 10, raise: 1)]
+    _ if not facts.has(target) => others
+    :correct => others + [target.row(raise: 1)]
+    :move => others + [target.row(days_later: 10)]
+    :delete => others
+  }
+}
+
+// Returns the rows of names.csv that are left.
+fn without(names: [Text], dropped: Set<Name>) -> List<Text> {
+  names.filter(row => not dropped.any(former => row.ends_with(",{former.name}")))
+}
+
+test "if rows only leave names.csv, that's the one cause of every adjustment" (
+  facts: Rows,
+  called: Called,
+  dropped: Set<Name>,
+  is_joined_at_first: Bool,
+) {
+  rows = facts.keys().map(it => it.row())
+  joined = name_rows(called)
+  closed = closed_with(rows, [if is_joined_at_first { joined } else { [] }, joined])
+  for _, lines in causes(next_run(rows, without(joined, dropped), closed)) {
+    expect lines == [parted]
+  }
+}
+
+test "a late fact that comes with a parting is explained as if the names had always been apart" (
+  facts: Rows,
+  called: Called,
+  dropped: Set<Name>,
+  target: Fact,
+  is_joined_at_first: Bool,
+) {
+  change = each(Edit.all)
+  rows = facts.keys().map(it => it.row())
+  corrected = edited(facts, target, change)
+  joined = name_rows(called)
+  apart = without(joined, dropped)
+
+  // Nothing says whose a deleted row was, if every run saved it under the joined name.
+  first = if is_joined_at_first and change is not :delete { joined } else { apart }
+  closed = closed_with(rows, [first, joined])
+  from_parting = causes(next_run(rows, apart, closed))
+  from_facts = causes(next_run(corrected, apart, closed_with(rows, [apart, apart])))
+  for key, lines in causes(next_run(corrected, apart, closed)) {
+    opening: List<Text> = if from_parting.has(key) { [parted] } else { [] }
+    expect lines == opening + (from_facts.get(key) else [])
+  }
+}
