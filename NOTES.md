@@ -37,6 +37,8 @@ None.
 - `history` goes by the names that the last run was closed with. If an earlier run reversed one name and paid the other, it shows that as an adjustment of 0.00. `show` and `export` keep the names that their own run had.
 - Joining two names that were paid at once is more than a change of name (rule 15), and is adjusted.
 - Taking a row out of names.csv isn't refused, so that a wrong row can be undone. Each name is left with what the runs gave under it. So what's owed from earlier runs can be negative, for a name that paid off the other's debt.
+- An adjustment that comes from parting two names begins by saying so, and then gives any late facts as if the names had always been apart. If it also comes from joining two that were paid, that's the second reason.
+- A closed run doesn't keep which of an employee's names a row was written with. So a row that's deleted as they're parted is explained under the name that has the rows it was first saved with, or else the name that it was first saved under. If both names have rows, that can be the wrong one.
 - employees.txt has no quoting or comments, and may have a name twice. If it's empty, every row is refused. A CR with no LF after it is refused, as in facts.csv. Another mistake in an earlier row is reported before a name that isn't listed.
 - Closed runs aren't checked against employees.txt, so taking a name out of both files reverses its amounts.
 - An event dated before the first period is refused. A fact may be dated earlier, and either may be dated in the future.

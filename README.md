@@ -100,6 +100,8 @@ Someone with several former names has a row for each, all giving today's name. I
 
 **Keep the rows for good,** and preview the run before you close it. A former name that no closed run has is refused if it's [another spelling](#the-facts) of a name that one paid, as `ann` is of `Ann`, unless names.csv joins the two. But one that's missing, or misspelled in any other way, such as `Anne`, is another employee, so what she was paid can be reversed and paid again. If that has already happened in a closed run, adding the row causes no further adjustment. If she was paid under both names at once, adding it corrects those periods to what one employee should have had.
 
+If you take a wrong row out, its names are two employees again. The next run adjusts each of them, and gives that as the reason.
+
 A former name stays hers, so a new employee who's also called Ann needs another, such as `Ann Roy`.
 
 ## The plan

@@ -34,29 +34,34 @@ pub fn adjustment(was: Version, now: Version) -> List<Text> {
 }
 
 // The same, where names.csv has joined or split what was paid, so that the old facts may not give
-// it. `changes` has the adjustment to each contribution that has one.
+// it. `changes` has the adjustment to each contribution that has one. For someone who was paid as
+// several employees, `apart` has what the old facts give without joining those.
 pub fn regrouped(
   was: Version,
   now: Version,
   changes: Map<Text, Money>,
-  is_joined: Bool,
+  apart: Map<Text, Money>?,
 ) -> List<Text> {
-  contributions = was.plan.contributions() + now.plan.contributions() + changes.keys()
-  is_as_paid = contributions.all(name => {
-    money.subtract(now.contribution(name), changes.get(name) else 0) == was.contribution(name)
-  })
+  names = was.plan.contributions() + now.plan.contributions() + changes.keys()
+  as_paid = names.map(name => money.subtract(now.contribution(name), changes.get(name) else 0))
+  as_regrouped = names.map(name => was.contribution(name))
+  if as_paid == as_regrouped { return adjustment(was, now) }
 
-  if is_as_paid { return adjustment(was, now) }
+  // Names are taken to be parted first and then joined, and either step is a reason if it matters.
+  as_parted = apart.map(totals => names.map(name => totals.get(name) else 0)) else copy as_regrouped
+  var lines = List<Text>()
+  if as_parted != as_paid {
+    lines.push("names.csv no longer joins two names that the last run counted as one employee")
+  }
 
-  var lines: List<Text> = [
-    if is_joined {
-      "{now.employee.name} was paid as more than one employee"
-    } else {
-      "names.csv no longer joins two names that the last run counted as one employee"
-    },
-  ]
+  if as_regrouped != as_parted {
+    lines.push("{now.employee.name} was paid as more than one employee")
+  }
 
-  lines += causes(was, now, influence.trace(was, now))
+  if as_regrouped != names.map(name => now.contribution(name)) {
+    lines += causes(was, now, influence.trace(was, now))
+  }
+
   for name, change in changes {
     amount = now.contribution(name)
     cap = now.sheet().cuts.get(name).map(cut => held_by(cut)) else ""

@@ -28,6 +28,25 @@ pub fn Employee.entries_during(self, fact: Str, period: Period) -> [Entry] {
   if @timelines.get(fact) is some(timeline) { timeline.during(period) } else { [] }
 }
 
+// Adds a row, unless there's already one for that fact and date.
+pub fn Employee.keep(edit self, fact: Str, entry: Entry) {
+  _ = @timelines.get_or_insert(fact, Timeline.new()).add(entry)
+  if not @has_rows_by(entry.date) { @first_day = entry.date }
+}
+
+// Returns one employee with the rows of all these, for facts from before names.csv joined them. If
+// two have a row for the same fact and date, the first's is kept.
+pub fn Employee.joined(name: Str, parts: [Employee]) -> Employee {
+  var joined = Employee { name }
+  for part in parts {
+    for fact, timeline in part.timelines {
+      for entry in timeline.entries { joined.keep(fact, entry) }
+    }
+  }
+
+  joined
+}
+
 // Each row and employee is kept under today's name.
 pub type Facts {
   pub readonly names: Names,
@@ -187,22 +206,6 @@ fn check_fact(row: Row, plan: Plan) {
 pub fn Facts.employee(self, name: Str) -> Employee {
   if @employees.get(unicode.name_key(name)) is some(known) and known.name == name { return known }
   Employee { name }
-}
-
-// Returns one employee with the rows of all these names, for facts from before names.csv joined
-// them. If two names have a row for the same fact and date, the first name's is kept.
-pub fn Facts.joined(self, name: Str, formers: [Text]) -> Employee {
-  var joined = @employee(name)
-  for former in formers {
-    for fact, timeline in @employee(former).timelines {
-      for entry in timeline.entries {
-        _ = joined.timelines.get_or_insert(fact, Timeline.new()).add(entry)
-        if not joined.has_rows_by(entry.date) { joined.first_day = entry.date }
-      }
-    }
-  }
-
-  joined
 }
 
 pub fn Facts.check_has_everyone(self, roster: Roster) {

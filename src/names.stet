@@ -14,9 +14,8 @@ pub fn Names.today(self, name: Str) -> Str {
   @get(name) else name
 }
 
-pub fn Names.formers_of(self, name: Str) -> List<Text> {
-  @filter_map((former, today) => if today == name { some(former) } else { none })
-}
+// Returns the former names for each of today's that has any.
+pub fn Names.formers(self) -> Map<Text, List<Text>> { @keys().group_by(former => self[former]) }
 
 // The names that the closed runs have paid, and those that they've saved rows of facts for.
 pub data ClosedNames { paid: Set<Text> = Set(), with_rows: Set<Text> = Set() }

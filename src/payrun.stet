@@ -16,6 +16,7 @@ import ./names { Names }
 import ./plan { Plan }
 import ./problem { Problem }
 import ./recovery
+import ./regrouping { Regrouping }
 import ./sheet { Sheet }
 
 // `notes` has the workings of the last period.
@@ -249,7 +250,7 @@ pub fn prepare(now: Inputs, closed: [Run]) -> Run {
     period,
     contributions: now.plan.contributions(),
     postings,
-    notes: calculation.notes + explain_all(adjustments, was, now, past),
+    notes: calculation.notes + explain_all(adjustments, was, now, closed, past),
     inputs: now.record(records),
     owed_before,
     owed_after: recovery.owed_after(now, periods, owed_before, adjustments),
@@ -303,13 +304,20 @@ fn inputs_behind(
 }
 
 // Returns a note for each employee and closed period that has an adjustment.
-fn explain_all(adjustments: [Posting], was: Inputs, now: Inputs, periods: [Period]) -> List<Note> {
+fn explain_all(
+  adjustments: [Posting],
+  was: Inputs,
+  now: Inputs,
+  closed: [Run],
+  periods: [Period],
+) -> List<Note> {
   proved require in_order(periods)
   claim if succeeds {
     every posting in adjustments { has_note(result, posting.account) }
   }
 
   var notes = List<Note>()
+  regrouped = Regrouping(was, now.facts, closed)
   by_employee = adjustments.group_by(posting => posting.account.employee)
   for name, postings in by_employee {
     invariant every posting in adjustments {
@@ -317,14 +325,9 @@ fn explain_all(adjustments: [Posting], was: Inputs, now: Inputs, periods: [Perio
     }
 
     spec earlier_notes = notes
-    formers = now.facts.names.formers_of(name)
     new_employee = now.facts.employee(name)
     new_sheets = sheet.calculate(now.plan, new_employee, periods)
-
-    // Rows that were two employees' may not make sense as one's, and then nothing is compared.
-    joined = was.facts.joined(name, formers)
-    joined_sheets = sheet.calculate(was.plan, joined, periods) catch _ { none }
-    is_joined = (formers + [name]).count(it => was.facts.employee(it).first_day is not none) > 1
+    past = regrouped.past_of(name, periods)
     by_period = postings.group_by(posting => posting.account.period_end)
     for period_end, changed in by_period {
       invariant earlier_notes.is_prefix_of(notes)
@@ -335,14 +338,15 @@ fn explain_all(adjustments: [Posting], was: Inputs, now: Inputs, periods: [Perio
       at = periods.find_where(period => period.last == period_end)
         else panic("only the plan's periods are paid or due")
       after = Version { plan: now.plan, employee: new_employee, sheets: new_sheets[..at + 1] }
-      before = if joined_sheets is some(sheets) {
-        Version { plan: was.plan, employee: joined, sheets: sheets[..at + 1] }
+      before = if past.sheets is some(sheets) {
+        Version { plan: was.plan, employee: past.employee, sheets: sheets[..at + 1] }
       } else {
-        after
+        after  // There's nothing to compare with.
       }
 
       changes = Map.of(changed, posting => (posting.account.contribution, posting.amount))
-      lines = explain.regrouped(before, after, changes, is_joined)
+      lines =
+        explain.regrouped(before, after, changes, past.total_apart(was.plan.contributions(), at))
       notes.push(Note { employee: name, period_end, lines })
     }
   }

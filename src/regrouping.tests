@@ -113,3 +113,52 @@ test "a late fact that comes with a parting is explained as if the names had alw
     expect lines == opening + (from_facts.get(key) else [])
   }
 }
+
+const ann_and_ben: List<Text> = [
+  "Ann,2026-01-01,salary,120000,", "Ann,2026-01-01,share,10%,", "Ben,2026-01-02,salary,48000,",
+]
+
+// The causes of the adjustments to January, by employee.
+fn for_january(run: Run) -> List<(Text, List<Text>)> {
+  causes(run)
+    .filter_map(((name, day), lines) => if day.month == 1 { some((name, lines)) } else { none })
+}
+
+const ben_twice = "Ben was paid as more than one employee"
+
+test "a row that's moved to another employee gives the parting as a reason only where it matters" {
+  moved: List<Text> = ["Ben,Ann"]
+  expect for_january(next_run(ann_and_ben, moved, closed_with(ann_and_ben, [["Ann Lee,Ann"]])))
+    == [("Ben", [parted, ben_twice]), ("Ann Lee", [parted])]
+
+  // January was paid before she was Ann Lee.
+  expect for_january(next_run(ann_and_ben, moved, closed_with(ann_and_ben, [[], ["Ann Lee,Ann"]])))
+    == [("Ben", [ben_twice])]
+}
+
+test "parting a name that was never used isn't a reason, even for a row that's deleted" {
+  closed = closed_with(ann_and_ben, [[each("Ann,Anne", "Ann Lee,Ann")]])
+  rows = [ann_and_ben[0], ann_and_ben[2]]
+  expect for_january(next_run(rows, ["Ann Lee,Ann"], closed))
+    == [("Ann Lee", ["share is 3%, not 10%, for 2026-01-31"])]
+}
+
+test "a row that's deleted in a parting is put down to the name that has the others" {
+  closed = closed_with(ann_and_ben, [["Ann Lee,Ann"]])
+  expect for_january(next_run([ann_and_ben[0], ann_and_ben[2]], [], closed))
+    == [("Ann", [parted, "share is 3%, not 10%, for 2026-01-31"]), ("Ann Lee", [parted])]
+}
+
+test "old rows that make no sense once they're parted don't stop the run" {
+  by_parts = "periods monthly from 2026-01-01 fact a fact b contribution saving = at_end(a / b)"
+  rows = "Ann,2026-01-01,a,6,\nBen,2026-01-01,b,2,"
+  closed = [payrun.prepare(parse_inputs(by_parts, rows, "Ben,Ann"), [])]
+  run = payrun.prepare(parse_inputs(by_parts, "{rows}\nAnn,2026-01-02,b,3,"), closed)
+  expect for_january(run) == [("Ann", [parted]), ("Ben", [parted])]
+}
+
+test "a late fact that changes no amount isn't given as a reason beside a parting" {
+  closed = closed_with(ann_and_ben, [["Ann Lee,Ann"]])
+  expect for_january(next_run(ann_and_ben + ["Ann Lee,2026-01-05,share,1%,"], [], closed))
+    == [("Ann", [parted]), ("Ann Lee", [parted])]
+}
