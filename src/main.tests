@@ -1344,3 +1344,13 @@ test "parting two names isn't blamed on a raise that never happened" with scenar
       == [[parted, "saving is 900.00, not 0.00"], [parted, "saving is 0.00, not 900.00"]]
   })
 }
+
+test "a row under a name that was never paid is explained as a late one" with scenarios {
+  with_four_months(() => {
+    write_file("acme/facts.csv", example_facts + "Ann Lee,2026-05-01,share,8%,new election\n")
+    close_runs(["2026-05-31"])
+    write_file("acme/names.csv", "employee,formerly\nAnn Lee,Ann\n")
+    expect printed_reasons("preview acme")
+      == [["share is 8%, not 6%, for 2026-05-31 (new election)", "saving is 1200.00, not 900.00"]]
+  })
+}
