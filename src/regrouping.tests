@@ -162,3 +162,22 @@ test "a late fact that changes no amount isn't given as a reason beside a partin
   expect for_january(next_run(ann_and_ben + ["Ann Lee,2026-01-05,share,1%,"], [], closed))
     == [("Ann", [parted]), ("Ann Lee", [parted])]
 }
+
+test "only someone who was paid under two names is said to have been, and other rows are late" (
+  facts: Rows,
+  called: Called,
+) {
+  rows = facts.keys().map(it => it.row())
+  joined = name_rows(called)
+  closed = closed_with(rows, [[], []])
+  paid = Set.of(closed.flat_map(run => run.postings).map(it => it.account.employee))
+
+  // In this payroll, the rows of the names that weren't paid arrive with names.csv.
+  in_time = facts.keys().filter(it => paid.has(it.who.name)).map(it => it.row())
+  if_late = causes(next_run(rows, joined, closed_with(in_time, [[], []])))
+  for (name, period_end), lines in causes(next_run(rows, joined, closed)) {
+    its_names = paid.filter(it => it == name or joined.has("{name},{it}"))
+    expect lines == if_late[(name, period_end)] and not lines.is_empty() and not lines.has(parted)
+    if lines.has("{name} was paid as more than one employee") { expect its_names.size > 1 }
+  }
+}
