@@ -36,6 +36,7 @@ None.
 - A closed run has a name if it paid it, or saved a row of facts under it. Being a former name in that run's names.csv isn't enough, so a mistyped one is refused even after a run was closed with it. A name counts as paid even if it was all reversed later.
 - `history` goes by the names that the last run was closed with. If an earlier run reversed one name and paid the other, it shows that as an adjustment of 0.00. `show` and `export` keep the names that their own run had.
 - Joining two names that were paid at once is more than a change of name (rule 15), and is adjusted.
+- Someone is only said to have been paid as more than one employee if closed runs paid two of their names, in any periods, even if one was later reversed. The rows of a name that was never paid are explained as late ones. If none was paid, that goes for all but one name: one that had an amount such as gross pay, or else a former one.
 - Taking a row out of names.csv isn't refused, so that a wrong row can be undone. Each name is left with what the runs gave under it. So what's owed from earlier runs can be negative, for a name that paid off the other's debt.
 - An adjustment that comes from parting two names begins by saying so, and then gives any late facts as if the names had always been apart. If it also comes from joining two that were paid, that's the second reason.
 - A closed run doesn't keep which of an employee's names a row was written with. So a row that's deleted as they're parted is explained under the name that has the rows it was first saved with, or else the name that it was first saved under. If both names have rows, that can be the wrong one.

@@ -98,7 +98,7 @@ Ann Lee,Ann
 
 Someone with several former names has a row for each, all giving today's name. If she becomes Ann Cole, the rows are `Ann Cole,Ann` and `Ann Cole,Ann Lee`. If she goes back to Ann instead, change the row to `Ann,Ann Lee`. A name that's given as former can appear nowhere else in the file, so `preview` and `close` refuse a row that repeats one, or that lacks a name.
 
-**Keep the rows for good,** and preview the run before you close it. A former name that no closed run has is refused if it's [another spelling](#the-facts) of a name that one paid, as `ann` is of `Ann`, unless names.csv joins the two. But one that's missing, or misspelled in any other way, such as `Anne`, is another employee, so what she was paid can be reversed and paid again. If that has already happened in a closed run, adding the row causes no further adjustment. If she was paid under both names at once, adding it corrects those periods to what one employee should have had.
+**Keep the rows for good,** and preview the run before you close it. A former name that no closed run has is refused if it's [another spelling](#the-facts) of a name that one paid, as `ann` is of `Ann`, unless names.csv joins the two. But one that's missing, or misspelled in any other way, such as `Anne`, is another employee, so what she was paid can be reversed and paid again. If that has already happened in a closed run, adding the row causes no further adjustment. If she was paid under both names at once, adding it corrects those periods to what one employee should have had. If a row has her new name before names.csv does, and nothing was paid under it, it's explained as a late fact.
 
 If you take a wrong row out, its names are two employees again. The next run adjusts each of them, and gives that as the reason.
 

@@ -109,11 +109,19 @@ pub fn still_owed(closed: [Run]) -> Debts {
   if closed.last() is some(latest) { latest.owed_after } else { Debts() }
 }
 
+pub fn names_paid(closed: [Run]) -> Set<Text> {
+  var names = Set<Text>()
+  for run in closed {
+    for posting in run.postings { names.add(posting.account.employee) }
+  }
+
+  names
+}
+
 // A name that's only in a run's copy of names.csv isn't counted, since it may have been mistyped.
 pub fn names_in(closed: [Run]) -> ClosedNames {
-  var found = ClosedNames {}
+  var found = ClosedNames { paid: names_paid(closed) }
   for run in closed {
-    for posting in run.postings { found.paid.add(posting.account.employee) }
     for row in run.inputs.rows_added { found.with_rows.add(row.employee) }
   }
 

@@ -12,8 +12,9 @@ import ./timeline { Entry }
 
 pub type Regrouping {
   was: read Inputs,
+  paid: Set<Text>,                         // The names that any closed run has paid.
   formers: Map<Text, List<Text>>,          // By today's name.
-  shares: Map<Text, Map<Text, Employee>>,  // By a parted employee's last name, and then today's.
+  shares: Map<Text, Map<Text, Employee>>,  // By a parted employee's old name, and then today's.
 }
 
 pub fn Regrouping.new(was: Inputs, now: Facts, closed: [Run]) -> Regrouping {
@@ -27,7 +28,7 @@ pub fn Regrouping.new(was: Inputs, now: Facts, closed: [Run]) -> Regrouping {
     }
   }
 
-  Regrouping { was, formers: now.names.formers(), shares }
+  Regrouping { was, paid: ledger.names_paid(closed), formers: now.names.formers(), shares }
 }
 
 // What the last run's plan and facts give for one of today's employees.
@@ -40,19 +41,54 @@ pub data Past {
 pub fn Regrouping.past_of(self, name: Str, periods: [Period]) -> Past {
   proved require in_order(periods)
 
-  own_names = [Text(name)] + (@formers.get(name) else [])
-  parts = Set.of(own_names.map(it => Text(@was.facts.names.today(it))))
-    .map(last_name => @rows_left(last_name, name))
-    .filter(it => it.first_day is not none)
+  parts = @counted(@parts_of(name, periods))
+  if parts is [only] {
+    return Past { employee: only.employee, sheets: only.sheets, apart: none }
+  }
 
-  employee = Employee.joined(name, parts)
-  apart = if parts.size > 1 { some(parts.filter_map(it => @sheets_of(it, periods))) } else { none }
+  employee = Employee.joined(name, parts.map(it => it.employee))
+  is_paid_twice = parts.count(it => it.is_paid) > 1
+  apart = if is_paid_twice { some(parts.filter_map(it => it.sheets)) } else { none }
   Past { employee, sheets: @sheets_of(employee, periods), apart }
 }
 
+// What one of the last run's employees leaves to one of today's.
+type Part { employee: Employee, sheets: List<Sheet>?, is_paid: Bool }
+
+fn Part.has_amount(self, is_wanted: fn(Str) -> Bool) -> Bool {
+  @sheets is some(sheets)
+    and sheets.any(it => it.amounts.any((name, amount) => amount != 0 and is_wanted(name)))
+}
+
+fn Regrouping.parts_of(self, name: Str, periods: [Period]) -> List<Part> {
+  proved require in_order(periods)
+
+  var parts = List<Part>()
+  own_names = [Text(name)] + (@formers.get(name) else [])
+  for old_name, names in own_names.group_by(it => Text(@was.facts.names.today(it))) {
+    employee = @rows_left(old_name, name)
+    if employee.first_day is none { continue }
+    sheets = @sheets_of(employee, periods)
+    parts.push(Part { employee, sheets, is_paid: names.any(it => @paid.has(it)) })
+  }
+
+  parts
+}
+
+// Leaves out the parts that were never paid, so that their rows are explained as late ones. A part
+// that earns something was paid, if only under a name that it's now parted from.
+fn Regrouping.counted(self, take parts: List<Part>) -> List<Part> {
+  if parts.size <= 1 { return parts }
+  paid = parts.filter(it => it.is_paid or it.has_amount(name => @was.plan.is_contribution(name)))
+  if not paid.is_empty() { return paid }
+
+  // The runs still showed one who had pay, and failing that, a former name is the older.
+  [parts.last_where(it => it.has_amount(_ => true)) else parts[parts.size - 1]]
+}
+
 // Returns the rows of one of the last run's employees that are now this heir's.
-fn Regrouping.rows_left(self, last_name: Str, heir: Str) -> Employee {
-  shares = @shares.get(last_name) else return @was.facts.employee(last_name)
+fn Regrouping.rows_left(self, old_name: Str, heir: Str) -> Employee {
+  shares = @shares.get(old_name) else return @was.facts.employee(old_name)
   shares.get(heir) else Employee { name: heir }
 }
 
@@ -82,9 +118,9 @@ fn origins_of_parted_rows(closed: [Run], was: Names, now: Names) -> Map<RowKey, 
   var origins = Map<RowKey, Text>()
   for run in closed {
     for row in run.inputs.rows_added {
-      last_name = was.get(row.employee) else continue
-      if now.today(last_name) != now.today(row.employee) {
-        origins[(last_name, row.fact, row.date, row.value)] = row.employee
+      old_name = was.get(row.employee) else continue
+      if now.today(old_name) != now.today(row.employee) {
+        origins[(old_name, row.fact, row.date, row.value)] = row.employee
       }
     }
   }

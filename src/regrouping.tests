@@ -1,5 +1,5 @@
 import time { Date }
-import ./helpers { parse_inputs }
+import ./helpers { date, parse_inputs }
 import ./ledger { Run }
 import ./payrun
 
@@ -129,11 +129,12 @@ const ben_twice = "Ben was paid as more than one employee"
 test "a row that's moved to another employee gives the parting as a reason only where it matters" {
   moved: List<Text> = ["Ben,Ann"]
   expect for_january(next_run(ann_and_ben, moved, closed_with(ann_and_ben, [["Ann Lee,Ann"]])))
-    == [("Ben", [parted, ben_twice]), ("Ann Lee", [parted])]
+    == [("Ben", [parted]), ("Ann Lee", [parted])]
 
-  // January was paid before she was Ann Lee.
-  expect for_january(next_run(ann_and_ben, moved, closed_with(ann_and_ben, [[], ["Ann Lee,Ann"]])))
-    == [("Ben", [ben_twice])]
+  // Here January was paid before she was Ann Lee, so both of Ben's names have been paid.
+  run = next_run(ann_and_ben, moved, closed_with(ann_and_ben, [[], ["Ann Lee,Ann"]]))
+  expect for_january(run) == [("Ben", [ben_twice])]
+  expect causes(run)[("Ben", date("2026-02-28"))] == [parted, ben_twice]
 }
 
 test "parting a name that was never used isn't a reason, even for a row that's deleted" {
@@ -180,4 +181,22 @@ test "only someone who was paid under two names is said to have been, and other 
     expect lines == if_late[(name, period_end)] and not lines.is_empty() and not lines.has(parted)
     if lines.has("{name} was paid as more than one employee") { expect its_names.size > 1 }
   }
+}
+
+test "if neither name was paid, it's the rows of the one without pay that are late" {
+  (earner, other) = each(("Ann", "Ann Lee"), ("Ann Lee", "Ann"))
+  with_gross = """
+    periods monthly from 2026-01-01 fact salary fact share
+    amount gross = prorate(salary / 12) contribution saving = gross * at_end(share)
+    """
+  rows = "{earner},2026-01-01,salary,12000,\n{other},2026-01-01,share,8%,"
+  closed = [payrun.prepare(parse_inputs(with_gross, rows), [])]
+  expect for_january(payrun.prepare(parse_inputs(with_gross, rows, "Ann Lee,Ann"), closed))
+    == [("Ann Lee", ["share is 8%, not 0, for 2026-01-31"])]
+}
+
+test "someone who was paid under two names is still told so, and a third name's row is late" {
+  rows = ann_and_ben + ["Cy,2026-01-03,share,8%,"]
+  expect for_january(next_run(rows, ["Ben,Ann", "Ben,Cy"], closed_with(rows, [[]])))
+    == [("Ben", [ben_twice, "share is 8%, not 10%, for 2026-01-31"])]
 }
