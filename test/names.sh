@@ -59,3 +59,11 @@ for name in Ann999 Lee999 Cole999; do
   "$PROGRAM" history renamed $name > renamed.txt
   cmp steady.txt renamed.txt
 done
+
+# Without names.csv, each is three employees again, and that's the only cause of any adjustment.
+rm renamed/names.csv
+"$PROGRAM" preview renamed > parted.txt
+adjustments=$(grep -c 'Adjustment for' parted.txt)
+[ "$adjustments" -gt 10000 ]
+[ "$(grep -A 1 'Adjustment for' parted.txt | grep -c 'names.csv no longer joins')" = "$adjustments" ]
+[ "$(grep -c -e ' - salary is' -e ' - share is' -e 'facts dated' parted.txt)" = 0 ]
