@@ -17,9 +17,11 @@ None.
 11. For each employee and contribution, all that the runs gave as due, less what's still owed, is the corrected total, to the cent.
 12. No run takes back more than its limit, or more than the debt.
 13. Neither a late fact nor an edit changes what an earlier run took back. `recover` never causes an adjustment, or is given as its reason.
-14. A payroll that has never had `recover` prints the same runs and histories as before.
+14. A payroll that has never had `recover` prints the same runs and histories as before, apart from the refusals in rule 17 and the reasons for joining or parting names.
 15. A change of name alone causes no adjustment, and is never given as a reason for one. In all these rules, the names that names.csv joins are one employee.
-16. A payroll that has never had names.csv prints the same as before.
+16. A payroll that has never had names.csv prints the same as before, unless rule 17 refuses it.
+17. `preview` and `close` refuse a ditto mark, a second spelling or a mistyped former name in every payroll, however old. One that isn't refused gets the same amounts as before.
+18. A payroll that has closed a run with one of those mistakes carries on once its files are corrected, and its closed runs print as they did.
 
 ## Other rules
 - Without `recover`, an overpayment is taken back at once. An adjustment can be negative, and so can what an employee is due in a run, even with `recover`.

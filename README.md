@@ -64,6 +64,8 @@ To recover, put that file back from a backup. Don't delete the receipt, since th
 3. Close the run in the copy, and check that it prints just what the real receipt says. **Don't pay it again.**
 4. Move the new file from the copy's closed/ to the real one, and delete the copy.
 
+If those files have a mistake that's now refused, such as a ditto mark, step 3 needs the version of `payroll` that closed the run.
+
 **Restoring the whole folder from an older backup can't be noticed,** because the later receipts go with their runs. Those runs then look open, so check what was last paid before you close another. The same goes for a lost last run that has no receipt, because an earlier version closed it, or because `close` was stopped or failed before saving one.
 
 ## The facts
@@ -255,8 +257,10 @@ They share these gaps, which are only tested:
 | Periods | They begin on the plan's first day and follow one another with no gap or overlap. Each belongs to the plan year of its last day. | How long each frequency's periods are is only tested. |
 
 Also only tested:
+- That ditto marks, second spellings and mistyped former names are refused, and that a payroll which closed a run with one carries on once it's corrected.
+- That the reasons for joining or parting names are true. If you delete a row of facts just as you part two names, it can be put down to the wrong one, though the amounts are right.
 - That `history` takes any of an employee's names, and is refused if an earlier run is missing.
-- That `recover` is never given as a reason, and that a payroll without it, or without names.csv, prints what it did before.
+- That `recover` is never given as a reason, and that a payroll without it, or without names.csv, prints what it did before, unless it has one of the mistakes above.
 - That a closed run records the plan and the facts that it came from.
 - That a close happens whole or not at all through a kill, a power loss or a failing disk, and only once if two people try together. Its receipt is then whole or absent.
 
