@@ -79,7 +79,7 @@ Two spellings of one name would be paid as two employees, so the second is refus
 - Case, including the Turkish `İ` and `ı`, and the accents that Greek capitals drop. So `Yılmaz` and `Yilmaz` are one name, as are two that differ only in a Greek accent.
 - A ligature, such as `æ`, `œ` or `ﬁ`, or `ß` for `ss`.
 - The kind of apostrophe, dash or space, as in `O'Neil` and `O′Neil`.
-- Invisible characters, full-width letters, or whether an accent is typed as a character of its own.
+- Invisible characters, full-width or raised ones, or whether an accent is typed as a character of its own.
 
 **Any other difference makes another employee.** That includes other accents, as in `José` and `Jose`, a missing apostrophe, dash or space, and a letter from another alphabet that looks the same.
 
