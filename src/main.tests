@@ -1,28 +1,14 @@
-// These tests run the real main on a simulated machine.
+// These tests, and those in commands/, run the real main on a simulated machine. The files in
+// commands/ have a subject each, and the fixtures that they share are here.
 import server/scenarios {
-  CommandResult, check_all_or_nothing, check_concurrent, main_host, read_file, remove_file,
-  run_command, start_command, write_file,
+  CommandResult, main_host, read_file, remove_file, run_command, start_command, write_file,
 }
 
-const example_plan: Str = embed "../example/plan.txt"
-const example_facts: Str = embed "../example/facts.csv"
-
-// Runs a test's commands on a machine that has the example in the folder acme.
-fn with_example(scene: fn()) {
-  scenarios.run(
-    main,
-    autostart: false,
-    files: [("acme/plan.txt", example_plan), ("acme/facts.csv", example_facts)],
-    scene,
-  )
-}
-
-fn refusal(message: Str) -> CommandResult {
-  CommandResult { exit_code: 1, stderr: "payroll: {message}\n" }
-}
+pub const example_plan: Str = embed "../example/plan.txt"
+pub const example_facts: Str = embed "../example/facts.csv"
 
 // Ben was there for 13 of January's 31 days.
-const january = """
+pub const january = """
   Pay run for 2026-01-01 to 2026-01-31 (preview, not closed)
 
   Ann                saving   match
@@ -40,55 +26,53 @@ const january = """
 
   """
 
+// No claim spells out the file's name. This text is also what the first release saved, so a change
+// here has to go on reading it.
+pub const saved_january: Str = embed "golden/2026-01-31.json"
+
+// Runs a test's commands on a machine that has the example in the folder acme.
+pub fn with_example(scene: fn()) {
+  scenarios.run(
+    main,
+    autostart: false,
+    files: [("acme/plan.txt", example_plan), ("acme/facts.csv", example_facts)],
+    scene,
+  )
+}
+
+pub fn close_runs(last_days: [Str]) {
+  for last_day in last_days { expect run_command("close acme {last_day}").exit_code == 0 }
+}
+
+// The example, with January to April closed.
+pub fn with_four_months(scene: fn()) {
+  with_example(() => {
+    close_runs(["2026-01-31", "2026-02-28", "2026-03-31", "2026-04-30"])
+    scene()
+  })
+}
+
+pub fn all_files() -> Map<Text, List<u8>> { main_host().edit_disk(disk => disk.files) }
+
+pub fn refusal(message: Str) -> CommandResult {
+  CommandResult { exit_code: 1, stderr: "payroll: {message}\n" }
+}
+
+// Expects that May can be neither previewed nor closed, and that nothing is saved.
+pub fn expect_may_refused(message: Str) {
+  before = all_files()
+  expect run_command("preview acme") == refusal(message)
+  expect run_command("close acme 2026-05-31") == refusal(message)
+  expect all_files() == before
+}
+
 test "a preview prints the first run" with scenarios {
   with_example(() => {
     expect run_command("preview acme") == CommandResult { stdout: january }
   })
 }
 
-fn close_runs(last_days: [Str]) {
-  for last_day in last_days { expect run_command("close acme {last_day}").exit_code == 0 }
-}
-
 const backdated_raise = "Ann,2026-02-15,salary,204000,raise approved in May\n"
-
-test "a closed run stays as it was, whatever comes later" with scenarios {
-  with_example(() => {
-    printed = CommandResult { stdout: january.replace("preview, not closed", "closed") }
-    expect run_command("close acme 2026-01-31") == printed
-    saved = read_file("acme/closed/2026-01-31.json")
-
-    write_file("acme/facts.csv", example_facts.replace("180000", "190000"))
-    expect run_command("close acme 2026-01-31")
-      == refusal("the run ending 2026-01-31 is already closed, and `show` prints it")
-    expect run_command("close acme 2026-02-28").stdout.contains("period ending 2026-01-31")
-    expect run_command("show acme 2026-01-31") == printed
-    expect read_file("acme/closed/2026-01-31.json") == saved
-  })
-}
-
-// No claim spells out the file's name. This text is also what the first release saved, so a change
-// here has to go on reading it.
-const saved_january: Str = embed "golden/2026-01-31.json"
-
-test "a closed run is saved under its last day, with its amounts, plan and facts" with scenarios {
-  with_example(() => {
-    close_runs(["2026-01-31"])
-    expect read_file("acme/closed/2026-01-31.json") == saved_january
-  })
-}
-
-test "a run from the first release needs no adjustment, and other files are ignored"
-    with scenarios {
-  with_example(() => {
-    write_file("acme/closed/2026-01-31.json", saved_january)
-    write_file("acme/closed/2026-02-28.json.bak", saved_january)
-    write_file("acme/closed/notes.json", "")
-    preview = run_command("preview acme").stdout
-    expect preview.starts_with("Pay run for 2026-02-01 to 2026-02-28")
-    expect not preview.contains("Adjustment for")
-  })
-}
 
 test "an adjustment is carried by one run only" with scenarios {
   with_example(() => {
@@ -173,229 +157,6 @@ test "a late raise and a late timesheet are paid by the day, and are both named"
         Due in this run                           19.00
 
       """
-  })
-}
-
-test "runs are closed in order" with scenarios {
-  with_example(() => {
-    expect run_command("close acme 2026-02-28")
-      == refusal("the next run to close ends on 2026-01-31, not 2026-02-28")
-    expect run_command("show acme 2026-02-28")
-      == refusal("there's no closed run for a period ending 2026-02-28")
-  })
-}
-
-test "a closed run that's damaged, misnamed or missing stops the next" with scenarios {
-  with_example(() => {
-    close_runs(["2026-01-31", "2026-02-28"])
-    first = "acme/closed/2026-01-31.json"
-    write_file(first, "\{")
-    expect run_command("close acme 2026-03-31").stderr.contains("2026-01-31.json is damaged")
-    write_file(first, read_file("acme/closed/2026-02-28.json") else panic("it was closed"))
-    expect run_command("close acme 2026-03-31").stderr.contains("it holds the run for 2026-02-01")
-    remove_file(first)
-    expect run_command("close acme 2026-03-31").stderr.contains("a closed run is missing")
-    expect read_file("acme/closed/2026-03-31.json") is none
-  })
-}
-
-test "a history isn't added up without a run that's missing" with scenarios {
-  with_example(() => {
-    close_runs(["2026-01-31", "2026-02-28", "2026-03-31"])
-    remove_file("acme/closed/2026-02-28.json")
-    expect run_command("history acme Ann").stderr.contains("a closed run is missing")
-  })
-}
-
-// The last run stays, since without receipts nothing can tell that it's gone.
-test "whichever earlier runs are lost, no command adds up the rest, and they can still be shown"
-    with scenarios {
-  command =
-    each("preview acme", "close acme 2026-04-30", "history acme Ann", "show acme 2026-03-31")
-  lost: List<Text> = each(["2026-01-31"], ["2026-02-28"], ["2026-01-31", "2026-02-28"])
-  has_receipts = each(true, false)
-  with_example(() => {
-    close_runs(["2026-01-31", "2026-02-28", "2026-03-31"])
-    before = run_command("show acme 2026-03-31")
-    for last_day in lost {
-      remove_file("acme/closed/{last_day}.json")
-      if not has_receipts { remove_file("acme/receipts/{last_day}.txt") }
-    }
-
-    result = run_command(command)
-    if command.starts_with("show") {
-      expect result == before
-    } else {
-      expect result.exit_code == 1 and result.stdout == ""
-      expect result.stderr.contains("a closed run is missing")
-    }
-  })
-}
-
-test "the latest run isn't closed again when its file is lost" with scenarios {
-  with_example(() => {
-    close_runs(["2026-01-31", "2026-02-28", "2026-03-31", "2026-04-30", "2026-05-31"])
-    remove_file("acme/closed/2026-05-31.json")
-    again = run_command("close acme 2026-05-31")
-    expect again.exit_code == 1 and again.stdout == ""
-    expect again.stderr.contains("closed/2026-05-31.json")
-  })
-}
-
-table Month | last_day: Str {
-  january   | "2026-01-31"
-  february  | "2026-02-28"
-  march     | "2026-03-31"
-}
-
-fn Month.run_file(self) -> Text { "acme/closed/{@last_day}.json" }
-
-test "whichever runs are lost, the earliest is named, and nothing is added up or saved"
-    with scenarios {
-  command =
-    each("preview acme", "close acme 2026-03-31", "close acme 2026-04-30", "history acme Ann")
-  choice = each(1..8)
-  lost = Month.all.filter(month => ((choice >> Int(month)) & 1) == 1)
-  with_example(() => {
-    close_runs(["2026-01-31", "2026-02-28", "2026-03-31"])
-    for month in lost { remove_file(month.run_file()) }
-
-    before = all_files()
-    result = run_command(command)
-    expect result.exit_code == 1 and result.stdout == ""
-    expect Month.all.filter(month => result.stderr.contains("{month.last_day}.json")) == [lost[0]]
-    expect all_files() == before
-  })
-}
-
-fn all_files() -> Map<Text, List<u8>> { main_host().edit_disk(disk => disk.files) }
-
-type Mishap = close(Month) | lose(Month) | restore(Month)
-type Mishaps = List<Mishap> where it.size <= 12
-
-test "however runs are lost and restored, each is paid once, and the next can then be closed" (
-  mishaps: Mishaps,
-) with scenarios {
-  with_example(() => {
-    var paid = 0, lost = Map<Month, Text>()
-    for mishap in [Mishap.close(:january)] + mishaps {
-      match mishap {
-        :close(month) => {
-          is_due = Int(month) == paid and lost.is_empty()
-          result = run_command("close acme {month.last_day}")
-          expect result.exit_code == if is_due { 0 } else { 1 }
-          expect result.stdout.contains("Due in this run") == is_due
-          if is_due { paid += 1 }
-        }
-        :lose(month) => if read_file(month.run_file()) is some(saved) {
-          lost[month] = saved
-          remove_file(month.run_file())
-        }
-        :restore(month) => if lost.swap_remove(month) is some(saved) {
-          write_file(month.run_file(), saved)
-        }
-      }
-    }
-  })
-}
-
-test "a receipt holds what was printed, whatever comes later" with scenarios {
-  with_example(() => {
-    printed = run_command("close acme 2026-01-31").stdout
-    expect read_file("acme/receipts/2026-01-31.txt") == printed
-
-    write_file("acme/facts.csv", example_facts.replace("180000", "190000"))
-    expect run_command("close acme 2026-01-31").exit_code == 1
-    expect run_command("close acme 2026-02-28").stdout == read_file("acme/receipts/2026-02-28.txt")
-    expect read_file("acme/receipts/2026-01-31.txt") == printed
-  })
-}
-
-test "only a receipt's name counts, and it's checked before any other file" with scenarios {
-  command = each("preview acme", "close acme 2026-01-31", "history acme Ann")
-  with_example(() => {
-    write_file("acme/receipts/2026-03-01.txt", "")
-    write_file("acme/receipts/2026-02-15.txt", "")
-    lost = refusal(
-      "a closed run is missing: closed/2026-02-15.json has a receipt, so restore it from a backup"
-    )
-    expect run_command(command) == lost
-
-    write_file("acme/closed/2026-01-31.json", "damaged")
-    remove_file("acme/plan.txt")
-    expect run_command(command) == lost
-    expect run_command("show acme 2026-02-15")
-      == refusal("there's no closed run for a period ending 2026-02-15")
-  })
-}
-
-test "a file with any other name isn't a receipt" with scenarios {
-  with_example(() => {
-    for name in [
-      "about.txt", "2026-01-31", "2026-01-31.txt.bak", "2026-1-31.txt", "2026-02-30.txt",
-    ] {
-      write_file("acme/receipts/{name}", "")
-    }
-
-    close_runs(["2026-01-31"])
-  })
-}
-
-test "a run whose receipt can't be saved is still closed and printed" with scenarios {
-  with_example(() => {
-    write_file("acme/receipts", "a file that's in the folder's way")
-    result = run_command("close acme 2026-01-31")
-    expect result.exit_code == 3
-    expect result.stdout == january.replace("preview, not closed", "closed")
-    expect result.stderr.starts_with(
-      "payroll: the run is closed, but its receipt couldn't be saved"
-    )
-    expect run_command("show acme 2026-01-31") == CommandResult { stdout: result.stdout }
-    expect run_command("preview acme").stdout.starts_with("Pay run for 2026-02-01")
-  })
-}
-
-test "receipts that can't be listed aren't taken for none" with scenarios {
-  with_example(() => {
-    close_runs(["2026-01-31"])
-    remove_file("acme/closed/2026-01-31.json")
-    main_host().edit_disk(disk => { disk.denied = ["acme/receipts"] })
-    expect run_command("close acme 2026-01-31") is CommandResult { exit_code: 2, stdout: "", .. }
-  })
-}
-
-table Concurrent | arguments: Str {
-  close_january  | "close acme 2026-01-31"
-  close_february | "close acme 2026-02-28"
-  preview        | "preview acme"
-}
-
-test "two commands at once act as if one ran after the other" with scenarios {
-  first = each(Concurrent.all)
-  second = each(Concurrent.all)
-  with_example(() => check_concurrent(first.arguments, second.arguments))
-}
-
-test "whatever fails, a run is closed whole or not at all" with scenarios {
-  with_example(() => {
-    check_all_or_nothing(
-      "close acme 2026-01-31",
-      reads: ["preview acme", "show acme 2026-01-31"],
-      ignored_files: ["acme/receipts/2026-01-31.txt"],  // A closed run needs no receipt.
-    )
-  })
-}
-
-test "whatever fails, a receipt is whole and has its run, and only a failure leaves none"
-    with scenarios {
-  with_example(() => {
-    result = simulate(() => run_command("close acme 2026-01-31"))
-    if read_file("acme/receipts/2026-01-31.txt") is some(receipt) {
-      expect receipt == january.replace("preview, not closed", "closed")
-      expect run_command("show acme 2026-01-31") == CommandResult { stdout: receipt }
-    } else {
-      expect result.exit_code != 0
-    }
   })
 }
 
@@ -1120,22 +881,6 @@ test "a closed run whose names make no sense is damaged" with scenarios {
     expect run_command(each("preview acme", "history acme Ann")).stderr
       .contains("03-31.json is damaged")
   })
-}
-
-// The example, with January to April closed.
-fn with_four_months(scene: fn()) {
-  with_example(() => {
-    close_runs(["2026-01-31", "2026-02-28", "2026-03-31", "2026-04-30"])
-    scene()
-  })
-}
-
-// Expects that May can be neither previewed nor closed, and that nothing is saved.
-fn expect_may_refused(message: Str) {
-  before = all_files()
-  expect run_command("preview acme") == refusal(message)
-  expect run_command("close acme 2026-05-31") == refusal(message)
-  expect all_files() == before
 }
 
 const ditto_complaint =
