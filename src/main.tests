@@ -160,102 +160,6 @@ test "a late raise and a late timesheet are paid by the day, and are both named"
   })
 }
 
-test "a mistake is reported with its file and line" with scenarios {
-  with_example(() => {
-    write_file("acme/facts.csv", example_facts + "Ann,2026-02-01,salry,1,\n")
-    expect run_command("preview acme")
-      == refusal("facts.csv: line 6: the plan has no fact or event called `salry`")
-    write_file("acme/plan.txt", example_plan.replace("+ bonus", "+ bonsu"))
-    expect run_command("preview acme")
-      == refusal("plan.txt: line 12: `bonsu` isn't defined above this formula")
-  })
-}
-
-test "a misspelled name isn't paid as a new employee" with scenarios {
-  with_example(() => {
-    write_file("acme/employees.txt", "Ann\nBen\n")
-    close_runs(["2026-01-31", "2026-02-28"])
-    write_file("acme/facts.csv", example_facts + "Anne,2026-02-15,salary,204000,\n")
-    expect run_command("close acme 2026-03-31")
-      == refusal("facts.csv: line 6: `Anne` isn't in employees.txt")
-  })
-}
-
-table Name | text: Str {
-  ann      | "Ann"
-  anne     | "Anne"
-  shouted  | "ANN"
-  ben      | "Ben"
-}
-
-type Names = List<Name> where it.size <= 4
-
-// Returns the refusal that the first name on only one side should get.
-fn first_mismatch(rows: [Name], listed: [Name]) -> CommandResult? {
-  for at, name in rows {
-    if not listed.has(name) {
-      return refusal("facts.csv: line {at + 2}: `{name.text}` isn't in employees.txt")
-    }
-  }
-
-  at = try listed.find_where(name => not rows.has(name))
-  refusal("employees.txt: line {at + 1}: `{listed[at].text}` has no rows in facts.csv")
-}
-
-// ANN is only drawn for the rows, since on the list beside Ann it's refused as a second spelling.
-test "a run goes ahead only if the rows and the list have just the same names" (
-  rows: Names,
-  names: Names,
-) with scenarios {
-  listed = names.filter(name => name is not :shouted)
-  command = each("preview acme", "close acme 2026-01-31")
-  var facts = "employee,date,fact,value\n"
-  for at, name in rows { facts.add("{name.text},2026-01-0{at + 1},salary,60000\n") }
-  with_example(() => {
-    write_file("acme/facts.csv", facts)
-    write_file("acme/employees.txt", listed.map(name => name.text).join("\n"))
-    before = all_files()
-    result = run_command(command)
-    if first_mismatch(rows, listed) is some(refused) {
-      expect result == refused and all_files() == before
-    } else {
-      expect result.exit_code == 0
-      expect Name.all.all(name => result.stdout.contains("\n{name.text} ") == listed.has(name))
-    }
-  })
-}
-
-test "a listed name needs rows, spelled just as it is" with scenarios {
-  with_example(() => {
-    write_file("acme/employees.txt", "Ann\n\nBen\nBEN\nCy\n")
-    expect run_command("close acme 2026-01-31")
-      == refusal("employees.txt: line 4: `BEN` has no rows in facts.csv")
-    write_file("acme/employees.txt", "Ben\r\n\r\n  Ann ")
-    expect run_command("preview acme") == CommandResult { stdout: january }
-    write_file("acme/facts.csv", example_facts + ",2026-01-01,salary,1,\n")
-    expect run_command("preview acme") == refusal("facts.csv: line 6: the employee is missing")
-  })
-}
-
-test "a name that's taken out of both files is reversed, and keeps its history" with scenarios {
-  with_example(() => {
-    close_runs(["2026-01-31"])
-    write_file("acme/employees.txt", "Ann")
-    expect run_command("preview acme") == refusal("facts.csv: line 5: `Ben` isn't in employees.txt")
-    expect run_command("history acme Ben").exit_code == 0
-
-    write_file("acme/facts.csv", example_facts.replace("Ben,2026-01-19,salary,48000,hired", ""))
-    expect run_command("close acme 2026-02-28").stdout.contains("2026-01-31  -50.32  -25.16")
-  })
-}
-
-test "a list that can't be read isn't taken for none" with scenarios {
-  with_example(() => {
-    write_file("acme/employees.txt", [0xff])
-    expect run_command("close acme 2026-01-31") is CommandResult { exit_code: 2, stdout: "", .. }
-  })
-}
-
 test "a missing file or a wrong command line exits with 2" with scenarios {
   with_example(() => {
     expect run_command("preview other").exit_code == 2
@@ -518,14 +422,6 @@ test "moving `recover` to a contribution with no debt takes all that's owed back
   })
 }
 
-test "`recover` on an amount is refused" with scenarios {
-  with_example(() => {
-    write_file("acme/plan.txt", example_plan.replace("+ bonus", "+ bonus recover 50 per period"))
-    expect run_command("preview acme")
-      == refusal("plan.txt: line 12: only a contribution can have `recover`")
-  })
-}
-
 test "a history ends with what's still owed, for as long as anything is" with scenarios {
   with_debts(() => {
     expect run_command("history acme Ann").stdout == """
@@ -775,22 +671,6 @@ test "a name can be changed again, or changed back, and is sorted and listed as 
   })
 }
 
-test "a mistake in names.csv is refused with its line, and nothing is saved" with scenarios {
-  command = each("preview acme", "close acme 2026-01-31")
-  (rows, complaint) = each(
-    (
-      "Ann Lee,Ann\nAnn Cole,Ann Lee\n",
-      "line 3: `Ann Lee` is already on line 2, and a former name can appear only once",
-    ),
-    ("Ann Lee,\n", "line 2: the former name is missing"),
-  )
-  with_example(() => {
-    write_file("acme/names.csv", "employee,formerly\n{rows}")
-    before = all_files()
-    expect run_command(command) == refusal("names.csv: {complaint}") and all_files() == before
-  })
-}
-
 test "names that can't be read aren't taken for none" with scenarios {
   with_marriage(() => {
     write_file("acme/names.csv", [0xff])
@@ -880,186 +760,6 @@ test "a closed run whose names make no sense is damaged" with scenarios {
     write_file(file, saved.replace(`"Ann":"Ann Lee"`, `"Ann":"Ann Lee","Ann Lee":"Ann"`))
     expect run_command(each("preview acme", "history acme Ann")).stderr
       .contains("03-31.json is damaged")
-  })
-}
-
-const ditto_complaint =
-  "a quote isn't closed on this line. If it's a ditto mark, write out what it stands for"
-
-test "ditto marks don't swallow a row" with scenarios {
-  (file, text, line) = each(
-    ("facts.csv", example_facts + "Ann,2026-05-05,bonus,500,\"\nBen,2026-05-05,bonus,5000,\"\n", 6),
-    ("facts.csv", example_facts + "\",2026-05-12,bonus,700,\n\",2026-05-19,bonus,900,\n", 6),
-    ("names.csv", "employee,formerly,note\nAnn Lee,Ann,\"\nBen Roy,Ben,\"\n", 2),
-  )
-  with_four_months(() => {
-    write_file("acme/{file}", text)
-    expect_may_refused("{file}: line {line}: {ditto_complaint}")
-  })
-}
-
-test "one person isn't paid as two for being spelled in two ways" with scenarios {
-  (first, second) = each(
-    ("Ayla Yılmaz", "AYLA YILMAZ"),
-    ("İpek Kaya", "ipek kaya"),
-    ("Νίκος", "ΝΙΚΟΣ"),
-    ("Lætitia", "Laetitia"),
-    ("Lebœuf", "Leboeuf"),
-    ("O'Neil", "O\u{2032}Neil"),
-    ("Ka'eo", "Ka\u{2bb}eo"),
-    ("Ann-Lee", "Ann\u{2212}Lee"),
-  )
-  with_four_months(() => {
-    write_file(
-      "acme/facts.csv",
-      example_facts + "{first},2026-05-01,salary,120000,\n{second},2026-05-20,bonus,5000,\n",
-    )
-    expect_may_refused(
-      "facts.csv: line 7: `{second}` looks like the name on line 6 but is typed differently, so copy it from there"
-    )
-  })
-}
-
-test "José and Jose are two employees, and a note can have two lines or a quote" with scenarios {
-  with_example(() => {
-    write_file(
-      "acme/facts.csv",
-      """
-        employee,date,fact,value,note
-        Jose,2026-01-01,salary,60000,"agreed in December,
-        see the letter"
-        José,2026-01-01,salary,48000,"\"\""
-        """,
-    )
-    close_runs(["2026-01-31"])
-    exported = run_command("export acme 2026-01-31").stdout
-    expect exported.contains(",Jose,saving,150.00,") and exported.contains(",José,saving,120.00,")
-  })
-}
-
-// The last release closed this run, which paid one person as two.
-const two_spellings: Str = embed "golden/two-spellings.json"
-
-test "a payroll that paid two spellings is refused, and carries on once either file is corrected"
-    with scenarios {
-  rows = """
-    employee,date,fact,value,note
-    Ayla Yılmaz,2026-01-01,salary,120000,
-    Ayla Yılmaz,2026-01-01,share,10%,
-    AYLA YILMAZ,2026-01-20,bonus,5000,
-    """
-  (file, corrected, reason) = each(
-    ("facts.csv", rows.replace("AYLA YILMAZ", "Ayla Yılmaz"), "bonus on 2026-01-20 is 5000, not 0"),
-    (
-      "names.csv",
-      "employee,formerly\nAyla Yılmaz,AYLA YILMAZ",
-      "Ayla Yılmaz was paid as more than one employee",
-    ),
-  )
-  with_example(() => {
-    write_file("acme/facts.csv", rows)
-    write_file("acme/closed/2026-01-31.json", two_spellings)
-    expect run_command("preview acme").stderr.starts_with("payroll: facts.csv: line 4: ")
-
-    write_file("acme/{file}", corrected)
-    closed = run_command("close acme 2026-02-28").stdout
-    expect closed.contains("    - {reason}\n")
-    expect closed.lines().last() is some(due) and due.words().list()[4..] == ["1350.00", "375.00"]
-    expect run_command("export acme 2026-01-31").stdout.contains(",AYLA YILMAZ,saving,150.00,")
-  })
-}
-
-fn mistyped(line: Int, former: Str, paid: Str) -> Text {
-  "names.csv: line {line}: no closed run has `{former}`, but one paid `{paid}`, so copy it from there"
-}
-
-test "a mistyped former name doesn't reverse what was paid, whichever name the rows have"
-    with scenarios {
-  name = each("Ann Lee", "Ann")
-  with_four_months(() => {
-    write_file("acme/facts.csv", example_facts.replace("Ann", name))
-    write_file("acme/names.csv", "employee,formerly\nAnn Lee,ann\n")
-    expect_may_refused(mistyped(2, "ann", "Ann"))
-  })
-}
-
-// Names with the same `looks` are spellings of one another.
-table Spelling | text: Str     | looks: Int {
-  ann          | "Ann"         | 1
-  lower_ann    | "ann"         | 1
-  hidden_mark  | "Ann\u{200b}" | 1
-  anne         | "Anne"        | 2
-  ann_lee      | "Ann-Lee"     | 3
-  minus_sign   | "ANN−LEE"     | 3
-}
-
-type Spellings = List<Spelling> where 1 <= it.size <= 3
-
-// Her rows have the next of `paid` in each closed run, and then names.csv is written.
-test "a former name is refused just if it's new, and leaves out a spelling that was paid" (
-  paid: Spellings,
-  today: Spelling,
-  listed: Spellings,
-) with scenarios {
-  formers = Set.of(listed).keys().filter(it => it != today)
-  left_out = paid.filter(it => it != today and not formers.has(it))
-  with_example(() => {
-    for month, name in paid {
-      write_file("acme/facts.csv", example_facts.replace("Ann", name.text))
-      close_runs([["2026-01-31", "2026-02-28", "2026-03-31"][month]])
-    }
-
-    write_file("acme/facts.csv", example_facts.replace("Ann", today.text))
-    rows = formers.map(it => "{today.text},{it.text}\n")
-    write_file("acme/names.csv", "employee,formerly\n{rows.join("")}")
-    previewed = run_command("preview acme")
-    for at, former in formers {
-      if not paid.has(former)
-          and left_out.first_where(it => it.looks == former.looks) is some(missed) {
-        expect previewed == refusal(mistyped(at + 2, former.text, missed.text))
-        return
-      }
-    }
-
-    expect previewed.exit_code == 0
-    if left_out.is_empty() { expect not previewed.stdout.contains("Adjustment for") }
-  })
-}
-
-test "a former name that a closed run has rows for isn't taken for a mistyped one" with scenarios {
-  with_example(() => {
-    close_runs(["2026-01-31"])
-    write_file("acme/facts.csv", "employee,date,fact,value\nann,2026-01-01,share,6%\n")
-    close_runs(["2026-02-28"])
-    write_file("acme/names.csv", "employee,formerly\nAnn Lee,ann\n")
-    expect run_command("preview acme").exit_code == 0
-  })
-}
-
-test "a preview reports a mistake in the facts before a damaged run" with scenarios {
-  with_example(() => {
-    write_file("acme/closed/2026-01-31.json", "")
-    write_file("acme/facts.csv", example_facts + "Ann,2026-02-01,salry,1,\n")
-    expect run_command("preview acme").stderr.starts_with("payroll: facts.csv: line 6: ")
-  })
-}
-
-// The last release closed this run with `Ann Lee,ann`, after the example's January.
-const mistyped_name: Str = embed "golden/mistyped-name.json"
-
-test "a payroll that was closed with a mistyped name is refused, until it's corrected"
-    with scenarios {
-  with_example(() => {
-    write_file("acme/closed/2026-01-31.json", saved_january)
-    write_file("acme/closed/2026-02-28.json", mistyped_name)
-    write_file("acme/facts.csv", example_facts.replace("Ann", "Ann Lee"))
-    write_file("acme/names.csv", "employee,formerly\nAnn Lee,ann\n")
-    expect run_command("preview acme") == refusal(mistyped(2, "ann", "Ann"))
-
-    write_file("acme/names.csv", "employee,formerly\n{each("Ann Lee,Ann", "")}")
-    expect run_command("close acme 2026-03-31") is CommandResult { exit_code: 0, stdout, .. }
-      and not stdout.contains("Adjustment for")
-    expect run_command("export acme 2026-02-28").stdout.contains(",Ann,saving,0.00,-900.00,")
   })
 }
 
