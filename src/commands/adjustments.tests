@@ -1,10 +1,37 @@
 // A late fact is adjusted once, with its reasons, and shows in the employee's history.
-import server/scenarios { CommandResult, run_command, write_file }
+import server/scenarios { CommandResult, remove_file, run_command, write_file }
 import /src/main { close_runs, example_facts, refusal, with_example, with_four_months }
 
 const backdated_raise = "Ann,2026-02-15,salary,204000,raise approved in May\n"
 
 const parted = "names.csv no longer joins two names that the last run counted as one employee"
+
+const small_plan = """
+  periods monthly from 2026-01-01
+  fact salary
+  fact share default 5%
+  amount gross = prorate(salary / 12)
+  contribution saving = gross * at_end(share)
+  contribution match = saving / 2
+    cap 250 per year
+
+  """
+
+const ann_hired = "Ann,2026-01-01,salary,72000,\n"
+const late_election = "Ann,2026-01-01,share,6%,late election\n"
+
+fn write_rows(rows: Str) {
+  write_file("acme/facts.csv", "employee,date,fact,value,note\n{rows}")
+}
+
+// Ann has been hired under the small plan, and nothing has been closed.
+fn with_small_plan(scene: fn()) {
+  with_example(() => {
+    write_file("acme/plan.txt", small_plan)
+    write_rows(ann_hired)
+    scene()
+  })
+}
 
 // Returns the reasons that are printed under each adjustment.
 fn printed_reasons(command: Str) -> List<List<Text>> {
@@ -107,6 +134,68 @@ test "a late raise and a late timesheet are paid by the day, and are both named"
   })
 }
 
+test "a late raise is followed through a cap into the next period" with scenarios {
+  with_small_plan(() => {
+    close_runs(["2026-01-31", "2026-02-28"])
+    write_rows(ann_hired + "Ann,2026-01-17,salary,90600,late raise\n")
+    expect run_command("preview acme").stdout == """
+      Pay run for 2026-03-01 to 2026-03-31 (preview, not closed)
+
+      Ann                                         saving   match
+        This period                               377.50    0.00
+          - gross is 7550.00
+          - match is 0.00 (its cap of 250.00 per year cuts it from 188.75)
+        Adjustment for period ending 2026-01-31   +37.50  +18.75
+          - salary is 90600, not 72000, for 2026-01-17 to 2026-01-31 (late raise)
+          - gross is 6750.00, not 6000.00
+          - saving is 337.50, not 300.00
+          - match is 168.75, not 150.00
+        Adjustment for period ending 2026-02-28   +77.50  -18.75
+          - salary is 90600, not 72000 (late raise)
+          - match earlier in the year is 168.75, not 150.00, after changes from the period ending 2026-01-31
+          - gross is 7550.00, not 6000.00
+          - saving is 377.50, not 300.00
+          - match is 81.25, not 100.00 (its cap of 250.00 per year cuts it from 188.75)
+        Due in this run                           492.50    0.00
+
+      All employees                               saving   match
+        This period                               377.50    0.00
+        Adjustments                              +115.00    0.00
+        Due in this run                           492.50    0.00
+
+      """
+  })
+}
+
+test "a formula that's changed and a contribution that's dropped are both named" with scenarios {
+  with_small_plan(() => {
+    close_runs(["2026-01-31", "2026-02-28"])
+    write_file("acme/plan.txt", small_plan.cut_text("\ncontribution match").0 + " + 10\n")
+    expect run_command("preview acme").stdout == """
+      Pay run for 2026-03-01 to 2026-03-31 (preview, not closed)
+
+      Ann                                        saving    match
+        This period                              310.00     0.00
+          - gross is 6000.00
+        Adjustment for period ending 2026-01-31  +10.00  -150.00
+          - match is no longer in the plan
+          - the plan says `contribution saving = gross * at_end(share) + 10`, not `contribution saving = gross * at_end(share)`
+          - saving is 310.00, not 300.00
+        Adjustment for period ending 2026-02-28  +10.00  -100.00
+          - match is no longer in the plan
+          - the plan says `contribution saving = gross * at_end(share) + 10`, not `contribution saving = gross * at_end(share)`
+          - saving is 310.00, not 300.00
+        Due in this run                          330.00  -250.00
+
+      All employees                              saving    match
+        This period                              310.00     0.00
+        Adjustments                              +20.00  -250.00
+        Due in this run                          330.00  -250.00
+
+      """
+  })
+}
+
 test "parting two names isn't blamed on a raise that never happened" with scenarios {
   with_four_months(() => {
     write_file("acme/names.csv", "employee,formerly\nAnn Lee,Ann\n")
@@ -124,5 +213,71 @@ test "a row under a name that was never paid is explained as a late one" with sc
     write_file("acme/names.csv", "employee,formerly\nAnn Lee,Ann\n")
     expect printed_reasons("preview acme")
       == [["share is 8%, not 6%, for 2026-05-31 (new election)", "saving is 1200.00, not 900.00"]]
+  })
+}
+
+test "joining two names that were paid comes before a late fact" with scenarios {
+  with_small_plan(() => {
+    write_rows(ann_hired + ann_hired.replace("Ann", "Ann Lee"))
+    close_runs(["2026-01-31"])
+    write_file("acme/names.csv", "employee,formerly\nAnn Lee,Ann\n")
+    write_rows(ann_hired + late_election)
+    expect run_command("preview acme").stdout == """
+      Pay run for 2026-02-01 to 2026-02-28 (preview, not closed)
+
+      Ann Lee                                     saving    match
+        This period                               360.00    70.00
+          - gross is 6000.00
+          - match is 70.00 (its cap of 250.00 per year cuts it from 180.00)
+        Adjustment for period ending 2026-01-31  -240.00  -120.00
+          - Ann Lee was paid as more than one employee
+          - share is 6%, not 5%, for 2026-01-31 (late election)
+          - saving is 360.00, not 600.00
+          - match is 180.00, not 300.00
+        Due in this run                           120.00   -50.00
+
+      All employees                               saving    match
+        This period                               360.00    70.00
+        Adjustments                              -240.00  -120.00
+        Due in this run                           120.00   -50.00
+
+      """
+  })
+}
+
+test "parting two names comes before a late fact" with scenarios {
+  with_small_plan(() => {
+    write_file("acme/names.csv", "employee,formerly\nAnn Lee,Ann\n")
+    close_runs(["2026-01-31"])
+    remove_file("acme/names.csv")
+    write_rows(ann_hired + late_election)
+    expect run_command("preview acme").stdout == """
+      Pay run for 2026-02-01 to 2026-02-28 (preview, not closed)
+
+      Ann                                         saving    match
+        This period                               360.00    70.00
+          - gross is 6000.00
+          - match is 70.00 (its cap of 250.00 per year cuts it from 180.00)
+        Adjustment for period ending 2026-01-31  +360.00  +180.00
+          - names.csv no longer joins two names that the last run counted as one employee
+          - share is 6%, not 5%, for 2026-01-31 (late election)
+          - saving is 360.00, not 0.00
+          - match is 180.00, not 0.00
+        Due in this run                           720.00   250.00
+
+      Ann Lee                                     saving    match
+        This period                                 0.00     0.00
+        Adjustment for period ending 2026-01-31  -300.00  -150.00
+          - names.csv no longer joins two names that the last run counted as one employee
+          - saving is 0.00, not 300.00
+          - match is 0.00, not 150.00
+        Due in this run                          -300.00  -150.00
+
+      All employees                               saving    match
+        This period                               360.00    70.00
+        Adjustments                               +60.00   +30.00
+        Due in this run                           420.00   100.00
+
+      """
   })
 }

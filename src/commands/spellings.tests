@@ -50,6 +50,24 @@ test "one person isn't paid as two for being spelled in two ways" with scenarios
   })
 }
 
+test "a change of case names the first spelling, and a look-alike gives its line" with scenarios {
+  (first, second, complaint) = each(
+    ("Ann", "ANN", "is spelled `Ann` in an earlier row"),
+    (
+      "Cy O'Neil",
+      "Cy O’Neil",
+      "looks like the name on line 2 but is typed differently, so copy it from there",
+    ),
+  )
+  with_example(() => {
+    write_file(
+      "acme/facts.csv",
+      "employee,date,fact,value\n{first},2026-01-01,salary,72000\n{second},2026-01-05,share,6%\n",
+    )
+    expect run_command("preview acme") == refusal("facts.csv: line 3: `{second}` {complaint}")
+  })
+}
+
 test "José and Jose are two employees, and a note can have two lines or a quote" with scenarios {
   with_example(() => {
     write_file(
