@@ -1,12 +1,60 @@
 // A mistake in the clerk's files is refused with its file and line, and nothing is saved.
-import server/scenarios { run_command, write_file }
+import server/scenarios { main_host, read_file, remove_file, run_command, write_file }
 import /src/main {
-  all_files, example_facts, example_plan, expect_may_refused, refusal, with_example,
+  all_files, close_runs, example_facts, example_plan, expect_may_refused, refusal, with_example,
   with_four_months,
 }
 
 const ditto_complaint =
   "a quote isn't closed on this line. If it's a ditto mark, write out what it stands for"
+
+// In the order that `preview` reports them, each with a part of its message.
+table Mistake     | complaint: Str {
+  lost_run        | "a closed run is missing"
+  in_plan         | "plan.txt: line 12"
+  in_list         | "employees.txt: line 3: a CR"
+  in_names        | "names.csv: line 3"
+  mistyped_former | "names.csv: line 2: no closed run has `ann`"
+  in_facts        | "facts.csv: line 2"
+  without_rows    | "`Cy` has no rows"
+  damaged_run     | "closed/2026-01-31.json is damaged"
+}
+
+fn change_file(name: Str, from: Str, to: Str) {
+  text = read_file("acme/{name}") else panic("it's there")
+  write_file("acme/{name}", text.replace(from, to))
+}
+
+fn Mistake.make(self) {
+  match self {
+    :lost_run => write_file("acme/receipts/2026-03-31.txt", "")
+    :in_plan => change_file("plan.txt", "+ bonus", "+ bonsu")
+    :in_list => change_file("employees.txt", "Ben\n", "Ben\nDee\rEve\n")
+    :in_names => change_file("names.csv", "Ben Roy", "")
+    :mistyped_former => change_file("names.csv", ",Ann\n", ",ann\n")
+    :in_facts => change_file("facts.csv", "salary", "salry")
+    :without_rows =>
+      write_file("acme/employees.txt", "{read_file("acme/employees.txt") else ""}Cy\n")
+    :damaged_run => write_file("acme/closed/2026-01-31.json", "\{")
+  }
+}
+
+// January is closed, and the payroll has every kind of file, with these mistakes in them.
+fn with_mistakes(mistakes: [Mistake], scene: fn()) {
+  with_example(() => {
+    close_runs(["2026-01-31"])
+    write_file("acme/facts.csv", example_facts.replace("Ann", "Ann Lee"))
+    write_file("acme/employees.txt", "Ann Lee\nBen\n")
+    write_file("acme/names.csv", "employee,formerly\nAnn Lee,Ann\nBen,Ben Roy\n")
+    for mistake in mistakes { mistake.make() }
+    scene()
+  })
+}
+
+fn expect_reported(command: Str, complaint: Str) {
+  result = run_command(command)
+  expect result.exit_code == 1 and result.stdout == "" and result.stderr.contains(complaint)
+}
 
 test "a mistake is reported with its file and line" with scenarios {
   with_example(() => {
@@ -60,5 +108,41 @@ test "a preview reports a mistake in the facts before a damaged run" with scenar
     write_file("acme/closed/2026-01-31.json", "")
     write_file("acme/facts.csv", example_facts + "Ann,2026-02-01,salry,1,\n")
     expect run_command("preview acme").stderr.starts_with("payroll: facts.csv: line 6: ")
+  })
+}
+
+test "of any two mistakes, each command reports the one that comes first for it" with scenarios {
+  at = each(0..Mistake.all.size)
+  (earlier, later) = (Mistake.all[at], Mistake.all[each(at..Mistake.all.size)])
+
+  // A former name can't be checked without the closed runs, and `close` reads those first.
+  for_preview = if (earlier, later) is (:mistyped_former, :damaged_run) { later } else { earlier }
+  for_close = if later is :damaged_run and earlier is not :lost_run { later } else { earlier }
+  with_mistakes([earlier, later], () => {
+    expect_reported("preview acme", for_preview.complaint)
+    expect_reported("close acme 2026-02-28", for_close.complaint)
+  })
+}
+
+test "a run is said to be already closed, whatever is wrong with the clerk's files" with scenarios {
+  mistake = each(Mistake.all)
+  with_mistakes([mistake], () => {
+    complaint = if mistake is :lost_run | :damaged_run {
+      mistake.complaint
+    } else {
+      "already closed"
+    }
+
+    expect_reported("close acme 2026-01-31", complaint)
+  })
+}
+
+test "a preview reports the clerk's files before closed runs that can't be listed" with scenarios {
+  mistakes: List<Mistake> = each([], [Mistake.in_facts])
+  with_mistakes(mistakes, () => {
+    remove_file("acme/receipts/2026-01-31.txt")
+    main_host().edit_disk(disk => { disk.denied = ["acme/closed"] })
+    expect run_command("preview acme").exit_code == if mistakes.is_empty() { 2 } else { 1 }
+    expect run_command("close acme 2026-02-28").exit_code == 2
   })
 }
