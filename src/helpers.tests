@@ -1,7 +1,9 @@
 import time { Date }
 import ./facts
 import ./inputs { Inputs, Record }
+import ./ledger { Run }
 import ./names
+import ./payrun
 import ./plan
 
 pub fn date(text: Str) -> Date { Date.parse(text) else panic("that's a date") }
@@ -14,3 +16,24 @@ pub fn parse_inputs(plan_text: Str, rows: Str, name_rows: Str = "") -> Inputs {
 }
 
 pub fn empty_record() -> Record { Record { plan: "", rows_removed: [], rows_added: [] } }
+
+// What plan.txt, facts.csv and names.csv say when a run is prepared. The last two leave out the row
+// that names the columns.
+pub data Files { plan: Text, rows: Text, names: Text = "" }
+
+pub fn Files.new(take plan: Text, take rows: Text, take names: Text = "") -> Files {
+  Files { plan, rows, names }
+}
+
+pub fn Files.inputs(self) -> Inputs { parse_inputs(@plan, @rows, @names) }
+
+pub fn Files.next_run(self, closed: [Run]) -> Run { payrun.prepare(@inputs(), closed) }
+
+// Closes a run with each of these in turn.
+pub fn closed_runs(series: [Files]) -> List<Run> {
+  var closed = List<Run>()
+  for files in series { closed.push(files.next_run(closed)) }
+  closed
+}
+
+pub fn last_run(series: [Files]) -> Run { closed_runs(series).last() else panic("there is one") }

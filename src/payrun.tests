@@ -1,5 +1,5 @@
 import ./facts
-import ./helpers { date, parse_inputs }
+import ./helpers { Files, closed_runs, date, parse_inputs }
 
 const rules = """
   periods monthly from 2026-01-01
@@ -8,82 +8,70 @@ const rules = """
   """
 
 const hired = "Ann,2026-01-01,salary,36000,"
-
-fn next_run(plan_text: Str, rows: Str, closed: [Run]) -> Run {
-  prepare(parse_inputs(plan_text, rows), closed)
-}
-
-fn closed_runs(count: Int) -> List<Run> {
-  var closed = List<Run>()
-  for _ in 0..count { closed.push(next_run(rules, hired, closed)) }
-  closed
-}
+const no_news = Files(rules, hired)
 
 fn Run.summary(self) -> Text {
   @postings.map(it => "{it.account.period_end.month}:{it.amount}").sorted().join(" ")
 }
 
 test "with no news, a run pays only its own period" {
-  expect closed_runs(5).map(run => run.summary())
+  expect closed_runs([no_news; 5]).map(run => run.summary())
     == ["1:300.00", "2:300.00", "3:300.00", "4:100.00", ""]
 }
 
 test "a backdated raise adjusts its own periods, and the one where the cap was reached" {
-  raised = "{hired}\nAnn,2026-02-15,salary,42000,"
-  var closed = closed_runs(4)
-  closed.push(next_run(rules, raised, closed))
+  raised = Files(rules, "{hired}\nAnn,2026-02-15,salary,42000,")
+  closed = closed_runs([no_news; 4] + [raised])
   expect closed[4].summary() == "2:25.00 3:50.00 4:-75.00"
-  expect next_run(rules, raised, closed).summary() == ""
+  expect raised.next_run(closed).summary() == ""
 }
 
 test "sorting the rows, or rewording a number, a note or the plan, is no news" {
   rows = [hired, "Ann,2026-02-15,salary,42000,raise", "Ben,2026-01-20,salary,50000,"]
-  var closed = List<Run>()
-  for _ in 0..3 { closed.push(next_run(rules, rows.join("\n"), closed)) }
+  closed = closed_runs([Files(rules, rows.join("\n")); 3])
 
   reworded = rows.reversed().join("\n").replace("000,", "_000.0,checked ")
-  run = next_run(rules.replace("10%", "(1 / 10)  # a tenth\n"), reworded, closed)
+  run = Files(rules.replace("10%", "(1 / 10)  # a tenth\n"), reworded).next_run(closed)
   expect run.summary() == "4:25.00 4:5.37"  // What their caps have left, and no adjustment.
 }
 
 test "withdrawing a correction reverses its adjustments" {
-  var closed = closed_runs(1)
-  closed.push(next_run(rules, "Ann,2026-01-01,salary,48000,", closed))
+  closed = closed_runs([no_news, Files(rules, "Ann,2026-01-01,salary,48000,")])
   expect closed[1].summary() == "1:100.00 2:400.00"
-  expect next_run(rules, hired, closed).summary() == "1:-100.00 2:-100.00 3:300.00"
+  expect no_news.next_run(closed).summary() == "1:-100.00 2:-100.00 3:300.00"
 }
 
 test "an employee whose rows are all removed is reversed" {
-  expect next_run(rules, "", closed_runs(2)).summary() == "1:-300.00 2:-300.00"
+  expect Files(rules, "").next_run(closed_runs([no_news; 2])).summary() == "1:-300.00 2:-300.00"
 }
 
 test "a look-alike name that's in a closed run can still be reversed" {
   var both = parse_inputs(rules, hired)
   both.facts.add(facts.Row { ..both.facts.rows[0], employee: "Ann\u{200b}" }, both.plan)
-  expect next_run(rules, hired, [prepare(both, [])]).summary() == "1:-300.00 2:300.00"
+  expect no_news.next_run([prepare(both, [])]).summary() == "1:-300.00 2:300.00"
 }
 
 test "a cap that a closed run's comment swallowed is applied once the plan is mended" {
   swallowed = plan.parse_saved(rules.replace(" cap 1000", " # a tenth\r cap 100"))
   closed = [prepare(Inputs { ..parse_inputs(rules, hired), plan: swallowed }, [])]
   check_none_missing(closed)
-  expect next_run(rules.replace("1000", "100"), hired, closed).summary() == "1:-200.00"
+  expect Files(rules.replace("1000", "100"), hired).next_run(closed).summary() == "1:-200.00"
 }
 
 test "a change to the plan is a correction too" {
-  expect next_run(rules.replace("10%", "11%"), hired, closed_runs(1)).summary()
+  expect Files(rules.replace("10%", "11%"), hired).next_run(closed_runs([no_news])).summary()
     == "1:30.00 2:330.00"
 }
 
 test "the closed runs have to be the plan's periods, with none missing" {
-  closed = closed_runs(3)
-  expect next_run(rules.replace("monthly", "weekly"), hired, closed) fails Problem { .. }
-  expect next_run(rules, hired, closed[1..]) fails Problem { .. }
-  expect next_run(rules, hired, [closed[0], closed[2]]) fails Problem { .. }
+  closed = closed_runs([no_news; 3])
+  expect Files(rules.replace("monthly", "weekly"), hired).next_run(closed) fails Problem { .. }
+  expect no_news.next_run(closed[1..]) fails Problem { .. }
+  expect no_news.next_run([closed[0], closed[2]]) fails Problem { .. }
 }
 
 test "a closed run that's been edited is refused, and not adjusted" {
-  var closed = closed_runs(2)
+  var closed = closed_runs([no_news; 2])
   match each("amount", "period", "day", "deletion", "plan") {
     "amount" => closed[0].postings[0].amount = 200
     "period" => closed[0].postings[0].account.period_end = date("2026-03-31")
@@ -95,19 +83,19 @@ test "a closed run that's been edited is refused, and not adjusted" {
     else => closed[1].inputs.plan = ""
   }
 
-  expect next_run(rules, "Ann,2026-01-01,salary,48000,", closed) fails Problem { .. }
+  expect Files(rules, "Ann,2026-01-01,salary,48000,").next_run(closed) fails Problem { .. }
 }
 
 test "a closed run that's been edited to the corrected amount is refused too" {
-  var closed = closed_runs(1)
+  var closed = closed_runs([no_news])
   closed[0].postings[0].amount = 400
-  expect next_run(rules, "Ann,2026-01-01,salary,48000,", closed) fails Problem { .. }
+  expect Files(rules, "Ann,2026-01-01,salary,48000,").next_run(closed) fails Problem { .. }
 }
 
 test "a closed run can't have paid for a later period" {
-  var closed = closed_runs(1)
-  closed[0].postings.push(closed_runs(2)[1].postings[0])
-  expect next_run(rules, hired, closed) fails Problem { .. }
+  var closed = closed_runs([no_news])
+  closed[0].postings.push(closed_runs([no_news; 2])[1].postings[0])
+  expect no_news.next_run(closed) fails Problem { .. }
 }
 
 // With these, a name can change its kind, its formula or its cap between two runs, or be left out.
@@ -137,9 +125,8 @@ fn Draft.text(self) -> Text {
 }
 
 test "however the plan is rewritten, each adjustment has a cause" (before: Draft, after: Draft) {
-  var closed = List<Run>()
-  for _ in 0..3 { closed.push(next_run(before.text(), hired, closed)) }
-  run = next_run(after.text(), hired, closed)
+  closed = closed_runs([Files(before.text(), hired); 3])
+  run = Files(after.text(), hired).next_run(closed)
   for posting in run.postings {
     period_end = posting.account.period_end
     if period_end == run.period.last { continue }
@@ -165,19 +152,14 @@ fn damage(text: Str, position: u16, new_byte: u8?) -> Text {
 test "damaged input is worked out or refused, and never panics" (position: u16, new_byte: u8?) {
   rows =
     "Ann,2026-01-01,salary,180000,\nAnn,2026-01-10,share,6%,\"a, b\"\nAnn,2026-01-20,bonus,1.5,"
-  closed = [next_run(example_plan, rows, [])]
-  _ = next_run(damage(example_plan, position, new_byte), rows, closed) catch Problem(_) {}
-  _ = next_run(example_plan, damage(rows, position, new_byte), closed) catch Problem(_) {}
-}
-
-fn renamed_run(name_rows: Str, rows: Str, closed: [Run]) -> Run {
-  prepare(parse_inputs(rules, rows, name_rows), closed)
+  closed = closed_runs([Files(example_plan, rows)])
+  _ = Files(damage(example_plan, position, new_byte), rows).next_run(closed) catch Problem(_) {}
+  _ = Files(example_plan, damage(rows, position, new_byte)).next_run(closed) catch Problem(_) {}
 }
 
 test "a change of name needs no adjustment, and the cap still counts what was paid" {
   rows = each(hired, hired.replace("Ann", "Ann Lee"))
-  var closed = closed_runs(2)
-  closed.push(renamed_run("Ann Lee,Ann", rows, closed))
+  var closed = closed_runs([no_news, no_news, Files(rules, rows, "Ann Lee,Ann")])
   expect closed[2].summary() == "3:300.00" and closed[2].postings[0].account.employee == "Ann Lee"
 
   (name_rows, name) = each(
@@ -185,13 +167,14 @@ test "a change of name needs no adjustment, and the cap still counts what was pa
     ("Ann Cole,Ann\nAnn Cole,Ann Lee", "Ann Cole"),
     ("Ann,Ann Lee", "Ann"),
   )
-  closed.push(renamed_run(name_rows, rows, closed))
+  closed.push(Files(rules, rows, name_rows).next_run(closed))
   expect closed[3].summary() == "4:100.00" and closed[3].postings[0].account.employee == name
-  expect renamed_run(name_rows, rows, closed).summary() == ""
+  expect Files(rules, rows, name_rows).next_run(closed).summary() == ""
 }
 
 test "a late fact that comes with a change of name is the only reason given" {
-  run = renamed_run("Ann Lee,Ann", "Ann Lee,2026-01-01,salary,48000,", closed_runs(1))
+  run = Files(rules, "Ann Lee,2026-01-01,salary,48000,", "Ann Lee,Ann")
+    .next_run(closed_runs([no_news]))
   expect run.summary() == "1:100.00 2:400.00"
   expect run.notes.map(note => (note.employee, note.lines))
     == [("Ann Lee", ["salary is 48000, not 36000", "saving is 400.00, not 300.00"])]
@@ -199,29 +182,27 @@ test "a late fact that comes with a change of name is the only reason given" {
 
 test "a name can still be changed after a run has reversed it and paid the new one" {
   rows = hired.replace("Ann", "Ann Lee")
-  var closed = closed_runs(2)
-  closed.push(next_run(rules, rows, closed))
+  closed = closed_runs([no_news, no_news, Files(rules, rows)])
   expect closed[2].summary() == "1:-300.00 1:300.00 2:-300.00 2:300.00 3:300.00"
-  expect renamed_run("Ann Lee,Ann", rows, closed).summary() == "4:100.00"
+  expect Files(rules, rows, "Ann Lee,Ann").next_run(closed).summary() == "4:100.00"
 }
 
 test "a change of name doesn't hide an edit to a closed run" {
-  var closed = closed_runs(1)
-  closed.push(renamed_run("Ann Lee,Ann", hired, closed))
+  var closed = closed_runs([no_news, Files(rules, hired, "Ann Lee,Ann")])
   match each("amount", "employee", "names") {
     "amount" => closed[0].postings[0].amount = 200
     "employee" => closed[0].postings[0].account.employee = "Ann Cole"
     else => closed[1].inputs.names = Map()
   }
 
-  expect renamed_run("Ann,Ann Lee\nAnn,Ann Cole", hired, closed) fails Problem { message }
+  expect Files(rules, hired, "Ann,Ann Lee\nAnn,Ann Cole").next_run(closed) fails Problem { message }
     and message.starts_with("a file in closed/ has been altered")
 }
 
 // Closes January with these rows and no names, and returns the reasons that February's run gives.
 fn reasons_once_joined(plan_text: Str, old_rows: Str, new_rows: Str) -> List<Text> {
-  closed = [next_run(plan_text, old_rows, [])]
-  run = prepare(parse_inputs(plan_text, new_rows, "Ann Lee,Ann"), closed)
+  closed = closed_runs([Files(plan_text, old_rows)])
+  run = Files(plan_text, new_rows, "Ann Lee,Ann").next_run(closed)
   run.notes.filter(note => note.period_end != run.period.last).flat_map(note => note.lines)
 }
 
@@ -255,12 +236,10 @@ test "old rows that make no sense as one employee's don't stop the run" {
 }
 
 test "a row that's taken out of names.csv makes two employees again, and says so" {
-  ben = "Ben,2026-01-02,salary,0,"
-  var closed: List<Run> = [next_run(rules, "{hired}\n{ben}", [])]
-  closed.push(renamed_run("Ben,Ann", "{hired}\n{ben}", closed))
-  closed.push(next_run(rules, "{hired}\n{ben}", closed))
+  apart = Files(rules, "{hired}\nBen,2026-01-02,salary,0,")
+  closed = closed_runs([apart, Files { ..apart, names: "Ben,Ann" }, apart])
   expect ledger.paid_by(closed, Map()).filter((_, paid) => paid != 0)
-    == ledger.paid_by(closed_runs(3), Map())
+    == ledger.paid_by(closed_runs([no_news; 3]), Map())
   expect closed[2].notes.any(note => note.lines[0].starts_with("names.csv no longer joins"))
 }
 

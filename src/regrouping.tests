@@ -1,7 +1,6 @@
 import time { Date }
-import ./helpers { date, parse_inputs }
+import ./helpers { Files, closed_runs, date, last_run }
 import ./ledger { Run }
-import ./payrun
 
 const rules = """
   periods monthly from 2026-01-01
@@ -37,15 +36,8 @@ fn name_rows(called: Called) -> List<Text> {
     .map((former, today) => "{today.name},{former.name}")
 }
 
-fn next_run(rows: [Text], names: [Text], closed: [Run]) -> Run {
-  payrun.prepare(parse_inputs(rules, rows.join("\n"), names.join("\n")), closed)
-}
-
-// Closes a run with each of these versions of names.csv.
-fn closed_with(rows: [Text], versions: [List<Text>]) -> List<Run> {
-  var closed = List<Run>()
-  for names in versions { closed.push(next_run(rows, names, closed)) }
-  closed
+fn files(rows: [Text], names: [Text] = []) -> Files {
+  Files(rules, rows.join("\n"), names.join("\n"))
 }
 
 // Each adjustment's reasons, without the last, which gives the saving.
@@ -84,8 +76,9 @@ test "if rows only leave names.csv, that's the one cause of every adjustment" (
 ) {
   rows = facts.keys().map(it => it.row())
   joined = name_rows(called)
-  closed = closed_with(rows, [if is_joined_at_first { joined } else { [] }, joined])
-  for _, lines in causes(next_run(rows, without(joined, dropped), closed)) {
+  first = if is_joined_at_first { files(rows, joined) } else { files(rows) }
+  closed = closed_runs([first, files(rows, joined)])
+  for _, lines in causes(files(rows, without(joined, dropped)).next_run(closed)) {
     expect lines == [parted]
   }
 }
@@ -105,10 +98,10 @@ test "a late fact that comes with a parting is explained as if the names had alw
 
   // Nothing says whose a deleted row was, if every run saved it under the joined name.
   first = if is_joined_at_first and change is not :delete { joined } else { apart }
-  closed = closed_with(rows, [first, joined])
-  from_parting = causes(next_run(rows, apart, closed))
-  from_facts = causes(next_run(corrected, apart, closed_with(rows, [apart, apart])))
-  for key, lines in causes(next_run(corrected, apart, closed)) {
+  closed = closed_runs([files(rows, first), files(rows, joined)])
+  from_parting = causes(files(rows, apart).next_run(closed))
+  from_facts = causes(last_run([files(rows, apart); 2] + [files(corrected, apart)]))
+  for key, lines in causes(files(corrected, apart).next_run(closed)) {
     opening: List<Text> = if from_parting.has(key) { [parted] } else { [] }
     expect lines == opening + (from_facts.get(key) else [])
   }
@@ -117,6 +110,8 @@ test "a late fact that comes with a parting is explained as if the names had alw
 const ann_and_ben: List<Text> = [
   "Ann,2026-01-01,salary,120000,", "Ann,2026-01-01,share,10%,", "Ben,2026-01-02,salary,48000,",
 ]
+
+const married = files(ann_and_ben, ["Ann Lee,Ann"])
 
 // The causes of the adjustments to January, by employee.
 fn for_january(run: Run) -> List<(Text, List<Text>)> {
@@ -127,40 +122,37 @@ fn for_january(run: Run) -> List<(Text, List<Text>)> {
 const ben_twice = "Ben was paid as more than one employee"
 
 test "a row that's moved to another employee gives the parting as a reason only where it matters" {
-  moved: List<Text> = ["Ben,Ann"]
-  expect for_january(next_run(ann_and_ben, moved, closed_with(ann_and_ben, [["Ann Lee,Ann"]])))
-    == [("Ben", [parted]), ("Ann Lee", [parted])]
+  moved = files(ann_and_ben, ["Ben,Ann"])
+  expect for_january(last_run([married, moved])) == [("Ben", [parted]), ("Ann Lee", [parted])]
 
   // Here January was paid before she was Ann Lee, so both of Ben's names have been paid.
-  run = next_run(ann_and_ben, moved, closed_with(ann_and_ben, [[], ["Ann Lee,Ann"]]))
+  run = last_run([files(ann_and_ben), married, moved])
   expect for_january(run) == [("Ben", [ben_twice])]
   expect causes(run)[("Ben", date("2026-02-28"))] == [parted, ben_twice]
 }
 
 test "parting a name that was never used isn't a reason, even for a row that's deleted" {
-  closed = closed_with(ann_and_ben, [[each("Ann,Anne", "Ann Lee,Ann")]])
+  closed = closed_runs([files(ann_and_ben, [each("Ann,Anne", "Ann Lee,Ann")])])
   rows = [ann_and_ben[0], ann_and_ben[2]]
-  expect for_january(next_run(rows, ["Ann Lee,Ann"], closed))
+  expect for_january(files(rows, ["Ann Lee,Ann"]).next_run(closed))
     == [("Ann Lee", ["share is 3%, not 10%, for 2026-01-31"])]
 }
 
 test "a row that's deleted in a parting is put down to the name that has the others" {
-  closed = closed_with(ann_and_ben, [["Ann Lee,Ann"]])
-  expect for_january(next_run([ann_and_ben[0], ann_and_ben[2]], [], closed))
+  expect for_january(last_run([married, files([ann_and_ben[0], ann_and_ben[2]])]))
     == [("Ann", [parted, "share is 3%, not 10%, for 2026-01-31"]), ("Ann Lee", [parted])]
 }
 
 test "old rows that make no sense once they're parted don't stop the run" {
   by_parts = "periods monthly from 2026-01-01 fact a fact b contribution saving = at_end(a / b)"
   rows = "Ann,2026-01-01,a,6,\nBen,2026-01-01,b,2,"
-  closed = [payrun.prepare(parse_inputs(by_parts, rows, "Ben,Ann"), [])]
-  run = payrun.prepare(parse_inputs(by_parts, "{rows}\nAnn,2026-01-02,b,3,"), closed)
+  closed = closed_runs([Files(by_parts, rows, "Ben,Ann")])
+  run = Files(by_parts, "{rows}\nAnn,2026-01-02,b,3,").next_run(closed)
   expect for_january(run) == [("Ann", [parted]), ("Ben", [parted])]
 }
 
 test "a late fact that changes no amount isn't given as a reason beside a parting" {
-  closed = closed_with(ann_and_ben, [["Ann Lee,Ann"]])
-  expect for_january(next_run(ann_and_ben + ["Ann Lee,2026-01-05,share,1%,"], [], closed))
+  expect for_january(last_run([married, files(ann_and_ben + ["Ann Lee,2026-01-05,share,1%,"])]))
     == [("Ann", [parted]), ("Ann Lee", [parted])]
 }
 
@@ -170,13 +162,13 @@ test "only someone who was paid under two names is said to have been, and other 
 ) {
   rows = facts.keys().map(it => it.row())
   joined = name_rows(called)
-  closed = closed_with(rows, [[], []])
+  closed = closed_runs([files(rows); 2])
   paid = Set.of(closed.flat_map(run => run.postings).map(it => it.account.employee))
 
   // In this payroll, the rows of the names that weren't paid arrive with names.csv.
   in_time = facts.keys().filter(it => paid.has(it.who.name)).map(it => it.row())
-  if_late = causes(next_run(rows, joined, closed_with(in_time, [[], []])))
-  for (name, period_end), lines in causes(next_run(rows, joined, closed)) {
+  if_late = causes(last_run([files(in_time); 2] + [files(rows, joined)]))
+  for (name, period_end), lines in causes(files(rows, joined).next_run(closed)) {
     its_names = paid.filter(it => it == name or joined.has("{name},{it}"))
     expect lines == if_late[(name, period_end)] and not lines.is_empty() and not lines.has(parted)
     if lines.has("{name} was paid as more than one employee") { expect its_names.size > 1 }
@@ -190,13 +182,13 @@ test "if neither name was paid, it's the rows of the one without pay that are la
     amount gross = prorate(salary / 12) contribution saving = gross * at_end(share)
     """
   rows = "{earner},2026-01-01,salary,12000,\n{other},2026-01-01,share,8%,"
-  closed = [payrun.prepare(parse_inputs(with_gross, rows), [])]
-  expect for_january(payrun.prepare(parse_inputs(with_gross, rows, "Ann Lee,Ann"), closed))
+  closed = closed_runs([Files(with_gross, rows)])
+  expect for_january(Files(with_gross, rows, "Ann Lee,Ann").next_run(closed))
     == [("Ann Lee", ["share is 8%, not 0, for 2026-01-31"])]
 }
 
 test "someone who was paid under two names is still told so, and a third name's row is late" {
   rows = ann_and_ben + ["Cy,2026-01-03,share,8%,"]
-  expect for_january(next_run(rows, ["Ben,Ann", "Ben,Cy"], closed_with(rows, [[]])))
+  expect for_january(last_run([files(rows), files(rows, ["Ben,Ann", "Ben,Cy"])]))
     == [("Ben", [ben_twice, "share is 8%, not 10%, for 2026-01-31"])]
 }
