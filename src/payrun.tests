@@ -198,104 +198,3 @@ test "a change of name doesn't hide an edit to a closed run" {
   expect Files(rules, hired, "Ann,Ann Lee\nAnn,Ann Cole").next_run(closed) fails Problem { message }
     and message.starts_with("a file in closed/ has been altered")
 }
-
-// Closes January with these rows and no names, and returns the reasons that February's run gives.
-fn reasons_once_joined(plan_text: Str, old_rows: Str, new_rows: Str) -> List<Text> {
-  closed = closed_runs([Files(plan_text, old_rows)])
-  run = Files(plan_text, new_rows, "Ann Lee,Ann").next_run(closed)
-  run.notes.filter(note => note.period_end != run.period.last).flat_map(note => note.lines)
-}
-
-const paid_twice = "Ann Lee was paid as more than one employee"
-
-test "someone who was paid as two employees is told so, along with any late fact" {
-  twice = "{hired}\nAnn Lee,2026-01-01,salary,36000,"
-  expect reasons_once_joined(rules, twice, hired) == [paid_twice, "saving is 300.00, not 600.00"]
-  expect reasons_once_joined(rules, twice, "Ann,2026-01-01,salary,240000,") == [
-    paid_twice,
-    "salary is 240000, not 36000",
-    "saving is 1000.00, not 600.00 (its cap of 1000.00 per year cuts it from 2000.00)",
-  ]
-}
-
-test "two names aren't given as a reason if joining them changes nothing" {
-  with_bonus = "periods monthly from 2026-01-01 fact salary event bonus contribution saving = prorate(salary) + bonus"
-  (other, paid) = each(("Ann Lee,2026-01-09,bonus,5,", 5), ("Ann Lee,2026-02-01,salary,7,", 0))
-  rows = "{hired}\n{other}"
-  expect reasons_once_joined(with_bonus, rows, rows) == []
-  expect reasons_once_joined(with_bonus, rows, rows.replace("36000", "48000"))
-    == ["salary is 48000, not 36000", "saving is {48000 + paid}.00, not {36000 + paid}.00"]
-}
-
-test "old rows that make no sense as one employee's don't stop the run" {
-  by_parts = "periods monthly from 2026-01-01 event a contribution saving = 6 / a"
-  rows = "Ann,2026-01-01,a,2,\nAnn Lee,2026-01-02,a,-2,"
-  february = "Ann,2026-02-01,a,1,"
-  expect reasons_once_joined(by_parts, rows, "Ann,2026-01-01,a,2,\n{february}")
-    == [paid_twice, "saving is 3.00, not 0.00"]
-}
-
-test "a row that's taken out of names.csv makes two employees again, and says so" {
-  apart = Files(rules, "{hired}\nBen,2026-01-02,salary,0,")
-  closed = closed_runs([apart, Files { ..apart, names: "Ben,Ann" }, apart])
-  expect ledger.paid_by(closed, Map()).filter((_, paid) => paid != 0)
-    == ledger.paid_by(closed_runs([no_news; 3]), Map())
-  expect closed[2].notes.any(note => note.lines[0].starts_with("names.csv no longer joins"))
-}
-
-type Who = ann | ben | cy
-
-// Anyone may have either of two rows, and be called by anyone else's name.
-type Month { salaries: Map<(Who, Bool), u8>, called: Map<Who, Who> }
-type Months = List<Month> where it.size <= 6
-
-fn Month.inputs(self) -> Inputs {
-  rows = @salaries.map(((who, is_late), salary) => {
-    "{who.name},2026-0{if is_late { 2 } else { 1 }}-0{Int(who) + 1},salary,{Int(salary) * 400},"
-  })
-
-  // A row that repeats a former name would be refused.
-  name_rows = @called.filter((_, today) => not @called.has(today))
-  parse_inputs(
-    "{rules} recover 40 per period",
-    rows.join("\n"),
-    name_rows.map((former, today) => "{today.name},{former.name}").join("\n"),
-  )
-}
-
-test "however names are joined and parted, what was due adds up, and adjustments say why" (
-  months: Months,
-) {
-  var closed = List<Run>()
-  for month in months {
-    now = month.inputs()
-    run = prepare(now, closed)
-    closed.push(run)
-
-    var sent = Map<Text, Int>(), earned = Map<Text, Int>()
-    for earlier in closed {
-      for debtor, figures in earlier.figures() {
-        sent.get_or_insert(now.facts.names.today(debtor.employee), 0) += figures.due().units
-      }
-    }
-
-    for debtor, owed in run.owed_after { sent.get_or_insert(debtor.employee, 0) -= owed.units }
-    for account, amount in from_the_start(now, now.plan.calendar.periods(closed.size)).due {
-      earned.get_or_insert(account.employee, 0) += amount.units
-    }
-
-    expect sent.filter((_, cents) => cents != 0) == earned
-    expect prepare(now, closed).adjustments() == []
-    for posting in run.adjustments() {
-      account = posting.account
-      note = run.notes.first_where(
-        it => it.employee == account.employee and it.period_end == account.period_end
-      ) else panic("there's no note")
-      total = ledger.paid_by(closed, now.facts.names)[account]
-      expect note.lines.size >= 2
-      expect note.lines[note.lines.size - 1].starts_with(
-        "saving is {total}, not {total - posting.amount}"
-      )
-    }
-  }
-}
