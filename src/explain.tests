@@ -1,4 +1,4 @@
-import ./helpers { parse_inputs }
+import ./helpers { Files, parse_inputs, with_versions }
 
 const rules = """
   periods monthly from 2026-01-01
@@ -14,17 +14,7 @@ const hired = "Ann,2026-01-01,salary,36000,hired"
 
 // Explains the change to a month of Ann's, where 1 is January.
 fn why(month: Size, old_rows: Str, new_rows: Str, new_rules: Str = rules) -> List<Text> {
-  before = parse_inputs(rules, old_rows)
-  after = parse_inputs(new_rules, new_rows)
-  old_ann = before.facts.employee("Ann")
-  new_ann = after.facts.employee("Ann")
-  periods = before.plan.calendar.periods(month)
-  old_sheets = sheet.calculate(before.plan, old_ann, periods)
-  new_sheets = sheet.calculate(after.plan, new_ann, periods)
-  adjustment(
-    Version { plan: before.plan, employee: old_ann, sheets: old_sheets },
-    Version { plan: after.plan, employee: new_ann, sheets: new_sheets },
-  )
+  with_versions(Files(rules, old_rows), Files(new_rules, new_rows), month, adjustment)
 }
 
 test "a raise explains its own periods, and the one that its total caps" {

@@ -1,10 +1,12 @@
 import time { Date }
 import ./facts
+import ./influence { Version }
 import ./inputs { Inputs, Record }
 import ./ledger { Run }
 import ./names
 import ./payrun
 import ./plan
+import ./sheet
 
 pub fn date(text: Str) -> Date { Date.parse(text) else panic("that's a date") }
 
@@ -37,3 +39,23 @@ pub fn closed_runs(series: [Files]) -> List<Run> {
 }
 
 pub fn last_run(series: [Files]) -> Run { closed_runs(series).last() else panic("there is one") }
+
+// Passes on Ann's workings under old files and new ones, up to a month, where 1 is January.
+pub fn with_versions<R: Owned>(
+  was: Files,
+  now: Files,
+  month: Size,
+  use: fn(Version, Version) -> R,
+) -> R {
+  before = was.inputs()
+  after = now.inputs()
+  old_ann = before.facts.employee("Ann")
+  new_ann = after.facts.employee("Ann")
+  periods = before.plan.calendar.periods(month)
+  old_sheets = sheet.calculate(before.plan, old_ann, periods)
+  new_sheets = sheet.calculate(after.plan, new_ann, periods)
+  use(
+    Version { plan: before.plan, employee: old_ann, sheets: old_sheets },
+    Version { plan: after.plan, employee: new_ann, sheets: new_sheets },
+  )
+}

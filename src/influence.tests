@@ -1,4 +1,4 @@
-import ./helpers { parse_inputs }
+import ./helpers { Files, with_versions }
 
 const rules = """
   periods monthly from 2026-01-01
@@ -10,20 +10,13 @@ const rules = """
   contribution fee = prorate(other)
   """
 
+fn with_salary(salary: Int) -> Files {
+  Files(rules, "Ann,2026-01-01,share,10%,\nAnn,2026-01-01,salary,{salary},")
+}
+
 // Lists the influences on February when Ann's salary is corrected.
 fn traced(old_salary: Int, new_salary: Int) -> Text {
-  before = parse_inputs(rules, "Ann,2026-01-01,share,10%,\nAnn,2026-01-01,salary,{old_salary},")
-  after = parse_inputs(rules, "Ann,2026-01-01,share,10%,\nAnn,2026-01-01,salary,{new_salary},")
-  old_ann = before.facts.employee("Ann")
-  new_ann = after.facts.employee("Ann")
-  periods = before.plan.calendar.periods(2)
-  old_sheets = sheet.calculate(before.plan, old_ann, periods)
-  new_sheets = sheet.calculate(after.plan, new_ann, periods)
-  found = trace(
-    Version { plan: before.plan, employee: old_ann, sheets: old_sheets },
-    Version { plan: after.plan, employee: new_ann, sheets: new_sheets },
-  )
-
+  found = with_versions(with_salary(old_salary), with_salary(new_salary), 2, trace)
   values = found.values.map((name, read) => "{name}:{read.sum(days => days.days())}").sorted()
   (values + found.totals.map(((name, scope)) => "{scope.name}({name})")).join(" ")
 }
