@@ -2,17 +2,7 @@
 # Changes 1,000 employees' names twice, while they're in debt and late facts arrive. From then on,
 # everything has to be printed as in a payroll that had their last names from the start.
 set -eu
-
-# Prints the facts, in which names begin with $1, and everyone's share is $2 points too high.
-facts() {
-  awk -v prefix="$1" -v excess="$2" 'BEGIN {
-    print "employee,date,fact,value"
-    for (n = 1; n <= 1000; n++) {
-      printf "%s%d,2026-01-01,salary,%d\n", prefix, n, 30000 + n * 237
-      printf "%s%d,2026-01-01,share,%d%%\n", prefix, n, n % 5 + excess
-    }
-  }'
-}
+. "$(dirname "$0")/helpers.sh"
 
 # Prints rows for names.csv, from names that begin with $2 to those that begin with $1.
 renames() { seq 1000 | sed "s/.*/$1&,$2&/"; }
@@ -26,12 +16,7 @@ close_both() {
   done
 }
 
-for payroll in steady renamed; do
-  mkdir $payroll
-  sed 's/cap .* per year/& recover 75 per period/' "$(dirname "$0")/../example/plan.txt" \
-    > $payroll/plan.txt
-done
-
+make_payrolls steady renamed
 facts Cole 3 > steady/facts.csv
 facts Ann 3 > renamed/facts.csv
 close_both 01-31 02-28 03-31

@@ -3,29 +3,20 @@
 # instalments. The exports have to add up to those of a payroll that knew from the start, plus
 # what's still owed.
 set -eu
+. "$(dirname "$0")/helpers.sh"
 
 # Prints the facts, in which everyone's share is $1 points too high. Every tenth leaves in June.
-facts() {
-  awk -v excess="$1" 'BEGIN {
-    print "employee,date,fact,value"
-    for (n = 1; n <= 1000; n++) {
-      printf "E%d,2026-01-01,salary,%d\n", n, 30000 + n * 237
-      printf "E%d,2026-01-01,share,%d%%\n", n, n % 5 + excess
-      if (n % 10 == 3) printf "E%d,2026-06-15,salary,0\n", n
-    }
-  }'
+with_leavers() {
+  facts E "$1"
+  seq 3 10 1000 | sed 's/.*/E&,2026-06-15,salary,0/'
 }
 
-for payroll in prompt late; do
-  mkdir $payroll
-  sed 's/cap .* per year/& recover 75 per period/' "$(dirname "$0")/../example/plan.txt" \
-    > $payroll/plan.txt
-done
-facts 0 > prompt/facts.csv
-facts 3 > late/facts.csv
+make_payrolls prompt late
+with_leavers 0 > prompt/facts.csv
+with_leavers 3 > late/facts.csv
 
 for month_end in 01-31 02-28 03-31 04-30 05-31 06-30 07-31 08-31 09-30 10-31 11-30 12-31; do
-  if [ $month_end = 04-30 ]; then facts 0 > late/facts.csv; fi
+  if [ $month_end = 04-30 ]; then with_leavers 0 > late/facts.csv; fi
   for payroll in prompt late; do
     "$PROGRAM" close $payroll "2026-$month_end" > printed
     "$PROGRAM" export $payroll "2026-$month_end" > exported
