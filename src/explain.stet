@@ -29,7 +29,7 @@ fn held_by(cut: Cut) -> Text {
 // Gives the causes of an adjustment, and then the amounts that follow from those.
 pub fn adjustment(was: Version, now: Version) -> List<Text> {
   influences = influence.trace(was, now)
-  causes(was, now, influences) + names_in(now.plan, influences)
+  causes(was, now, influences) + in_plan_order(now.plan, influences)
     .filter_map(name => amount_change(was.sheet(), now.sheet(), name))
 }
 
@@ -71,7 +71,8 @@ pub fn regrouped(
   lines
 }
 
-fn names_in(plan: Plan, influences: Influences) -> List<Text> {
+// Lists the plan's names that are among these influences.
+fn in_plan_order(plan: Plan, influences: Influences) -> List<Text> {
   plan.definitions.keys().filter(name => influences.values.has(name))
 }
 
@@ -89,7 +90,7 @@ fn causes(was: Version, now: Version, influences: Influences) -> List<Text> {
     }
   }
 
-  for name in names_in(now.plan, influences) {
+  for name in in_plan_order(now.plan, influences) {
     lines += input_changes(was, now, name, influences.values[name])
   }
 

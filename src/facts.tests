@@ -223,7 +223,7 @@ test "a list is spaced as the facts are, and its blank lines are counted but ign
 // These rows begin on line 2.
 fn read_renamed(name_rows: Str, rows: Str, roster: Roster? = none) -> Facts {
   rules = plan.parse("periods monthly from 2026-01-01 fact salary contribution saving = 1")
-  renamed = names.parse("employee,formerly\n{name_rows}")
+  renamed = names.parse("employee,formerly\n{name_rows}").names
   parse("employee,date,fact,value\n{rows}", rules, roster, renamed)
 }
 

@@ -7,37 +7,48 @@ import time { Date }
 import ./facts { Roster }
 import ./inputs { Inputs }
 import ./ledger { Run }
-import ./names { Names }
-import ./plan
+import ./names { NamesFile }
+import ./plan { Plan }
 import ./problem { Problem }
 
-// The former names in names.csv are checked against the closed runs.
-pub fn read_inputs(folder: Path, closed: [Run]) -> Inputs {
-  // If there's a list, the employees are just those on it.
-  claim if succeeds {
-    last read_roster(folder) returned roster
-      and (if roster is some(listed) {
-        (every _, employee in result.facts.employees { listed.has(employee.name) })
-          and every name, _ in listed { result.facts.employee(name).first_day is not none }
-      })
-  }
+// The clerk's own files. The rows of facts.csv are parsed in a second step, so that names.csv can
+// first be checked against the closed runs: a mistyped former name can make a good row look wrong.
+pub data Sources { plan: Plan, facts_text: Text, roster: Roster?, names_file: NamesFile }
 
-  // The facts go by the names that were read.
+pub fn read_sources(folder: Path) -> Sources {
+  claim if succeeds { last read_roster(folder) returned it and it == result.roster }
   claim if succeeds {
-    last read_names(folder, _) returned it and it == result.facts.names
+    last read_names(folder) returned it and it == result.names_file
   }
 
   plan_text = io.read_text("{folder}/plan.txt")
   rules = plan.parse(plan_text) catch e { fail e.at("plan.txt") }
   facts_text = io.read_text("{folder}/facts.csv")
   roster = read_roster(folder)
-  renamed = read_names(folder, closed)
-  known = facts.parse(facts_text, rules, roster, renamed) catch e { fail e.at("facts.csv") }
-  if roster is some(listed) {
+  Sources { plan: rules, facts_text, roster, names_file: read_names(folder) }
+}
+
+pub fn parse_facts(take sources: Sources) -> Inputs {
+  // If there's a list, the employees are just those on it.
+  claim if succeeds and sources.roster is some(listed) {
+    (every _, employee in result.facts.employees { listed.has(employee.name) })
+      and every name, _ in listed { result.facts.employee(name).first_day is not none }
+  }
+
+  // The facts go by the names that were read.
+  claim if succeeds { result.facts.names == sources.names_file.names }
+
+  known = facts.parse(
+    sources.facts_text, sources.plan, sources.roster, sources.names_file.names,
+  ) catch e {
+    fail e.at("facts.csv")
+  }
+
+  if sources.roster is some(listed) {
     known.check_has_everyone(listed) catch e { fail e.at("employees.txt") }
   }
 
-  Inputs { plan: rules, facts: known }
+  Inputs { plan: sources.plan, facts: known }
 }
 
 fn roster_file(folder: Path) -> Path { "{folder}/employees.txt" }
@@ -53,15 +64,15 @@ fn read_roster(folder: Path) -> Roster? {
 
 fn names_file(folder: Path) -> Path { "{folder}/names.csv" }
 
-fn read_names(folder: Path, closed: [Run]) -> Names {
+fn read_names(folder: Path) -> NamesFile {
   // Names that can't be read aren't taken for none.
   claim if succeeds {
-    names.parse(_, _) returned result or io.exists(names_file(folder)) returned false
+    names.parse(_) returned result or io.exists(names_file(folder)) returned false
   }
 
-  if not io.exists(names_file(folder)) { return Map() }
+  if not io.exists(names_file(folder)) { return NamesFile {} }
   text = io.read_text(names_file(folder))
-  names.parse(text, ledger.names_in(closed)) catch e { fail e.at("names.csv") }
+  names.parse(text) catch e { fail e.at("names.csv") }
 }
 
 // Returns the closed runs, oldest first.

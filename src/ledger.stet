@@ -6,7 +6,7 @@ import time { Date }
 import ./calendar { Period }
 import ./inputs { Record }
 import ./money { Money }
-import ./names { ClosedNames, Names }
+import ./names { Names }
 
 // One employee's contribution for the period that ends on a day.
 pub data Account { employee: Text, period_end: Date, contribution: Text }
@@ -107,25 +107,6 @@ pub spec fn Run.debt(self, debtor: Debtor) -> Int {
 
 pub fn still_owed(closed: [Run]) -> Debts {
   if closed.last() is some(latest) { latest.owed_after } else { Debts() }
-}
-
-pub fn names_paid(closed: [Run]) -> Set<Text> {
-  var names = Set<Text>()
-  for run in closed {
-    for posting in run.postings { names.add(posting.account.employee) }
-  }
-
-  names
-}
-
-// A name that's only in a run's copy of names.csv isn't counted, since it may have been mistyped.
-pub fn names_in(closed: [Run]) -> ClosedNames {
-  var found = ClosedNames { paid: names_paid(closed) }
-  for run in closed {
-    for row in run.inputs.rows_added { found.with_rows.add(row.employee) }
-  }
-
-  found
 }
 
 // What a run comes to in one contribution.

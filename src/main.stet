@@ -2,7 +2,9 @@ import cli
 import io
 import system
 import time { Date }
+import ./closed_names
 import ./folder
+import ./ledger { Run }
 import ./payrun
 import ./problem { Problem }
 import ./report
@@ -32,12 +34,22 @@ claim before folder.save_receipt(place, last_day, printed) {
 // just been read from that same folder.
 claim before folder.save_run(place, saved) {
   last folder.read_runs(place) returned closed
-    and last folder.read_inputs(place, _) returned now
+    and last folder.read_sources(place) returned sources
+    and last folder.parse_facts(parsed) returned now
     and last payrun.prepare(given, earlier) returned prepared
+    and identical(parsed, sources)
     and identical(given, now)
     and identical(earlier, closed)
     and identical(prepared, saved)
 }
+
+// The facts go by the list and the names that were just read.
+claim before folder.parse_facts(parsed) {
+  last folder.read_sources(_) returned sources and identical(parsed, sources)
+}
+
+// No run is worked out until the former names have been checked against the closed runs.
+claim before payrun.prepare(_, _) { last closed_names.check_formers(_, _) returned _ }
 
 // Works out retirement contributions, and adjusts earlier pay periods when backdated facts arrive.
 // FOLDER holds the formulas in plan.txt, and the employees' facts in facts.csv.
@@ -67,14 +79,33 @@ fn perform(command: Command) -> Outcome {
   Outcome { output }
 }
 
-fn preview(place: Path) -> Text {
-  _ = folder.check_receipts(place)
+// The closed runs, or why they can't be read.
+type Reading = runs(List<Run>) | damaged(Problem) | unreadable(io.Error)
+
+fn try_reading_runs(place: Path) -> Reading {
   closed = folder.read_runs(place) catch e {
-    _ = folder.read_inputs(place, [])  // A mistake in the clerk's own files is reported first.
-    fail e
+    return match e {
+      Problem(problem) => :damaged(problem)
+      io.Error(error) => :unreadable(error)
+    }
   }
 
-  report.of_run(payrun.prepare(folder.read_inputs(place, closed), closed), :preview)
+  :runs(closed)
+}
+
+// The clerk previews to check her own files, so a mistake in those is reported first, and trouble
+// with the closed runs waits until the end.
+fn preview(place: Path) -> Text {
+  _ = folder.check_receipts(place)
+  reading = try_reading_runs(place)
+  sources = folder.read_sources(place)
+  if reading is :runs(closed) { closed_names.check_formers(sources.names_file, closed) }
+  now = folder.parse_facts(sources)
+  match reading {
+    :runs(closed) => report.of_run(payrun.prepare(now, closed), :preview)
+    :damaged(problem) => fail problem
+    :unreadable(error) => fail error
+  }
 }
 
 fn history(place: Path, employee: Str) -> Text {
@@ -103,13 +134,17 @@ fn close(place: Path, last_day: Date) -> Outcome {
   // Every refusal comes before the run is saved.
   claim if fails { folder.save_run never returned _ }
 
+  // Unlike `preview`, this looks at the closed runs first. A clerk who repeats the command is then
+  // told that the run is already closed, whatever has happened to her files since.
   receipts = folder.check_receipts(place)
   closed = folder.read_runs(place)
   if receipts.has(last_day) or closed.any(run => run.period.last == last_day) {
     fail folder.already_closed(last_day)
   }
 
-  run = payrun.prepare(folder.read_inputs(place, closed), closed)
+  sources = folder.read_sources(place)
+  closed_names.check_formers(sources.names_file, closed)
+  run = payrun.prepare(folder.parse_facts(sources), closed)
   if run.period.last != last_day {
     fail Problem("the next run to close ends on {run.period.last}, not {last_day}")
   }

@@ -17,10 +17,10 @@ pub fn Names.today(self, name: Str) -> Str {
 // Returns the former names for each of today's that has any.
 pub fn Names.formers(self) -> Map<Text, List<Text>> { @keys().group_by(former => self[former]) }
 
-// The names that the closed runs have paid, and those that they've saved rows of facts for.
-pub data ClosedNames { paid: Set<Text> = Set(), with_rows: Set<Text> = Set() }
+// What names.csv says, and the first line that each name is on.
+pub data NamesFile { names: Names = Map(), first_lines: Map<Text, Int> = Map() }
 
-pub fn parse(text: Str, closed: ClosedNames = ClosedNames {}) -> Names {
+pub fn parse(text: Str) -> NamesFile {
   var by_former = Map<Text, Text>(), first_lines = Map<Text, Int>(), spellings = Spellings {}
   var reader = spreadsheet.reader(text, ["employee", "formerly"])
   while spreadsheet.next_row(edit reader) {
@@ -42,22 +42,7 @@ pub fn parse(text: Str, closed: ClosedNames = ClosedNames {}) -> Names {
     by_former[former] = name
   }
 
-  check_formers(by_former, first_lines, closed)
-  by_former
-}
-
-// A former name that's mistyped joins nothing, so all that was paid under the right spelling would
-// be reversed and paid again.
-fn check_formers(names: Names, lines: Map<Text, Int>, closed: ClosedNames) {
-  paid_by_appearance = closed.paid.keys().group_by(name => appearance(name))
-  for former, today in names {
-    if closed.paid.has(former) or closed.with_rows.has(former) { continue }
-    spellings = paid_by_appearance.get(appearance(former)) else continue
-    if spellings.first_where(it => names.today(it) != today) is some(paid) {
-      fail Problem("no closed run has `{former}`, but one paid `{paid}`, so copy it from there")
-        .at("line {lines[former]}")
-    }
-  }
+  NamesFile { names: by_former, first_lines }
 }
 
 fn repeated(former: Str, first_line: Int) -> Problem {
@@ -96,7 +81,7 @@ pub fn Spellings.add(edit self, name: Str, employee: Str, line: Int) {
 }
 
 // Leaves out of a name what a reader wouldn't notice, or would take for the same name.
-fn appearance(name: Str) -> Text {
+pub fn appearance(name: Str) -> Text {
   // NFKC would split some apostrophes into a space and an accent, and it turns other characters
   // into ones that need replacing. So they're replaced both before it and after.
   folded = unicode.name_key(unicode.nfkc(with_plain_characters(name)))

@@ -11,14 +11,14 @@ test "a spreadsheet's export is read as facts.csv is" {
       + "\r\n"
       + " ,,\r\n"
       + ",Ann,\" Cole, Ann\"\r\n"
-  )
+  ).names
 
   expect names.size == 2
   expect names.today(each("Ann", "Ann Lee", "Cole, Ann")) == "Cole, Ann"
   expect names.today("Ben") == "Ben"
 }
 
-expect parse("employee,formerly\n").is_empty()
+expect parse("employee,formerly\n").names.is_empty()
 
 expect parse(each("", "Ann Lee,Ann", "employee,former\n")) fails Problem { message }
   and message == "the first row has to name the columns employee and formerly"
@@ -52,7 +52,7 @@ test "a file is refused at the first row that repeats a former name, and is othe
     }
   }
 
-  names = parse("employee,formerly\n{lines}")
+  names = parse("employee,formerly\n{lines}").names
   for letter in Letter.all {
     expect names.today(letter.name)
       == (rows.first_where(row => row.1 == letter)?.0 else letter).name

@@ -2,6 +2,7 @@
 // have joined or parted names since. Only explanations depend on this, and no amount does.
 import time { Date }
 import ./calendar { Period, in_order }
+import ./closed_names
 import ./facts { Employee, Facts }
 import ./inputs { Inputs }
 import ./ledger { Run }
@@ -28,7 +29,7 @@ pub fn Regrouping.new(was: Inputs, now: Facts, closed: [Run]) -> Regrouping {
     }
   }
 
-  Regrouping { was, paid: ledger.names_paid(closed), formers: now.names.formers(), shares }
+  Regrouping { was, paid: closed_names.paid_by(closed), formers: now.names.formers(), shares }
 }
 
 // What the last run's plan and facts give for one of today's employees.
