@@ -1,5 +1,6 @@
 // The reasons that are given once names.csv has joined or parted names.
 import time { Date }
+import ./figures { figures_of }
 import ./helpers { Files, closed_runs, date, last_run }
 import ./ledger { Run }
 import ./payrun
@@ -281,7 +282,7 @@ test "however names are joined and parted, what was due adds up, and adjustments
 
     var sent = Map<Text, Int>(), earned = Map<Text, Int>()
     for earlier in closed {
-      for debtor, figures in earlier.figures() {
+      for debtor, figures in figures_of(earlier) {
         sent.get_or_insert(now.facts.names.today(debtor.employee), 0) += figures.due().units
       }
     }

@@ -2,7 +2,8 @@
 import printf
 import time { Date }
 import unicode
-import ./ledger { Debtor, Figures, Note, Posting, Run, owed_by }
+import ./figures { Figures, figures_of }
+import ./ledger { Debtor, Note, Posting, Run, owed_by }
 import ./money { Money }
 import ./names { Names }
 import ./problem { Problem }
@@ -17,7 +18,7 @@ type Line = row(List<Text>) | text(Text)
 type Grid { employees: List<Text>, contributions: List<Text>, figures: Map<Debtor, Figures> }
 
 fn Grid.new(run: Run) -> Grid {
-  figures = run.figures()
+  figures = figures_of(run)
   var employees = Set.of(run.notes.map(note => note.employee)), contributions = run.contributions
   for debtor, _ in figures {
     employees.add(debtor.employee)
