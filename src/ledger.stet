@@ -1,5 +1,5 @@
 // What the closed runs have paid, and what the next one has to post to make that right.
-part proofs/ledger
+part ledger_rules, proofs/ledger
 
 import json { Json }
 import time { Date }
@@ -63,48 +63,6 @@ pub fn Run.adjustments(self) -> List<Posting> {
   @postings.filter(posting => posting.account.period_end != @period.last)
 }
 
-pub spec fn cents_owed(debts: Debts, debtor: Debtor) -> Int {
-  if debts.get(debtor) is some(amount) { amount.units } else { 0 }
-}
-
-// The same, under any of the employee's names.
-pub spec fn cents_owed_under(debts: Debts, names: Names, debtor: Debtor) -> Int {
-  cents_listed(debts.entry_list(), names, debtor)
-}
-
-pub spec fn cents_listed(debts: [MapEntry<Debtor, Money>], names: Names, debtor: Debtor) -> Int {
-  debts.sum(it => if it.key.under(names) == debtor { it.value.units } else { 0 })
-}
-
-// What these postings come to for a debtor, over all periods.
-pub spec fn cents_for(postings: [Posting], debtor: Debtor) -> Int {
-  postings.sum(posting => if posting.is_for(debtor) { posting.amount.units } else { 0 })
-}
-
-// The same, leaving out the period that ends on a day.
-pub spec fn cents_adjusted(postings: [Posting], current: Date, debtor: Debtor) -> Int {
-  postings.sum(posting => {
-    if posting.is_for(debtor) and posting.account.period_end != current {
-      posting.amount.units
-    } else {
-      0
-    }
-  })
-}
-
-spec fn Posting.is_for(self, debtor: Debtor) -> Bool {
-  @account.employee == debtor.employee and @account.contribution == debtor.contribution
-}
-
-pub spec fn Run.cents_due(self, debtor: Debtor) -> Int {
-  cents_for(@postings, debtor) - cents_owed(@owed_before, debtor) + cents_owed(@owed_after, debtor)
-}
-
-// What's owed from earlier runs, less this run's adjustments.
-pub spec fn Run.debt(self, debtor: Debtor) -> Int {
-  cents_owed(@owed_before, debtor) - cents_adjusted(@postings, @period.last, debtor)
-}
-
 pub fn still_owed(closed: [Run]) -> Debts {
   if closed.last() is some(latest) { latest.owed_after } else { Debts() }
 }
@@ -113,28 +71,6 @@ pub fn still_owed(closed: [Run]) -> Debts {
 pub type Balances = Map<Account, Money>
 
 fn balance(balances: Balances, account: Account) -> Money { balances.get(account) else 0 }
-
-pub spec fn cents_in(balances: Balances, account: Account) -> Int {
-  if balances.get(account) is some(amount) { amount.units } else { 0 }
-}
-
-pub spec fn cents_posted(postings: [Posting], account: Account) -> Int {
-  postings.sum(posting => if posting.account == account { posting.amount.units } else { 0 })
-}
-
-// The same, under any of the employee's names.
-pub spec fn cents_credited(postings: [Posting], names: Names, account: Account) -> Int {
-  postings.sum(posting => if posting.account.under(names) == account {
-    posting.amount.units
-  } else {
-    0
-  })
-}
-
-// The original amount plus all of its adjustments.
-pub spec fn cents_paid(runs: [Run], names: Names, account: Account) -> Int {
-  runs.sum(run => cents_credited(run.postings, names, account))
-}
 
 pub fn paid_by(runs: [Run], names: Names) -> Balances {
   claim if succeeds {
