@@ -75,7 +75,7 @@ fn balance(balances: Balances, account: Account) -> Money { balances.get(account
 pub fn paid_by(runs: [Run], names: Names) -> Balances {
   claim if succeeds {
     every account: Account {
-      cents_in(result, account) == cents_paid(runs, names, account)
+      cents_in(result, account) == cents_paid_under(runs, names, account)
     }
   }
 
@@ -89,14 +89,14 @@ fn post(edit balances: Balances, postings: [Posting], names: Names) {
   claim if succeeds {
     every account: Account {
       cents_in(balances, account)
-        == cents_in(old balances, account) + cents_credited(postings, names, account)
+        == cents_in(old balances, account) + cents_posted_under(postings, names, account)
     }
   }
 
   for at, posting in postings {
     invariant every account: Account {
       cents_in(balances, account)
-        == cents_in(old balances, account) + cents_credited(postings[..at], names, account)
+        == cents_in(old balances, account) + cents_posted_under(postings[..at], names, account)
     }
 
     edit sum = balances.get_or_insert(posting.account.under(names), 0)

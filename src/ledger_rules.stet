@@ -12,7 +12,7 @@ pub spec fn cents_posted(postings: [Posting], account: Account) -> Int {
   postings.sum(posting => if posting.account == account { posting.amount.units } else { 0 })
 }
 
-pub spec fn cents_credited(postings: [Posting], names: Names, account: Account) -> Int {
+pub spec fn cents_posted_under(postings: [Posting], names: Names, account: Account) -> Int {
   postings.sum(posting => if posting.account.under(names) == account {
     posting.amount.units
   } else {
@@ -21,8 +21,8 @@ pub spec fn cents_credited(postings: [Posting], names: Names, account: Account) 
 }
 
 // The original amount plus all of its adjustments.
-pub spec fn cents_paid(runs: [Run], names: Names, account: Account) -> Int {
-  runs.sum(run => cents_credited(run.postings, names, account))
+pub spec fn cents_paid_under(runs: [Run], names: Names, account: Account) -> Int {
+  runs.sum(run => cents_posted_under(run.postings, names, account))
 }
 
 pub spec fn cents_owed(debts: Debts, debtor: Debtor) -> Int {
@@ -30,11 +30,15 @@ pub spec fn cents_owed(debts: Debts, debtor: Debtor) -> Int {
 }
 
 pub spec fn cents_owed_under(debts: Debts, names: Names, debtor: Debtor) -> Int {
-  cents_listed(debts.entry_list(), names, debtor)
+  cents_listed_under(debts.entry_list(), names, debtor)
 }
 
 // The same, for a list of the entries.
-pub spec fn cents_listed(debts: [MapEntry<Debtor, Money>], names: Names, debtor: Debtor) -> Int {
+pub spec fn cents_listed_under(
+  debts: [MapEntry<Debtor, Money>],
+  names: Names,
+  debtor: Debtor,
+) -> Int {
   debts.sum(it => if it.key.under(names) == debtor { it.value.units } else { 0 })
 }
 

@@ -9,8 +9,8 @@ import ./explain
 import ./influence { Version }
 import ./inputs { Inputs, Record }
 import ./ledger {
-  Account, Balances, Debtor, Note, Posting, Run, cents_adjusted, cents_credited, cents_for,
-  cents_in, cents_owed, cents_owed_under, cents_paid, cents_posted,
+  Account, Balances, Debtor, Note, Posting, Run, cents_adjusted, cents_posted_under, cents_for,
+  cents_in, cents_owed, cents_owed_under, cents_paid_under, cents_posted,
 }
 import ./names { Names }
 import ./plan { Plan }
@@ -144,7 +144,7 @@ pub fn prepare(now: Inputs, closed: [Run]) -> Run {
     if last_inputs(closed.map(run => run.inputs)) returns saved {
       saved is some(was) and every account: Account {
         cents_earned(was, periods[..closed.size], account)
-          == cents_paid(closed, was.facts.names, account)
+          == cents_paid_under(closed, was.facts.names, account)
       }
     }
   }
@@ -168,7 +168,8 @@ pub fn prepare(now: Inputs, closed: [Run]) -> Run {
   claim if succeeds and planned is some(periods) {
     every account: Account {
       cents_earned(now, periods, account)
-        == cents_paid(closed, now.facts.names, account) + cents_posted(result.postings, account)
+        == cents_paid_under(closed, now.facts.names, account)
+          + cents_posted(result.postings, account)
     }
   }
 
@@ -269,7 +270,7 @@ fn inputs_behind(
 ) -> Inputs {
   proved require in_order(periods) and not records.is_empty()
   proved require every account: Account {
-    cents_in(paid, account) == cents_paid(closed, names, account)
+    cents_in(paid, account) == cents_paid_under(closed, names, account)
   }
 
   claim if succeeds and last_inputs(records) returns saved {
@@ -278,7 +279,8 @@ fn inputs_behind(
 
   claim if succeeds {
     every account: Account {
-      cents_earned(result, periods, account) == cents_paid(closed, result.facts.names, account)
+      cents_earned(result, periods, account)
+        == cents_paid_under(closed, result.facts.names, account)
     }
   }
 
@@ -286,7 +288,7 @@ fn inputs_behind(
   calculation = from_the_start(was, periods) catch e { fail e.at(damaged_inputs) }
   differences = if was.facts.names == names {
     prove every account: Account {
-      cents_paid(closed, names, account) == cents_paid(closed, was.facts.names, account)
+      cents_paid_under(closed, names, account) == cents_paid_under(closed, was.facts.names, account)
     } by {
       ledger.equal_names_pay_alike(closed, names, was.facts.names, account)
     }

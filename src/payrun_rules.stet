@@ -60,13 +60,15 @@ pub proof fn no_news_no_adjustment(now: Inputs, closed: [Run]) {
       account = posting.account
       ledger.postings_need_no_renaming(latest.postings, now.facts.names, account)
       prove cents_posted(run.postings, account) == cents_posted(latest.postings, account)
-      prove cents_paid(closed, now.facts.names, account)
-        == cents_paid(before, now.facts.names, account) + cents_posted(latest.postings, account)
-      prove cents_earned(now, periods, account) == cents_paid(closed, now.facts.names, account)
+      prove cents_paid_under(closed, now.facts.names, account)
+        == cents_paid_under(before, now.facts.names, account)
+          + cents_posted(latest.postings, account)
+      prove cents_earned(now, periods, account)
+        == cents_paid_under(closed, now.facts.names, account)
       prove cents_earned(now, more, account) is not none
       prove cents_posted(next.postings, account) != 0
       prove cents_earned(now, more, account)
-        == cents_paid(closed, now.facts.names, account) + cents_posted(next.postings, account)
+        == cents_paid_under(closed, now.facts.names, account) + cents_posted(next.postings, account)
       prove next.period == more[periods.size]
       only_the_new_period_earns(now, periods, more, account)
     }
@@ -123,7 +125,8 @@ pub proof fn what_was_due_adds_up(now: Inputs, closed: [Run], debtor: Debtor) {
 
     ledger.debts_need_no_renaming(run.owed_before, now.facts.names, debtor)
     ledger.debts_need_no_renaming(run.owed_after, now.facts.names, debtor)
-    prove recovery.cents_left(runs, now.facts.names, debtor) == cents_owed(run.owed_after, debtor)
+    prove recovery.cents_left_under(runs, now.facts.names, debtor)
+      == cents_owed(run.owed_after, debtor)
     due_adds_up(runs, now.facts.names, debtor)
 
     add_up_by_period(postings, periods, debtor)

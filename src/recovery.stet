@@ -82,7 +82,7 @@ pub fn carried(closed: [Run], names: Names) -> Debts {
   claim if succeeds { is_carried(closed) }
   claim if succeeds {
     every debtor: Debtor {
-      cents_owed(result, debtor) == cents_left(closed, names, debtor)
+      cents_owed(result, debtor) == cents_left_under(closed, names, debtor)
     }
   }
 
@@ -98,7 +98,7 @@ pub fn carried(closed: [Run], names: Names) -> Debts {
   for done, run in closed {
     invariant is_carried(closed[..done])
     invariant every other: Names, debtor: Debtor {
-      cents_owed_under(put_off, other, debtor) == cents_left(closed[..done], other, debtor)
+      cents_owed_under(put_off, other, debtor) == cents_left_under(closed[..done], other, debtor)
     }
 
     if first_difference(run.owed_before, under(put_off, run.inputs.names)) is some(debtor) {
@@ -133,7 +133,7 @@ fn add_all(edit sums: Debts, debts: Debts, sign: Sign) {
   for debtor, owed in debts {
     invariant every names: Names, other: Debtor {
       added = cents_owed_under(debts, names, other)
-        - ledger.cents_listed(_rest.entry_list(), names, other)
+        - ledger.cents_listed_under(_rest.entry_list(), names, other)
       cents_owed_under(sums, names, other)
         == cents_owed_under(old sums, names, other) + if sign is :plus { added } else { -added }
     }
@@ -154,7 +154,7 @@ fn under(debts: Debts, names: Names) -> Debts {
   for debtor, owed in debts {
     // The proof is slow to find this by itself.
     invariant every other: Debtor {
-      cents_owed(sums, other) + ledger.cents_listed(_rest.entry_list(), names, other)
+      cents_owed(sums, other) + ledger.cents_listed_under(_rest.entry_list(), names, other)
         == cents_owed_under(debts, names, other)
     }
 
@@ -206,13 +206,13 @@ fn altered(debtor: Debtor, how: Str) -> Problem {
 pub spec fn is_carried(runs: [Run]) -> Bool {
   every at, run in runs {
     every debtor: Debtor {
-      cents_owed(run.owed_before, debtor) == cents_left(runs[..at], run.inputs.names, debtor)
+      cents_owed(run.owed_before, debtor) == cents_left_under(runs[..at], run.inputs.names, debtor)
     }
   }
 }
 
 // What these runs have put off and not taken back, under any of the employee's names.
-pub spec fn cents_left(runs: [Run], names: Names, debtor: Debtor) -> Int {
+pub spec fn cents_left_under(runs: [Run], names: Names, debtor: Debtor) -> Int {
   runs.sum(run => {
     cents_owed_under(run.owed_after, names, debtor)
       - cents_owed_under(run.owed_before, names, debtor)
@@ -222,12 +222,13 @@ pub spec fn cents_left(runs: [Run], names: Names, debtor: Debtor) -> Int {
 // Where no name has been changed, each run begins with just what the one before it left.
 pub proof fn last_run_leaves_all(runs: [Run], names: Names, debtor: Debtor) {
   require is_carried(runs), names.is_empty(), every run in runs { run.inputs.names.is_empty() }
-  claim cents_left(runs, names, debtor) == cents_owed(ledger.still_owed(runs), debtor)
+  claim cents_left_under(runs, names, debtor) == cents_owed(ledger.still_owed(runs), debtor)
 
   if runs.last() is some(latest) {
     earlier = runs[..runs.size - 1]
     ledger.debts_need_no_renaming(latest.owed_before, names, debtor)
 
-    prove cents_left(earlier, names, debtor) == cents_left(earlier, latest.inputs.names, debtor)
+    prove cents_left_under(earlier, names, debtor)
+      == cents_left_under(earlier, latest.inputs.names, debtor)
   }
 }

@@ -3,19 +3,19 @@ part of ledger
 
 pub proof fn equal_names_pay_alike(runs: [Run], a: Names, b: Names, account: Account) {
   require a == b
-  claim cents_paid(runs, a, account) == cents_paid(runs, b, account)
+  claim cents_paid_under(runs, a, account) == cents_paid_under(runs, b, account)
 
   prove every other: Account { other.under(a) == other.under(b) }
 }
 
 pub proof fn former_name_is_paid_nothing(runs: [Run], names: Names, account: Account) {
   require names.has(account.employee)
-  claim cents_paid(runs, names, account) == 0
+  claim cents_paid_under(runs, names, account) == 0
 }
 
 pub proof fn postings_need_no_renaming(postings: [Posting], names: Names, account: Account) {
   require every posting in postings { not names.has(posting.account.employee) }
-  claim cents_credited(postings, names, account) == cents_posted(postings, account)
+  claim cents_posted_under(postings, names, account) == cents_posted(postings, account)
 }
 
 pub proof fn debts_need_no_renaming(debts: Debts, names: Names, debtor: Debtor) {

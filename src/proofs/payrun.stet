@@ -53,7 +53,7 @@ proof fn all_postings_add_up(runs: [Run], names: Names, debtor: Debtor) {
   claim cents_for(all_postings(runs, names), debtor)
     == runs.sum(run => cents_for(renamed(run.postings, names), debtor))
   claim every account: Account {
-    cents_posted(all_postings(runs, names), account) == cents_paid(runs, names, account)
+    cents_posted(all_postings(runs, names), account) == cents_paid_under(runs, names, account)
   }
 
   decreases runs.size
@@ -63,7 +63,7 @@ proof fn all_postings_add_up(runs: [Run], names: Names, debtor: Debtor) {
 
 proof fn due_adds_up(runs: [Run], names: Names, debtor: Debtor) {
   claim runs.sum(run => cents_due_under(run, names, debtor))
-      - recovery.cents_left(runs, names, debtor)
+      - recovery.cents_left_under(runs, names, debtor)
     == runs.sum(run => cents_for(renamed(run.postings, names), debtor))
   decreases runs.size
 
