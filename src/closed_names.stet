@@ -1,7 +1,8 @@
 // The names that the closed runs have used, and the check of names.csv against them.
 import ./ledger { Run }
-import ./names { NamesFile, appearance }
+import ./names { NamesFile }
 import ./problem { Problem }
+import ./spelling { appearance }
 
 // A name is included even if all that it was paid has been reversed.
 pub fn paid_by(closed: [Run]) -> Set<Text> {

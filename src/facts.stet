@@ -6,6 +6,7 @@ import ./calendar { Period }
 import ./names { Names }
 import ./plan { Plan }
 import ./problem { Problem }
+import ./spelling
 import ./spreadsheet { cell, with_plain_spacing }
 import ./timeline { Entry, Figure, Timeline }
 
@@ -107,8 +108,7 @@ pub fn parse(text: Str, plan: Plan, roster: Roster? = none, names: Names = Map()
       if roster is some(listed) { check_listed(name, listed) }
       facts.add(row, plan)
 
-      // This isn't in `Facts.add`, because a closed run may hold two such spellings, and has to be
-      // read for one of them to be reversed.
+      // This isn't in `Facts.add`, since it mustn't apply to the rows of a closed run.
       spellings.add(row.employee, name, reader.line)
     } catch e {
       fail e.at("line {reader.line}")
@@ -175,9 +175,7 @@ pub fn Facts.add(edit self, written: Row, plan: Plan) {
   edit employee =
     @employees.get_or_insert(unicode.name_key(row.employee), Employee { name: row.employee })
 
-  if employee.name != row.employee {
-    fail Problem("`{row.employee}` is spelled `{employee.name}` in an earlier row")
-  }
+  spelling.check_case(row.employee, employee.name)
 
   edit timeline = employee.timelines.get_or_insert(row.fact, Timeline.new())
   if not timeline.add(Entry { date: row.date, figure, note: row.note }) {
