@@ -29,10 +29,12 @@ pub fn Employee.entries_during(self, fact: Str, period: Period) -> [Entry] {
   if @timelines.get(fact) is some(timeline) { timeline.during(period) } else { [] }
 }
 
-// Adds a row, unless there's already one for that fact and date.
-pub fn Employee.keep(edit self, fact: Str, entry: Entry) {
-  _ = @timelines.get_or_insert(fact, Timeline.new()).add(entry)
-  if not @has_rows_by(entry.date) { @first_day = entry.date }
+// Returns false, and adds nothing, if there's already a row for that fact and date.
+pub fn Employee.keep(edit self, fact: Str, take entry: Entry) -> Bool {
+  date = entry.date
+  if not @timelines.get_or_insert(fact, Timeline.new()).add(entry) { return false }
+  if not @has_rows_by(date) { @first_day = date }
+  true
 }
 
 // Returns one employee with the rows of all these, for facts from before names.csv joined them. If
@@ -41,7 +43,7 @@ pub fn Employee.joined(name: Str, parts: [Employee]) -> Employee {
   var joined = Employee { name }
   for part in parts {
     for fact, timeline in part.timelines {
-      for entry in timeline.entries { joined.keep(fact, entry) }
+      for entry in timeline.entries { _ = joined.keep(fact, entry) }
     }
   }
 
@@ -177,14 +179,12 @@ pub fn Facts.add(edit self, written: Row, plan: Plan) {
 
   spelling.check_case(row.employee, employee.name)
 
-  edit timeline = employee.timelines.get_or_insert(row.fact, Timeline.new())
-  if not timeline.add(Entry { date: row.date, figure, note: row.note }) {
+  if not employee.keep(row.fact, Entry { date: row.date, figure, note: row.note }) {
     fail Problem(
       "{row.employee} already has a row for {row.fact} on {row.date}, so change that one"
     )
   }
 
-  if not employee.has_rows_by(row.date) { employee.first_day = row.date }
   @rows.push(row)
 }
 

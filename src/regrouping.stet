@@ -153,7 +153,7 @@ fn share_out(
     usual = if found.has(origin) { origin } else { found.first() else origin }
     for at, (fact, entry) in rows {
       name = holders[at] else usual
-      shares.get_or_insert(name, Employee { name }).keep(fact, entry)
+      _ = shares.get_or_insert(name, Employee { name }).keep(fact, entry)
     }
   }
 
