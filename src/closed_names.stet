@@ -5,7 +5,7 @@ import ./problem { Problem }
 import ./spelling { appearance }
 
 // A name is included even if all that it was paid has been reversed.
-pub fn paid_by(closed: [Run]) -> Set<Text> {
+pub fn paid_in(closed: [Run]) -> Set<Text> {
   var paid = Set<Text>()
   for run in closed {
     for posting in run.postings { paid.add(posting.account.employee) }
@@ -30,7 +30,7 @@ fn with_rows_in(closed: [Run]) -> Set<Text> {
 pub fn check_formers(file: NamesFile, closed: [Run]) {
   if file.names.is_empty() { return }
 
-  paid = paid_by(closed)
+  paid = paid_in(closed)
   with_rows = with_rows_in(closed)
   paid_by_appearance = paid.keys().group_by(name => appearance(name))
   for former, today in file.names {
