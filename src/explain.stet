@@ -26,49 +26,20 @@ fn held_by(cut: Cut) -> Text {
   " (its cap of {cut.limit.most} per {cut.limit.span.name} cuts it from {cut.wanted})"
 }
 
-// Gives the causes of an adjustment, and then the amounts that follow from those.
-pub fn adjustment(was: Version, now: Version) -> List<Text> {
+// Gives the news between two versions, and then the amounts that follow from it.
+pub fn news_and_amounts(was: Version, now: Version) -> List<Text> {
   influences = influence.trace(was, now)
   causes(was, now, influences) + in_plan_order(now.plan, influences)
     .filter_map(name => amount_change(was.sheet(), now.sheet(), name))
 }
 
-// The same, where names.csv has joined or split what was paid, so that the old facts may not give
-// it. `changes` has the adjustment to each contribution that has one. For someone who was paid as
-// several employees, `apart` has what the old facts give without joining those.
-pub fn regrouped(
-  was: Version,
-  now: Version,
-  changes: Map<Text, Money>,
-  apart: Map<Text, Money>?,
-) -> List<Text> {
-  names = was.plan.contributions() + now.plan.contributions() + changes.keys()
-  as_paid = names.map(name => money.subtract(now.contribution(name), changes.get(name) else 0))
-  as_regrouped = names.map(name => was.contribution(name))
-  if as_paid == as_regrouped { return adjustment(was, now) }
-
-  // Names are taken to be parted first and then joined, and either step is a reason if it matters.
-  as_parted = apart.map(totals => names.map(name => totals.get(name) else 0)) else copy as_regrouped
-  var lines = List<Text>()
-  if as_parted != as_paid {
-    lines.push("names.csv no longer joins two names that the last run counted as one employee")
-  }
-
-  if as_regrouped != as_parted {
-    lines.push("{now.employee.name} was paid as more than one employee")
-  }
-
-  if as_regrouped != names.map(name => now.contribution(name)) {
-    lines += causes(was, now, influence.trace(was, now))
-  }
-
-  for name, change in changes {
+// Gives each contribution that's adjusted, beside what was paid for it.
+pub fn changes_from_paid(now: Version, changes: Map<Text, Money>) -> List<Text> {
+  changes.map((name, change) => {
     amount = now.contribution(name)
     cap = now.sheet().cuts.get(name).map(cut => held_by(cut)) else ""
-    lines.push("{name} is {amount}, not {money.subtract(amount, change)}{cap}")
-  }
-
-  lines
+    "{name} is {amount}, not {money.subtract(amount, change)}{cap}"
+  })
 }
 
 // Lists the plan's names that are among these influences.
@@ -77,7 +48,7 @@ fn in_plan_order(plan: Plan, influences: Influences) -> List<Text> {
 }
 
 // Gives what has changed in the plan and the facts, and then the running totals that have moved.
-fn causes(was: Version, now: Version, influences: Influences) -> List<Text> {
+pub fn causes(was: Version, now: Version, influences: Influences) -> List<Text> {
   var lines = List<Text>()
   if was.sheet().is_on_payroll != now.sheet().is_on_payroll {
     verb = if now.sheet().is_on_payroll { "now has" } else { "no longer has any" }

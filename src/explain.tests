@@ -14,7 +14,7 @@ const hired = "Ann,2026-01-01,salary,36000,hired"
 
 // Explains the change to a month of Ann's, where 1 is January.
 fn why(month: Size, old_rows: Str, new_rows: Str, new_rules: Str = rules) -> List<Text> {
-  with_versions(Files(rules, old_rows), Files(new_rules, new_rows), month, adjustment)
+  with_versions(Files(rules, old_rows), Files(new_rules, new_rows), month, news_and_amounts)
 }
 
 test "a raise explains its own periods, and the one that its total caps" {

@@ -6,7 +6,6 @@ import time { Date }
 import unicode
 import ./calendar { Period, in_order }
 import ./explain
-import ./influence { Version }
 import ./inputs { Inputs, Record }
 import ./ledger {
   Account, Balances, Debtor, Note, Posting, Run, cents_adjusted, cents_posted_under, cents_for,
@@ -15,6 +14,7 @@ import ./ledger {
 import ./names { Names }
 import ./plan { Plan }
 import ./problem { Problem }
+import ./reasons { Comparison }
 import ./recovery
 import ./regrouping { Regrouping }
 import ./sheet { Sheet }
@@ -327,9 +327,7 @@ fn explain_all(
     }
 
     spec earlier_notes = notes
-    new_employee = now.facts.employee(name)
-    new_sheets = sheet.calculate(now.plan, new_employee, periods)
-    past = regrouped.past_of(name, periods)
+    comparison = Comparison(name, now, was.plan, regrouped.predecessors(name, periods), periods)
     by_period = postings.group_by(posting => posting.account.period_end)
     for period_end, changed in by_period {
       invariant earlier_notes.is_prefix_of(notes)
@@ -337,19 +335,12 @@ fn explain_all(
         _rest.has(posting.account.period_end) or has_note(notes, posting.account)
       }
 
-      at = periods.find_where(period => period.last == period_end)
-        else panic("only the plan's periods are paid or due")
-      after = Version { plan: now.plan, employee: new_employee, sheets: new_sheets[..at + 1] }
-      before = if past.sheets is some(sheets) {
-        Version { plan: was.plan, employee: past.employee, sheets: sheets[..at + 1] }
-      } else {
-        after  // There's nothing to compare with.
-      }
-
       changes = Map.of(changed, posting => (posting.account.contribution, posting.amount))
-      lines =
-        explain.regrouped(before, after, changes, past.total_apart(was.plan.contributions(), at))
-      notes.push(Note { employee: name, period_end, lines })
+      notes.push(Note {
+        employee: name,
+        period_end,
+        lines: comparison.explain(period_end, changes),
+      })
     }
   }
 

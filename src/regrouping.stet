@@ -1,12 +1,12 @@
-// Finds the rows that the last closed run had for each of today's employees, when names.csv may
-// have joined or parted names since. Only explanations depend on this, and no amount does.
+// Finds who each of today's employees was in the last closed run, since names.csv may have joined
+// or parted names. Only explanations depend on this, and no amount does.
 import ./calendar { Period, in_order }
 import ./closed_names
 import ./facts { Employee, Facts }
 import ./inputs { Inputs }
 import ./ledger { Run }
-import ./money { Money }
 import ./parting { DividedRows }
+import ./plan { Plan }
 import ./sheet { Sheet }
 
 pub type Regrouping {
@@ -25,59 +25,53 @@ pub fn Regrouping.new(was: Inputs, now: Facts, closed: [Run]) -> Regrouping {
   }
 }
 
-// What the last run's plan and facts give for one of today's employees.
-pub data Past {
+// One of the last run's employees, with just those of their rows that belong to one of today's.
+pub data Predecessor {
   employee: Employee,
-  sheets: List<Sheet>?,       // Rows that were joined or parted may no longer make sense.
-  apart: List<List<Sheet>>?,  // If they were paid as several employees, the sheets of each.
+  sheets: List<Sheet>?,  // As `old_sheets` gives them.
+  has_paid_name: Bool,   // Whether a closed run paid it under one of the names of today's employee.
 }
 
-pub fn Regrouping.past_of(self, name: Str, periods: [Period]) -> Past {
+// Returns what the last run's plan gives for some old rows. That's none if joining or parting has
+// left rows that make no sense, as when a formula then divides by zero.
+pub fn old_sheets(plan: Plan, employee: Employee, periods: [Period]) -> List<Sheet>? {
   proved require in_order(periods)
 
-  parts = @counted(@parts_of(name, periods))
-  if parts is [only] {
-    return Past { employee: only.employee, sheets: only.sheets, apart: none }
-  }
-
-  employee = Employee.joined(name, parts.map(it => it.employee))
-  is_paid_twice = parts.count(it => it.is_paid) > 1
-  apart = if is_paid_twice { some(parts.filter_map(it => it.sheets)) } else { none }
-  Past { employee, sheets: @sheets_of(employee, periods), apart }
+  sheet.calculate(plan, employee, periods) catch _ { none }
 }
 
-// What one of the last run's employees leaves to one of today's.
-type Part { employee: Employee, sheets: List<Sheet>?, is_paid: Bool }
-
-fn Part.has_amount(self, is_wanted: fn(Str) -> Bool) -> Bool {
-  @sheets is some(sheets)
-    and sheets.any(it => it.amounts.any((name, amount) => amount != 0 and is_wanted(name)))
-}
-
-fn Regrouping.parts_of(self, name: Str, periods: [Period]) -> List<Part> {
+// Someone who's new has no predecessor, and someone whose names have been joined may have several.
+// Of those, any that was never paid is left out, so that its rows are explained as late ones.
+pub fn Regrouping.predecessors(self, name: Str, periods: [Period]) -> List<Predecessor> {
   proved require in_order(periods)
 
-  var parts = List<Part>()
+  found = @all_predecessors(name, periods)
+  if found.size <= 1 { return found }
+
+  // One that earns something was paid, if only under a name that it's now parted from.
+  paid = found.filter(it => {
+    it.has_paid_name or it.has_amount(amount => @was.plan.is_contribution(amount))
+  })
+
+  if not paid.is_empty() { return paid }
+
+  // The runs still showed one who had pay, and failing that, a former name is the older.
+  [found.last_where(it => it.has_amount(_ => true)) else found[found.size - 1]]
+}
+
+fn Regrouping.all_predecessors(self, name: Str, periods: [Period]) -> List<Predecessor> {
+  proved require in_order(periods)
+
+  var found = List<Predecessor>()
   own_names = [Text(name)] + (@formers.get(name) else [])
   for old_name, names in own_names.group_by(it => Text(@was.facts.names.today(it))) {
     employee = @rows_left(old_name, name)
     if employee.first_day is none { continue }
-    sheets = @sheets_of(employee, periods)
-    parts.push(Part { employee, sheets, is_paid: names.any(it => @paid.has(it)) })
+    sheets = old_sheets(@was.plan, employee, periods)
+    found.push(Predecessor { employee, sheets, has_paid_name: names.any(it => @paid.has(it)) })
   }
 
-  parts
-}
-
-// Leaves out the parts that were never paid, so that their rows are explained as late ones. A part
-// that earns something was paid, if only under a name that it's now parted from.
-fn Regrouping.counted(self, take parts: List<Part>) -> List<Part> {
-  if parts.size <= 1 { return parts }
-  paid = parts.filter(it => it.is_paid or it.has_amount(name => @was.plan.is_contribution(name)))
-  if not paid.is_empty() { return paid }
-
-  // The runs still showed one who had pay, and failing that, a former name is the older.
-  [parts.last_where(it => it.has_amount(_ => true)) else parts[parts.size - 1]]
+  found
 }
 
 // Returns the rows of one of the last run's employees that belong to one of today's.
@@ -86,20 +80,7 @@ fn Regrouping.rows_left(self, old_name: Str, name: Str) -> Employee {
   divided.get(name) else Employee { name }
 }
 
-fn Regrouping.sheets_of(self, employee: Employee, periods: [Period]) -> List<Sheet>? {
-  proved require in_order(periods)
-
-  sheet.calculate(@was.plan, employee, periods) catch _ { none }
-}
-
-// Adds up the contributions that someone gets as several employees, in one period.
-pub fn Past.total_apart(self, contributions: [Text], at: Size) -> Map<Text, Money>? {
-  var totals = Map<Text, Money>()
-  for sheets in try @apart {
-    for name in contributions {
-      totals[name] = money.add(totals.get(name) else 0, sheets[at].amounts[name])
-    }
-  }
-
-  totals
+fn Predecessor.has_amount(self, is_wanted: fn(Str) -> Bool) -> Bool {
+  @sheets is some(sheets)
+    and sheets.any(it => it.amounts.any((name, amount) => amount != 0 and is_wanted(name)))
 }
