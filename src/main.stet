@@ -99,13 +99,15 @@ fn preview(place: Path) -> Text {
   _ = folder.check_receipts(place)
   reading = try_reading_runs(place)
   sources = folder.read_sources(place)
-  if reading is :runs(closed) { closed_names.check_formers(sources.names_file, closed) }
+  if reading is :runs(runs) { closed_names.check_formers(sources.names_file, runs) }
   now = folder.parse_facts(sources)
-  match reading {
-    :runs(closed) => report.of_run(payrun.prepare(now, closed), :preview)
+  closed = match take reading {
+    :runs(runs) => runs
     :damaged(problem) => fail problem
     :unreadable(error) => fail error
   }
+
+  report.of_run(payrun.prepare(now, closed), :preview)
 }
 
 fn history(place: Path, employee: Str) -> Text {

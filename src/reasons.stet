@@ -120,7 +120,7 @@ fn Comparison.reasons_from_names(
   before_joining = match @paid_as {
     :one_employee => copy before_news
     :several(predecessors) => {
-      totals = added_up(predecessors, @old_plan, at)
+      totals = added_up(predecessors, @old_plan.contributions(), at)
       contributions.map(it => totals.get(it) else 0)
     }
   }
@@ -136,11 +136,11 @@ fn Comparison.reasons_from_names(
 
 // What the old plan gives these as separate employees, in one period. One whose rows make no sense
 // gets nothing.
-fn added_up(predecessors: [Predecessor], old_plan: Plan, at: Size) -> Map<Text, Money> {
+fn added_up(predecessors: [Predecessor], contributions: [Text], at: Size) -> Map<Text, Money> {
   var totals = Map<Text, Money>()
   for predecessor in predecessors {
     sheets = predecessor.sheets else continue
-    for name in old_plan.contributions() {
+    for name in contributions {
       totals[name] = money.add(totals.get(name) else 0, sheets[at].amounts[name])
     }
   }
