@@ -225,7 +225,7 @@ If you take a wrong row out, its names are two employees again. The next run adj
 A former name stays hers, so a new employee who's also called Ann needs another, such as `Ann Roy`. Otherwise the new Ann's rows change Ann Lee's pay with no warning, even if there's an employees.txt.
 
 ## Mistakes to watch for
-Most mistakes are refused, with the file and the line. These are the ones that can get through, so look for them in a preview.
+Most mistakes are refused, with the file and the line. These ones can get through, so look for them in a preview.
 
 ### Numbers and dates
 - **Nothing checks that a value is sensible.** A share of `6` is 600%, and a salary of `190.000` is 190. A row with a mistyped year, such as 2062, does nothing until then.
